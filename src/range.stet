@@ -1,4 +1,5 @@
 // A range: one span of the table, with its rows.
+import ./limits { Limits }
 import ./span { Span, is_before }
 
 pub data Row { key: Text, value: Text }
@@ -45,6 +46,7 @@ pub type Range {
   // recognized even by a later range on another node.
   last_writes: Map<Text, Int>,
 }
+  claim not @span.is_empty()
   claim ascending(@rows)
   claim every row in @rows { @span.has(row.key) }
   claim @bytes == total_bytes(@rows)
@@ -115,3 +117,89 @@ pub fn Range.page(self, wanted: Span, max_rows: Int) -> Page {
   goes_on = @span.end is some(boundary) and is_before(boundary, wanted.end)
   Page { rows: copy @rows[first..end], next: if goes_on { @span.end } else { none } }
 }
+
+// How much the two sides differ in bytes, if the rows are cut before the one at this position.
+pub spec fn imbalance(rows: [Row], cut: Int) -> Int {
+  (2 * total_bytes(rows[..cut]) - total_bytes(rows)).abs()
+}
+
+// Returns the cut between two rows that is nearest to the middle byte, or the earlier of two.
+fn Range.middle_cut(self) -> Int {
+  require @rows.size >= 2
+  claim 1 <= result < @rows.size
+  claim every other in 1..@rows.size { imbalance(@rows, result) <= imbalance(@rows, other) }
+
+  var left_bytes = @rows[0].bytes()
+  var best = 1, best_imbalance = (2 * left_bytes - @bytes).abs()
+  for cut in 2..@rows.size {
+    invariant left_bytes == total_bytes(@rows[..cut - 1])
+    invariant 1 <= best < cut and best_imbalance == imbalance(@rows, best)
+    invariant every other in 1..cut { best_imbalance <= imbalance(@rows, other) }
+
+    left_bytes += @rows[cut - 1].bytes()
+    difference = (2 * left_bytes - @bytes).abs()
+    if difference < best_imbalance {
+      best = cut
+      best_imbalance = difference
+    }
+  }
+
+  best
+}
+
+// Whether each key of `whole` is in just one of the two parts, which have no other keys.
+pub spec fn divides(whole: Span, left: Span, right: Span) -> Bool {
+  every key: Text {
+    whole.has(key) == (left.has(key) or right.has(key)) and not (left.has(key) and right.has(key))
+  }
+}
+
+pub fn Range.split(take self, left_id: RangeId, right_id: RangeId) -> (Range, Range) {
+  require @rows.size >= 2
+  claim divides(old @span, result.0.span, result.1.span)
+  claim result.0.rows + result.1.rows == old @rows
+  claim not result.0.rows.is_empty() and not result.1.rows.is_empty()
+  claim every other in 1..(old @rows).size {
+    (result.0.bytes - result.1.bytes).abs() <= imbalance(old @rows, other)
+  }
+
+  cut = @middle_cut()
+  left_span = Span { start: @span.start, end: @rows[cut].key }
+  right_span = Span { start: @rows[cut].key, end: @span.end }
+  (@part(left_id, left_span, @rows[..cut]), @part(right_id, right_span, @rows[cut..]))
+}
+
+fn Range.part(self, id: RangeId, take span: Span, rows: [Row]) -> Range {
+  proved require not span.is_empty()
+  proved require ascending(rows) and every row in rows { span.has(row.key) }
+
+  bytes = rows.sum(row => row.bytes())
+  Range { id, span, version: @version + 1, rows: copy rows, bytes, last_writes: @last_writes }
+}
+
+// The only way to join two ranges, so every caller has to prove that the limits allow it.
+pub fn merge(left: Range, right: Range, id: RangeId, limits: Limits) -> Range {
+  require left.span.end == right.span.start
+  proved require limits.should_merge(left.bytes, right.bytes)
+  claim total_bytes(result.rows) < limits.split_at
+  claim divides(result.span, left.span, right.span)
+  claim result.rows == left.rows + right.rows
+
+  var last_writes = left.last_writes
+  for client, number in right.last_writes {
+    edit last = last_writes.get_or_insert(client, number)
+    last = max(last, number)
+  }
+
+  Range {
+    id,
+    span: Span { start: left.span.start, end: right.span.end },
+    version: max(left.version, right.version) + 1,
+    rows: left.rows + right.rows,
+    bytes: left.bytes + right.bytes,
+    last_writes,
+  }
+}
+
+// Returns the range as it will be once it has moved to another node.
+pub fn Range.moved(self) -> Range { Range { ..self, version: @version + 1 } }

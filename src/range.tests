@@ -26,3 +26,44 @@ test "a page stops at its limit, or at the end of what's wanted" {
   expect range.page(Span { start: "c", end: "g" }, 2) == Page { rows: rows_of("c e"), next: none }
   expect range.page(Span { start: "h" }, Int.max_value()) == Page { rows: [], next: none }
 }
+
+fn id(serial: Int) -> RangeId { RangeId { creator: 1, serial } }
+
+const roomy = Limits { split_at: 100, merge_below: 50 }
+
+test "a split goes by bytes, and not by the number of rows" {
+  var range = table_of("a b c d e f")
+  range.apply("ann", 1, Write { key: "f", value: "very-long" })
+  (left, right) = range.split(id(1), id(2))
+  expect left.span == Span { end: "f" } and right.span == Span { start: "f" }
+  expect left.bytes == 10 and right.bytes == 10
+}
+
+test "of two cuts that are equally near the middle, a split takes the earlier" {
+  expect table_of("a b c").split(id(1), id(2)).0.rows == rows_of("a")
+}
+
+test "a scan goes on from the end of a range, unless it ends there too" {
+  (left, _) = table_of("a b c d").split(id(1), id(2))
+  expect left.page(Span {}, 2) == Page { rows: rows_of("a b"), next: "c" }
+  expect left.page(Span { end: "c" }, 2) == Page { rows: rows_of("a b"), next: none }
+}
+
+test "a merge undoes a split, and is newer than both halves" {
+  (left, right) = table_of("a b c d").split(id(1), id(2))
+  merged = merge(left, right.moved(), id(3), roomy)
+  expect merged.span == Span {} and merged.rows == rows_of("a b c d") and merged.version == 3
+}
+
+test "repeated writes are still recognized after a split, a move and a merge" {
+  var range = table_of("a b c d")
+  range.apply("ann", 1, Write { key: "a", value: "v" })
+  (left, half) = range.split(id(1), id(2))
+  var right = half.moved()
+  right.apply("ann", 1, Write { key: "c", value: none })
+  right.apply("ann", 2, Write { key: "d", value: "v" })
+
+  var merged = merge(left, right, id(3), roomy)
+  merged.apply("ann", 2, Write { key: "d", value: none })
+  expect merged.rows == rows_of("a b c d")
+}
