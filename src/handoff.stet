@@ -1,0 +1,94 @@
+// The two ends of a range's move between nodes. The sender alone decides whether it happens:
+//
+// 1. frozen:   The sender stops taking writes for the range, and sends a copy.
+// 2. copied:   The receiver saves the copy but doesn't serve it, and asks until it has a verdict.
+// 3. released: The sender gives the range up, in one write to its disk. It's now the receiver's.
+// 4. arrived:  The receiver hears of that, and starts to serve it.
+//
+// Before step 3, a timeout or the sender's crash cancels the move. After it, nothing can.
+import ./range { Range, RangeId }
+import ./routes { NodeId }
+
+// A split sends its right half to another node, and a merge brings one neighbor to the other.
+pub type Purpose = split | merge
+
+pub data Move { number: Int, range: RangeId, from: NodeId, to: NodeId, purpose: Purpose }
+
+pub type Verdict = released | canceled
+
+pub type Sender {
+  last_number: Int = 0,
+  released: Set<Move> = Set(),
+  open: Map<RangeId, Move> = Map(),  // Unlike the other fields, this isn't on the disk.
+}
+  // A verdict is final.
+  claim every method {
+    every move: Move {
+      if (old self).verdict(move) is some(earlier) { @verdict(move) == earlier }
+    }
+  }
+
+pub fn Sender.new() -> Sender { Sender {} }
+
+// Returns none for a move that is still open, or hasn't begun.
+pub fn Sender.verdict(self, move: Move) -> Verdict? {
+  if @released.has(move) { return :released }
+  if move.number > @last_number or @is_open(move) { none } else { :canceled }
+}
+
+pub fn Sender.is_open(self, move: Move) -> Bool { @open.get(move.range) == move }
+
+pub fn Sender.is_frozen(self, range: RangeId) -> Bool { @open.has(range) }
+
+pub fn Sender.begin(edit self, range: RangeId, from: NodeId, to: NodeId, purpose: Purpose) -> Move {
+  require not @is_frozen(range)
+  claim @is_open(result) and @is_frozen(range)
+
+  @last_number += 1
+  move = Move { number: @last_number, range, from, to, purpose }
+  @open[range] = move
+  move
+}
+
+pub fn Sender.decide(edit self, move: Move, verdict: Verdict) {
+  require @is_open(move)
+
+  _ = @open.swap_remove(move.range)
+  if verdict is :released { @released.add(move) }
+}
+
+pub fn Sender.crash(edit self) { @open = Map() }
+
+// Both fields are on the disk.
+pub type Receiver {
+  pub readonly copies: Map<Move, Range> = Map(),  // These are waiting for their verdicts.
+  settled: Set<Move> = Set(),
+}
+  claim every move, _ in @copies { not @settled.has(move) }
+  claim every method {
+    every move in old @settled { @settled.has(move) }
+  }
+
+pub fn Receiver.new() -> Receiver { Receiver {} }
+
+// Saves a copy. Returns false if it's a repeat.
+pub fn Receiver.save(edit self, move: Move, take range: Range) -> Bool {
+  if @settled.has(move) or @copies.has(move) { return false }
+  @copies[move] = range
+  true
+}
+
+// Returns the range, if it's now to be served here.
+pub fn Receiver.settle(edit self, move: Move, verdict: Verdict) -> Range? {
+  claim (result is not none) == (verdict is :released and (old @copies).has(move))
+
+  // A move delivers its range at most once.
+  claim if result is not none { not (old @settled).has(move) and @settled.has(move) }
+
+  range = try @copies.swap_remove(move)
+  @settled.add(move)
+  match verdict {
+    :released => range
+    :canceled => none
+  }
+}
