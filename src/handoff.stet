@@ -12,7 +12,14 @@ import ./routes { NodeId }
 // A split sends its right half to another node, and a merge brings one neighbor to the other.
 pub type Purpose = split | merge
 
-pub data Move { number: Int, range: RangeId, from: NodeId, to: NodeId, purpose: Purpose }
+pub data Move {
+  number: Int,
+  range: RangeId,
+  start: Text,  // The start of the range's span.
+  from: NodeId,
+  to: NodeId,
+  purpose: Purpose,
+}
 
 pub type Verdict = released | canceled
 
@@ -40,13 +47,13 @@ pub fn Sender.is_open(self, move: Move) -> Bool { @open.get(move.range) == move 
 
 pub fn Sender.is_frozen(self, range: RangeId) -> Bool { @open.has(range) }
 
-pub fn Sender.begin(edit self, range: RangeId, from: NodeId, to: NodeId, purpose: Purpose) -> Move {
-  require not @is_frozen(range)
-  claim @is_open(result) and @is_frozen(range)
+pub fn Sender.begin(edit self, range: Range, from: NodeId, to: NodeId, purpose: Purpose) -> Move {
+  require not @is_frozen(range.id)
+  claim @is_open(result) and @is_frozen(range.id)
 
   @last_number += 1
-  move = Move { number: @last_number, range, from, to, purpose }
-  @open[range] = move
+  move = Move { number: @last_number, range: range.id, start: range.span.start, from, to, purpose }
+  @open[range.id] = move
   move
 }
 

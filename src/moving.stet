@@ -1,0 +1,50 @@
+// The messages and timers of a move, at both of its ends. handoff.stet explains the steps.
+part of node
+
+fn Node.begin_move(edit self, edit turn: Turn, leaving: Range, to: NodeId, purpose: Purpose) {
+  move = @sender.begin(leaving, @id, to, purpose)
+  turn.add(:record(:move(move, :frozen)))
+  turn.add(:send(to, :copy_of(move, leaving.moved())))
+  turn.add(:wake(@move_timeout, :cancel_move(move, @move_timeout)))
+}
+
+fn Node.cancel_move(edit self, edit turn: Turn, move: Move, waited: Int) {
+  if not @sender.is_open(move) { return }
+  @sender.decide(move, :canceled)
+  turn.add(:record(:move(move, :canceled)))
+  turn.review_soon(move.start)
+
+  // Without this, no move would ever finish on a slow network.
+  @move_timeout = max(@move_timeout, 2 * waited)
+}
+
+fn Node.on_copy(edit self, edit turn: Turn, move: Move, take sent: Range) {
+  if not @receiver.save(move, sent) { return }
+  turn.add(:record(:move(move, :copied)))
+  @ask_verdict(edit turn, move, turn.now)
+}
+
+fn Node.ask_verdict(self, edit turn: Turn, move: Move, since: Int) {
+  if not @receiver.copies.has(move) { return }
+  turn.add(:send(move.from, :copied(move)))
+  turn.add(:wake(retry_wait(turn.now - since), :ask_verdict(move, since)))
+}
+
+fn Node.on_copied(edit self, edit turn: Turn, move: Move) {
+  if @sender.is_open(move) {
+    @sender.decide(move, :released)
+    gone = @remove(move.start).moved()
+    @map.learn(hint_for(gone, move.to))
+    @move_timeout = first_timeout
+    turn.add(:record(:move(move, :released)))
+  }
+
+  verdict = @sender.verdict(move) else panic("a move that began here and isn't open has a verdict")
+  turn.add(:send(move.to, :verdict(move, verdict)))
+}
+
+fn Node.on_verdict(edit self, edit turn: Turn, move: Move, verdict: Verdict) {
+  arrived = @receiver.settle(move, verdict) else return
+  turn.add(:record(:move(move, :arrived)))
+  @install(edit turn, arrived)
+}

@@ -1,0 +1,173 @@
+// The rules that a storage node follows. It takes one input at a time, and returns what it wants
+// done. Its changes to the disk in a turn are saved all at once, before any of that happens.
+part moving
+
+import random
+import sorted { SortedMap }
+import ./handoff { Move, Purpose, Receiver, Sender, Verdict }
+import ./limits { Limits }
+import ./protocol { Answer, PeerMessage, Reply, Request, first_timeout, retry_wait }
+import ./range { Range, RangeId }
+import ./routes { Hint, NodeId, Place, Route, RouteMap, start_for }
+import ./span { Span }
+
+pub type Input = request(Request) | peer(NodeId, PeerMessage) | timer(Timer) | start
+
+pub type Timer =
+  | review(start: Text)
+  | cancel_move(Move, waited: Int)
+  | ask_verdict(Move, since: Int)
+
+pub type Effect =
+  | reply(client: Text, Reply)
+  | send(NodeId, PeerMessage)
+  | wake(wait: Int, Timer)
+  | record(Event)
+
+// The steps of a move, which handoff.stet explains.
+pub type Stage = frozen | copied | released | arrived | canceled
+
+pub data Summary { id: RangeId, span: Span, rows: Int, bytes: Int }
+
+pub fn summarize(held: Range) -> Summary {
+  Summary { id: held.id, span: held.span, rows: held.rows.size, bytes: held.bytes }
+}
+
+pub type Event = split(parent: Summary, left: Summary, right: Summary) | move(Move, Stage)
+
+data Turn { now: Int, effects: List<Effect> = [] }
+
+fn Turn.add(edit self, take effect: Effect) { @effects.push(effect) }
+
+// Has the range that starts here looked at in a turn of its own, so a crash can come in between.
+fn Turn.review_soon(edit self, start: Str) { @add(:wake(1, :review(start))) }
+
+pub type Node {
+  id: NodeId,
+  node_count: NodeId,
+  limits: Limits,
+  dice: random.Rng,
+
+  // These are on the disk.
+  pub readonly ranges: SortedMap<Text, Range> = SortedMap.new(),  // By their starts.
+  pub readonly sender: Sender = Sender.new(),
+  pub readonly receiver: Receiver = Receiver.new(),
+  map: RouteMap = RouteMap.new(),  // Where the keys that aren't here have gone.
+  last_serial: Int = 0,
+
+  // These are lost in a crash, as are the sender's open moves.
+  move_timeout: Int = first_timeout,
+}
+
+pub fn Node.new(id: NodeId, node_count: NodeId, limits: Limits, take table: Range? = none) -> Node {
+  var node = Node { id, node_count, limits, dice: random.new(u64(id)) }
+  if take table is some(whole) { _ = node.ranges.put("", whole) }
+  node
+}
+
+// Forgets all that isn't on the disk. The node's next input has to be `:start`.
+pub fn Node.crash(edit self) {
+  @sender.crash()
+  @move_timeout = first_timeout
+}
+
+pub fn Node.handle(edit self, now: Int, take input: Input) -> List<Effect> {
+  var turn = Turn { now }
+  match take input {
+    :start => {
+      for start in @ranges.keys() { turn.review_soon(start) }
+      for move, _ in @receiver.copies { @ask_verdict(edit turn, move, now) }
+    }
+    :request(request) => {
+      answer = @serve(edit turn, request)
+      hint = @best_hint(:at(request.operation.key()))
+      turn.add(:reply(request.client, Reply { number: request.number, answer, hint }))
+    }
+    :peer(_, :copy_of(move, sent)) => @on_copy(edit turn, move, sent)
+    :peer(_, :copied(move)) => @on_copied(edit turn, move)
+    :peer(_, :verdict(move, verdict)) => @on_verdict(edit turn, move, verdict)
+    :timer(:review(start)) => @review(edit turn, start)
+    :timer(:cancel_move(move, waited)) => @cancel_move(edit turn, move, waited)
+    :timer(:ask_verdict(move, since)) => @ask_verdict(edit turn, move, since)
+  }
+
+  turn.effects
+}
+
+fn Node.holding(self, place: Place) -> read Range? {
+  held = try @ranges.get(try start_for(@ranges, place))
+  reaches = match place {
+    :at(key) => held.span.has(key)
+    :below(key) => held.span.has(key) or held.span.end == key
+  }
+
+  if reaches { held } else { none }
+}
+
+fn hint_for(held: Range, node: NodeId) -> Hint {
+  Hint { span: held.span, route: Route { range: held.id, node, version: held.version } }
+}
+
+fn Node.best_hint(self, place: Place) -> Hint {
+  if @holding(place) is some(held) { hint_for(held, @id) } else { @map.look_up(place) }
+}
+
+fn Node.serve(edit self, edit turn: Turn, request: Request) -> Answer {
+  key = request.operation.key()
+  start = start_for(@ranges, :at(key)) else return :refused
+  edit held = @ranges.get(start) else panic("the range was just found")
+  if held.id != request.range or not held.span.has(key) { return :refused }
+
+  match request.operation {
+    // A frozen range is still this node's, and can't change, so it's safe to read.
+    :scan(wanted) => :page(held.page(wanted, request.max_rows))
+    :write(write) => {
+      if @sender.is_frozen(held.id) { return :refused }
+      held.apply(request.client, request.number, write)
+      turn.review_soon(start)
+      :written
+    }
+  }
+}
+
+// Acts on the size of a range that is new here, or has changed.
+fn Node.review(edit self, edit turn: Turn, start: Text) {
+  held = @ranges.get(start) else return
+  if @sender.is_frozen(held.id) { return }  // It's reviewed again when its move ends, either way.
+
+  if @limits.is_large(held.bytes) and held.rows.size >= 2 { @split(edit turn, start) }
+}
+
+fn Node.split(edit self, edit turn: Turn, start: Text) {
+  parent = @remove(start)
+  before = summarize(parent)
+  (left, right) = parent.split(@new_id(), @new_id())
+  turn.add(:record(:split(before, summarize(left), summarize(right))))
+
+  if @other_node() is some(other) { @begin_move(edit turn, right, other, :split) }
+  @install(edit turn, left)
+  @install(edit turn, right)
+}
+
+fn Node.other_node(edit self) -> NodeId? {
+  if @node_count == 1 { return none }
+  choice = 1 + @dice.below(@node_count - 1)
+  if choice < @id { choice } else { choice + 1 }
+}
+
+fn Node.new_serial(edit self) -> Int {
+  @last_serial += 1
+  @last_serial
+}
+
+fn Node.new_id(edit self) -> RangeId { RangeId { creator: @id, serial: @new_serial() } }
+
+fn Node.install(edit self, edit turn: Turn, take held: Range) {
+  start = copy held.span.start
+  turn.review_soon(start)
+  _ = @ranges.put(start, held)
+}
+
+fn Node.remove(edit self, start: Text) -> Range {
+  @ranges.remove(start) else panic("only a range that's here is removed")
+}

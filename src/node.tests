@@ -1,0 +1,78 @@
+// These tests pass each message by hand.
+import ./protocol { Operation }
+import ./range { Page, Write, first_id }
+import ./samples { rows_of, table_of }
+
+const test_limits = Limits { split_at: 8, merge_below: 6 }
+const left_id = RangeId { creator: 1, serial: 1 }
+const right_id = RangeId { creator: 1, serial: 2 }
+
+// Returns the one message that a turn sent to another node.
+fn only_message(effects: [Effect]) -> PeerMessage {
+  sends = effects.filter(effect => effect is :send(_, _))
+  [:send(_, message)] = sends else panic("expected just one message")
+  message
+}
+
+fn Node.answer_to(edit self, from: NodeId, message: PeerMessage) -> PeerMessage {
+  only_message(@handle(0, :peer(from, message)))
+}
+
+fn Node.ask(edit self, id: RangeId, operation: Operation, number: Int = 1) -> Reply {
+  request = Request { client: "ann", number, range: id, operation, max_rows: 9 }
+  effects = @handle(0, :request(request))
+  some(:reply(_, reply)) = effects.last() else panic("expected a reply")
+  reply
+}
+
+// Returns two nodes, and the copy of [c..) that the first has just split off and sent.
+fn after_split() -> (Node, Node, PeerMessage) {
+  var first = Node(1, 2, test_limits, table_of("a b c d"))
+  sent = only_message(first.handle(0, :timer(:review(""))))
+  (first, Node(2, 2, test_limits), sent)
+}
+
+const scan_right: Operation = :scan(Span { start: "c" })
+
+test "a request for a range that has split is refused, with the new boundary" {
+  var (first, _, _) = after_split()
+  reply = first.ask(first_id, :scan(Span {}))
+  expect reply.answer == :refused
+  expect reply.hint.span == Span { end: "c" } and reply.hint.route.range == left_id
+}
+
+test "a moving range takes no writes, and only one node at a time serves it" {
+  var (first, second, sent) = after_split()
+  page: Answer = :page(Page { rows: rows_of("c d"), next: none })
+  copied = second.answer_to(1, sent)
+  expect first.ask(right_id, :write(Write { key: "c", value: none })).answer == :refused
+  expect first.ask(right_id, scan_right).answer == page
+  expect second.ask(right_id, scan_right).answer == :refused
+
+  verdict = first.answer_to(2, copied)
+  refusal = first.ask(right_id, scan_right)
+  expect refusal.answer == :refused and refusal.hint.route.node == 2
+
+  _ = second.handle(0, :peer(1, verdict))
+  expect second.ask(right_id, scan_right).answer == page
+}
+
+test "a released range arrives though both nodes crash" {
+  var (first, second, sent) = after_split()
+  _ = first.answer_to(2, second.answer_to(1, sent))
+  first.crash()
+  second.crash()
+
+  verdict = first.answer_to(2, only_message(second.handle(0, :start)))
+  _ = second.handle(0, :peer(1, verdict))
+  expect first.ranges.keys() == [""] and second.ranges.keys() == ["c"]
+}
+
+test "a range stays if its sender crashes before releasing it" {
+  var (first, second, sent) = after_split()
+  first.crash()
+  verdict = first.answer_to(2, second.answer_to(1, sent))
+  _ = second.handle(0, :peer(1, verdict))
+  expect first.ranges.keys() == ["", "c"]
+  expect second.ranges.is_empty() and second.receiver.copies.is_empty()
+}

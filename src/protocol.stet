@@ -1,0 +1,36 @@
+// The messages between clients and nodes. Any of them may be lost, late or repeated.
+import ./handoff { Move, Verdict }
+import ./range { Page, Range, RangeId, Write }
+import ./routes { Hint }
+import ./span { Span }
+
+// How long to wait for an answer at first, in milliseconds of simulated time.
+pub const first_timeout = 50
+
+// How long to wait before the next try. It grows with the time already spent, so that a long outage
+// costs few messages.
+pub fn retry_wait(waited: Int) -> Int { max(first_timeout, waited / 4) }
+
+pub type Operation = scan(Span) | write(Write)
+
+pub fn Operation.key(self) -> Str {
+  match self {
+    :scan(span) => span.start
+    :write(write) => write.key
+  }
+}
+
+pub data Request {
+  client: Text,
+  number: Int,     // A retry has the same number, and the next request a higher one.
+  range: RangeId,  // The range that the client believes to hold the key.
+  operation: Operation,
+  max_rows: Int,
+}
+
+pub type Answer = page(Page) | written | refused
+
+// The hint is the node's best knowledge of where the request's key is.
+pub data Reply { number: Int, answer: Answer, hint: Hint }
+
+pub type PeerMessage = copy_of(Move, Range) | copied(Move) | verdict(Move, Verdict)
