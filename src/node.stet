@@ -1,12 +1,12 @@
 // The rules that a storage node follows. It takes one input at a time, and returns what it wants
 // done. Its changes to the disk in a turn are saved all at once, before any of that happens.
-part moving
+part moving, merging
 
 import random
 import sorted { SortedMap }
 import ./handoff { Move, Purpose, Receiver, Sender, Verdict }
 import ./limits { Limits }
-import ./protocol { Answer, PeerMessage, Reply, Request, first_timeout, retry_wait }
+import ./protocol { Answer, PeerMessage, Probe, Reply, Request, first_timeout, retry_wait }
 import ./range { Range, RangeId }
 import ./routes { Hint, NodeId, Place, Route, RouteMap, start_for }
 import ./span { Span }
@@ -17,6 +17,7 @@ pub type Timer =
   | review(start: Text)
   | cancel_move(Move, waited: Int)
   | ask_verdict(Move, since: Int)
+  | repeat_probe(Probe, since: Int)
 
 pub type Effect =
   | reply(client: Text, Reply)
@@ -33,7 +34,10 @@ pub fn summarize(held: Range) -> Summary {
   Summary { id: held.id, span: held.span, rows: held.rows.size, bytes: held.bytes }
 }
 
-pub type Event = split(parent: Summary, left: Summary, right: Summary) | move(Move, Stage)
+pub type Event =
+  | split(parent: Summary, left: Summary, right: Summary)
+  | merge(left: Summary, right: Summary, merged: Summary)
+  | move(Move, Stage)
 
 data Turn { now: Int, effects: List<Effect> = [] }
 
@@ -57,6 +61,7 @@ pub type Node {
 
   // These are lost in a crash, as are the sender's open moves.
   move_timeout: Int = first_timeout,
+  probes: Map<Place, Int> = Map(),  // The ticket of the unanswered probe for each neighbor.
 }
 
 pub fn Node.new(id: NodeId, node_count: NodeId, limits: Limits, take table: Range? = none) -> Node {
@@ -68,6 +73,7 @@ pub fn Node.new(id: NodeId, node_count: NodeId, limits: Limits, take table: Rang
 // Forgets all that isn't on the disk. The node's next input has to be `:start`.
 pub fn Node.crash(edit self) {
   @sender.crash()
+  @probes = Map()
   @move_timeout = first_timeout
 }
 
@@ -86,6 +92,10 @@ pub fn Node.handle(edit self, now: Int, take input: Input) -> List<Effect> {
     :peer(_, :copy_of(move, sent)) => @on_copy(edit turn, move, sent)
     :peer(_, :copied(move)) => @on_copied(edit turn, move)
     :peer(_, :verdict(move, verdict)) => @on_verdict(edit turn, move, verdict)
+    :peer(from, :probe(probe)) => @on_probe(edit turn, from, probe)
+    :peer(_, :noted(probe)) => @close_probe(probe)
+    :peer(_, :elsewhere(probe, hint)) => @on_elsewhere(edit turn, probe, hint)
+    :timer(:repeat_probe(probe, since)) => @repeat_probe(edit turn, probe, since)
     :timer(:review(start)) => @review(edit turn, start)
     :timer(:cancel_move(move, waited)) => @cancel_move(edit turn, move, waited)
     :timer(:ask_verdict(move, since)) => @ask_verdict(edit turn, move, since)
@@ -135,7 +145,11 @@ fn Node.review(edit self, edit turn: Turn, start: Text) {
   held = @ranges.get(start) else return
   if @sender.is_frozen(held.id) { return }  // It's reviewed again when its move ends, either way.
 
-  if @limits.is_large(held.bytes) and held.rows.size >= 2 { @split(edit turn, start) }
+  if @limits.is_large(held.bytes) and held.rows.size >= 2 {
+    @split(edit turn, start)
+  } else if @limits.is_small(held.bytes) {
+    @seek_merge(edit turn, start)
+  }
 }
 
 fn Node.split(edit self, edit turn: Turn, start: Text) {

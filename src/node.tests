@@ -76,3 +76,36 @@ test "a range stays if its sender crashes before releasing it" {
   expect first.ranges.keys() == ["", "c"]
   expect second.ranges.is_empty() and second.receiver.copies.is_empty()
 }
+
+// Returns a node with the rows a and b, another with just c, and the first one's probe.
+fn small_neighbors() -> (Node, Node, PeerMessage) {
+  var (first, second, sent) = after_split()
+  verdict = first.answer_to(2, second.answer_to(1, sent))
+  _ = second.handle(0, :peer(1, verdict))
+  _ = second.ask(right_id, :write(Write { key: "d", value: none }))
+  probe = only_message(first.handle(0, :timer(:review(""))))
+  (first, second, probe)
+}
+
+fn bring_together(edit first: Node, edit second: Node, probe: PeerMessage) {
+  effects = second.handle(0, :peer(1, probe))
+  sent = only_message(effects.filter(effect => effect is not :send(_, :noted(_))))
+  verdict = second.answer_to(1, first.answer_to(2, sent))
+  _ = first.handle(0, :peer(2, verdict))
+  _ = first.handle(0, :timer(:review("c")))
+}
+
+test "the smaller neighbor moves to the other, and they merge" {
+  var (first, second, probe) = small_neighbors()
+  bring_together(edit first, edit second, probe)
+  expect first.ranges.values().map(held => held.rows) == [rows_of("a b c")]
+  expect second.ranges.is_empty()
+}
+
+test "a merge is called off if a neighbor has grown since its probe" {
+  var (first, second, probe) = small_neighbors()
+  _ = first.ask(left_id, :write(Write { key: "a", value: "vv" }), number: 2)
+  _ = second.ask(right_id, :write(Write { key: "c", value: "vv" }), number: 2)
+  bring_together(edit first, edit second, probe)
+  expect first.ranges.values().map(held => held.bytes) == [5, 3]
+}

@@ -1,7 +1,7 @@
 // The messages between clients and nodes. Any of them may be lost, late or repeated.
 import ./handoff { Move, Verdict }
 import ./range { Page, Range, RangeId, Write }
-import ./routes { Hint }
+import ./routes { Hint, Place }
 import ./span { Span }
 
 // How long to wait for an answer at first, in milliseconds of simulated time.
@@ -33,4 +33,13 @@ pub type Answer = page(Page) | written | refused
 // The hint is the node's best knowledge of where the request's key is.
 pub data Reply { number: Int, answer: Answer, hint: Hint }
 
-pub type PeerMessage = copy_of(Move, Range) | copied(Move) | verdict(Move, Verdict)
+// Tells whoever holds `neighbor` that the range beside it is small.
+pub data Probe { ticket: Int, neighbor: Place, small: Hint, bytes: Int }
+
+pub type PeerMessage =
+  | copy_of(Move, Range)
+  | copied(Move)
+  | verdict(Move, Verdict)
+  | probe(Probe)
+  | noted(Probe)            // The neighbor's node has seen the probe.
+  | elsewhere(Probe, Hint)  // The probe went to the wrong node.

@@ -16,6 +16,13 @@ pub data Hint { span: Span, route: Route }
 // A key, or the spot just below one. The two sides of a boundary are `below` and `at` its key.
 pub type Place = at(Text) | below(Text)
 
+pub fn Place.other_side(self) -> Place {
+  match self {
+    :at(key) => :below(key)
+    :below(key) => :at(key)
+  }
+}
+
 // Of pieces of the key space that are stored by their starts, finds the last to start by `place`.
 pub fn start_for<V>(pieces: SortedMap<Text, V>, place: Place) -> Text? {
   earlier = match place {
@@ -63,6 +70,13 @@ pub fn RouteMap.learn(edit self, hint: Hint) {
     continues_last = index > 0 and covered[index - 1].1 == route
     _ = if continues_last { @pieces.remove(start) } else { @pieces.put(start, route) }
   }
+}
+
+// Learns a hint, and returns whether that changed the route to this place.
+pub fn RouteMap.reroutes(edit self, place: Place, hint: Hint) -> Bool {
+  before = @look_up(place).route
+  @learn(hint)
+  @look_up(place).route != before
 }
 
 fn RouteMap.cut_at(edit self, key: Text) { _ = @pieces.put(key, @look_up(:at(key)).route) }

@@ -1,0 +1,98 @@
+// How small neighbors find each other. A small range probes its neighbors whenever it's new, has
+// changed or its node has restarted. If two should merge, the smaller moves to the other's node.
+// The merge itself is then one write to one disk, and goes by their sizes at that moment.
+part of node
+
+fn neighbors(span: Span) -> List<Place> {
+  var places = List<Place>()
+  if not span.start.is_empty() { places.push(:below(span.start)) }
+  if span.end is some(end) { places.push(:at(end)) }
+  places
+}
+
+fn Node.seek_merge(edit self, edit turn: Turn, start: Text) {
+  small = summarize(@ranges.get(start) else panic("only a range that's here is reviewed"))
+  var remote = List<Place>()
+  for place in neighbors(small.span) {
+    neighbor = @holding(place) else {
+      remote.push(place)
+      continue
+    }
+
+    if @sender.is_frozen(neighbor.id) { continue }
+    other = copy neighbor.span.start
+    (left, right) = if other < start { (other, start) } else { (start, other) }
+    if @try_merge(edit turn, left, right) { return }
+  }
+
+  for place in remote {
+    @open_probe(edit turn, place, @best_hint(:at(start)), small.bytes)
+  }
+}
+
+// Merges two neighbors that are both here, if the limits allow it.
+fn Node.try_merge(edit self, edit turn: Turn, left_start: Text, right_start: Text) -> Bool {
+  id = @new_id()
+  left = @ranges.get(left_start) else panic("both neighbors are here")
+  right = @ranges.get(right_start) else panic("both neighbors are here")
+  if not @limits.should_merge(left.bytes, right.bytes) { return false }
+
+  merged = range.merge(left, right, id, @limits)
+  turn.add(:record(:merge(summarize(left), summarize(right), summarize(merged))))
+  _ = @remove(left_start)
+  _ = @remove(right_start)
+  @install(edit turn, merged)
+  true
+}
+
+fn Node.open_probe(edit self, edit turn: Turn, neighbor: Place, small: Hint, bytes: Int) {
+  probe = Probe { ticket: @new_serial(), neighbor, small, bytes }
+  @probes[neighbor] = probe.ticket
+  @repeat_probe(edit turn, probe, turn.now)
+}
+
+fn Node.is_probing(self, probe: Probe) -> Bool { @probes.get(probe.neighbor) == probe.ticket }
+
+fn Node.close_probe(edit self, probe: Probe) {
+  if @is_probing(probe) { _ = @probes.swap_remove(probe.neighbor) }
+}
+
+fn Node.repeat_probe(edit self, edit turn: Turn, probe: Probe, since: Int) {
+  is_still_here = @ranges.get(probe.small.span.start)?.id == probe.small.route.range
+  if not is_still_here or @holding(probe.neighbor) is not none { @close_probe(probe) }
+  if not @is_probing(probe) { return }
+
+  @send_probe(edit turn, probe)
+  turn.add(:wake(retry_wait(turn.now - since), :repeat_probe(probe, since)))
+}
+
+fn Node.send_probe(self, edit turn: Turn, probe: Probe) {
+  // If the map names this node, the neighbor is on its way here.
+  to = @map.look_up(probe.neighbor).route.node
+  if to != @id { turn.add(:send(to, :probe(probe))) }
+}
+
+fn Node.on_elsewhere(edit self, edit turn: Turn, probe: Probe, hint: Hint) {
+  if @map.reroutes(probe.neighbor, hint) and @is_probing(probe) { @send_probe(edit turn, probe) }
+}
+
+fn Node.on_probe(edit self, edit turn: Turn, from: NodeId, probe: Probe) {
+  @map.learn(probe.small)
+  mine = @holding(probe.neighbor) else {
+    turn.add(:send(from, :elsewhere(probe, @map.look_up(probe.neighbor))))
+    return
+  }
+
+  // The prober can stop, since if anything interrupts what follows, this range is reviewed again.
+  turn.add(:send(from, :noted(probe)))
+  if @sender.is_frozen(mine.id) or not @limits.should_merge(mine.bytes, probe.bytes) { return }
+
+  if rank(mine.bytes, mine.id) < rank(probe.bytes, probe.small.route.range) {
+    @begin_move(edit turn, mine, from, :merge)
+  } else {
+    @open_probe(edit turn, probe.neighbor.other_side(), hint_for(mine, @id), mine.bytes)
+  }
+}
+
+// The neighbor of lower rank is the one that moves. There are no ties, so two don't trade places.
+fn rank(bytes: Int, id: RangeId) -> (Int, Int, Int) { (bytes, id.serial, id.creator) }
