@@ -23,6 +23,13 @@ pub spec fn Page.covers(self, wanted: Span, key: Str) -> Bool {
   wanted.has(key) and is_before(key, @next)
 }
 
+// Whether a page can be the next one, in a scan that still wants that span.
+pub fn Page.fits(self, wanted: Span) -> Bool {
+  in_order(@rows)
+    and is_before(wanted.start, @next)
+    and @rows.all(row => wanted.has(row.key) and is_before(row.key, @next))
+}
+
 pub fn in_order(rows: [Row]) -> Bool {
   every i in 1..rows.size { rows[i - 1].key < rows[i].key }
 }
@@ -94,7 +101,7 @@ pub fn Range.page(self, wanted: Span, max_rows: Int) -> Page {
   require @span.has(wanted.start) and not wanted.is_empty() and max_rows >= 1
 
   // The page has exactly the rows from the wanted start to where the scan goes on or ends.
-  claim ascending(result.rows) and result.rows.size <= max_rows
+  claim result.fits(wanted) and result.rows.size <= max_rows
   claim every row in result.rows { result.covers(wanted, row.key) and @rows.has(row) }
   claim every row in @rows {
     if result.covers(wanted, row.key) { result.rows.has(row) }

@@ -1,0 +1,142 @@
+// The rules that a client follows. It does one operation at a time, and its map changes only when a
+// node's reply teaches it something.
+import ./protocol { Operation, Reply, Request, retry_wait }
+import ./range { Page, Row, Write, ascending, in_order }
+import ./routes { NodeId, RouteMap }
+import ./span { Span }
+
+// A scan's progress. It resumes from a key and not from a range, so boundaries can shift under it.
+pub type Scan { pub readonly rows: List<Row> = [], pub readonly remaining: Span? }
+  claim ascending(@rows)
+  claim if @remaining is some(span) {
+    every row in @rows { row.key < span.start }
+  }
+
+fn Scan.new(span: Span) -> Scan {
+  Scan { remaining: if span.is_empty() { none } else { span } }
+}
+
+fn Scan.add(edit self, take page: Page) {
+  require @remaining is some(span) and page.fits(span)
+  claim @rows == old @rows + old page.rows
+
+  end = @remaining?.end
+  @remaining = page.next.map(start => Span { start, end })
+  @rows.append(take page.rows)
+}
+
+pub data Retry { number: Int, since: Int, tries: Int }
+
+pub type Input = begin(Operation) | reply(Reply) | timer(Retry)
+
+// How an operation went. A write has no rows or pages.
+pub data Outcome { rows: List<Row> = [], pages: Int = 0, refusals: Int = 0, retries: Int = 0 }
+
+pub type Effect = send(NodeId, Request) | wake(wait: Int, Retry) | finish(Outcome)
+
+type Task = idle | scanning(Scan) | writing(Write)
+
+pub type Client {
+  name: Text,
+  node_count: NodeId,
+  page_rows: Int,
+  map: RouteMap = RouteMap.new(),
+  number: Int = 0,  // Only a reply with this number counts. Others are late or repeated.
+  task: Task = :idle,
+  outcome: Outcome = Outcome {},
+}
+
+pub fn Client.new(name: Str, node_count: NodeId, page_rows: Int) -> Client {
+  Client { name, node_count, page_rows }
+}
+
+pub fn Client.is_idle(self) -> Bool { @task is :idle }
+
+pub fn Client.handle(edit self, now: Int, take input: Input) -> List<Effect> {
+  require if input is :begin(_) { @is_idle() }
+
+  match take input {
+    :begin(operation) => {
+      @task = match operation {
+        :scan(span) => :scanning(Scan.new(span))
+        :write(write) => :writing(write)
+      }
+
+      @advance(now)
+    }
+    :reply(reply) => if reply.number == @number { @on_reply(now, reply) } else { [] }
+    :timer(retry) => if retry.number == @number { @on_timeout(now, retry) } else { [] }
+  }
+}
+
+// Returns what is left to ask for, if anything.
+fn Client.pending(self) -> Operation? {
+  match @task {
+    :idle => none
+    :scanning(scan) => :scan(try scan.remaining)
+    :writing(write) => :write(write)
+  }
+}
+
+// Returns the current request, and the node that the map names for it.
+fn Client.request(self) -> (NodeId, Request) {
+  operation = @pending() else panic("a number is only current while its request is pending")
+  route = @map.look_up(:at(operation.key())).route
+  request = Request {
+    client: @name,
+    number: @number,
+    range: route.range,
+    operation,
+    max_rows: @page_rows,
+  }
+
+  (route.node, request)
+}
+
+// Sends the next request, or finishes the operation.
+fn Client.advance(edit self, now: Int) -> List<Effect> {
+  @number += 1
+  if @pending() is none {
+    if take replace(edit @task, :idle) is :scanning(scan) { @outcome.rows = scan.rows }
+    return [:finish(replace(edit @outcome, Outcome {}))]
+  }
+
+  (node, request) = @request()
+  [:send(node, request), :wake(retry_wait(0), Retry { number: @number, since: now, tries: 1 })]
+}
+
+fn Client.on_reply(edit self, now: Int, take reply: Reply) -> List<Effect> {
+  is_news = @map.reroutes(:at(@request().1.operation.key()), reply.hint)
+  match take reply.answer {
+    :refused => {
+      @outcome.refusals += 1
+      if not is_news { return [] }  // The range is moving, so wait for the timer.
+      (node, request) = @request()
+      return [:send(node, request)]
+    }
+    :written => @task = :idle
+    :page(page) => {
+      @outcome.pages += 1
+
+      // allow(slow-guard): checking a page costs no more than receiving it.
+      if edit @task is :scanning(scan) { scan.add(page) } else { panic("only a scan gets a page") }
+    }
+  }
+
+  @advance(now)
+}
+
+fn Client.on_timeout(edit self, now: Int, retry: Retry) -> List<Effect> {
+  @outcome.retries += 1
+  (node, request) = @request()
+  var effects: List<Effect> = [:send(node, request)]
+
+  // A node that is down can't say that the key has left it, so ask the others in turn as well.
+  if @node_count > 1 {
+    other = 1 + (retry.tries - 1) % (@node_count - 1)
+    effects.push(:send(if other < node { other } else { other + 1 }, request))
+  }
+
+  effects.push(:wake(retry_wait(now - retry.since), Retry { ..retry, tries: retry.tries + 1 }))
+  effects
+}
