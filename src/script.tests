@@ -1,0 +1,65 @@
+const sample = """
+  # Every kind of line.
+  split-at 20
+  merge-below 5
+  row b 2
+  row a 1
+
+  at 1 ann: scan from a to c
+  at 2 ann: put k v
+  at 3 bob: delete k
+  at 4 crash n4 for 10
+  at 5 cut n1 n2 for 11
+  at 6 lose 30% for 12
+  at 7 duplicate 100% for 13
+  at 8 delay 70 for 14
+  at 0 on merge copied crash both for 15
+  nodes 4
+  page 2
+  """
+
+test "every kind of line is read" {
+  script = parse(sample)
+  expect script.limits == Limits { split_at: 20, merge_below: 5 }
+  expect script.node_count == 4 and script.page_rows == 2
+  expect script.rows == [Row { key: "a", value: "1" }, Row { key: "b", value: "2" }]
+  expect script.steps.map(step => step.time) == [1, 2, 3, 4, 5, 6, 7, 8, 0]
+  expect script.steps.map(step => step.action) == [
+    :operate("ann", :scan(Span { start: "a", end: "c" })),
+    :operate("ann", :write(Write { key: "k", value: "v" })),
+    :operate("bob", :write(Write { key: "k", value: none })),
+    :crash(4, 10),
+    :disturb(:cut(1, 2), 11),
+    :disturb(:lose(30), 12),
+    :disturb(:duplicate(100), 13),
+    :disturb(:delay(70), 14),
+    :set_trap(Trap { purpose: :merge, stage: :copied, victim: :both, duration: 15 }),
+  ]
+}
+
+fn complaint(text: Str) -> Text {
+  _ = parse(text) catch e { return e.message }
+  "no complaint"
+}
+
+test "each mistake is named" {
+  expect complaint("") == "the script has no `split-at BYTES` line"
+  expect complaint("split-at 9") == "the script has no `merge-below BYTES` line"
+  expect complaint("\nnodes 0") == "line 2: `nodes` has to be at least 1"
+  expect complaint("page x") == "line 1: expected a number, but found `x`"
+  expect complaint("page 1\npage 1") == "line 2: `page` is set twice"
+  expect complaint("row a") == "line 1: expected `row KEY VALUE`, but found `row a`"
+  expect complaint("row a 1\nrow a 2") == "line 2: there's already a row with the key `a`"
+  expect complaint("at 0 crash n4 for 1") == "a fault names n4, but the last node is n3"
+  expect complaint("at 0 crash n0 for 1") == "line 1: expected a node such as n1, but found `n0`"
+  expect complaint("at 0 lose 101% for 1") == "line 1: expected 0% to 100%, but found `101%`"
+  expect complaint("at 0") == "line 1: expected `CLIENT: OPERATION` or `FAULT for MS`, but found ``"
+  expect complaint("at -1 ann: scan")
+    == "line 1: expected milliseconds from 0 to 1000000000000000, but found `-1`"
+}
+
+test "no word in any position makes the parser panic" (position: Size, word: Text) {
+  var words: List<Text> = sample.split(' ').map(part => "{part}")
+  words[position % words.size] = word
+  _ = complaint(words.join(" "))
+}
