@@ -78,13 +78,20 @@ fn Node.on_elsewhere(edit self, edit turn: Turn, probe: Probe, hint: Hint) {
 
 fn Node.on_probe(edit self, edit turn: Turn, from: NodeId, probe: Probe) {
   @map.learn(probe.small)
-  mine = @holding(probe.neighbor) else {
+  if @holding(probe.neighbor) is none {
     turn.add(:send(from, :elsewhere(probe, @map.look_up(probe.neighbor))))
     return
   }
 
   // The prober can stop, since if anything interrupts what follows, this range is reviewed again.
   turn.add(:send(from, :noted(probe)))
+
+  // On a slow network, acting on every repeat would multiply the retries.
+  edit latest = @probes_seen.get_or_insert((from, probe.neighbor), 0)
+  if probe.ticket <= latest { return }
+  latest = probe.ticket
+
+  mine = @holding(probe.neighbor) else panic("the range was just found")
   if @sender.is_frozen(mine.id) or not @limits.should_merge(mine.bytes, probe.bytes) { return }
 
   if rank(mine.bytes, mine.id) < rank(probe.bytes, probe.small.route.range) {

@@ -62,6 +62,7 @@ pub type Node {
   // These are lost in a crash, as are the sender's open moves.
   move_timeout: Int = first_timeout,
   probes: Map<Place, Int> = Map(),  // The ticket of the unanswered probe for each neighbor.
+  probes_seen: Map<(NodeId, Place), Int> = Map(),  // The latest tickets of other nodes' probes.
 }
 
 pub fn Node.new(id: NodeId, node_count: NodeId, limits: Limits, take table: Range? = none) -> Node {
@@ -74,6 +75,7 @@ pub fn Node.new(id: NodeId, node_count: NodeId, limits: Limits, take table: Rang
 pub fn Node.crash(edit self) {
   @sender.crash()
   @probes = Map()
+  @probes_seen = Map()
   @move_timeout = first_timeout
 }
 

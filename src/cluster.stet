@@ -1,0 +1,202 @@
+// Runs a script: the nodes, the clients and the network between them, on a simulated clock.
+import ./audit { Holding }
+import ./client { Client, Outcome }
+import ./network { Link, Network }
+import ./node { Event, Node }
+import ./protocol { Operation }
+import ./range { Range }
+import ./routes { NodeId, first_node }
+import ./script { Action, Script, Trap }
+
+pub type Incident = did(Event) | crashed(until: Int, trap: Trap?) | restarted
+
+pub data Entry { time: Int, node: NodeId, incident: Incident }
+
+pub data Finished { client: Text, operation: Operation, began: Int, ended: Int, outcome: Outcome }
+
+type Due =
+  | step(Action)
+  | node_message(NodeId, node.Input)
+  | node_timer(NodeId, crashes: Int, node.Timer)
+  | restart(NodeId, crashes: Int)
+  | client_input(Text, client.Input)
+  | next_operation(Text)
+
+data Appointment { time: Int, order: Int, due: Due }
+
+fn is_sooner(a: Appointment, b: Appointment) -> Bool { (a.time, a.order) < (b.time, b.order) }
+
+// A timer or a restart carries the count of crashes, and is void if there has been another since.
+data Power { crashes: Int = 0, down_until: Int? = none }
+
+// A client, with the operations that it hasn't finished. The first of them may be under way.
+data Session { client: Client, operations: Deque<Operation> = Deque(), began: Int = 0 }
+
+pub type Cluster {
+  script: Script,
+  network: Network,
+  nodes: Map<NodeId, Node> = Map(),  // A node is added when it first gets a message.
+  power: Map<NodeId, Power> = Map(),
+  sessions: Map<Text, Session> = Map(),
+  agenda: Heap<Appointment> = Heap(),
+  appointments_made: Int = 0,
+  pub readonly now: Int = 0,
+  pub readonly traps: List<Trap> = [],  // These are set, and haven't been sprung.
+  pub readonly history: List<Entry> = [],
+  pub readonly finished: List<Finished> = [],
+}
+
+pub fn Cluster.new(take script: Script, seed: u64) -> Cluster {
+  table = Range.whole_table(replace(edit script.rows, []))
+  steps = replace(edit script.steps, [])
+  first = Node(first_node, script.node_count, script.limits, table)
+
+  var cluster = Cluster { script, network: Network(seed) }
+  cluster.nodes[first_node] = first
+  for step in take steps { cluster.schedule(step.time, :step(take step.action)) }
+  cluster.run_node(first_node, :start)
+  cluster
+}
+
+// Runs until nothing is left to happen, which comes about because every fault has an end.
+pub fn Cluster.run(edit self) {
+  while @step() {}
+  @check_ownership()
+}
+
+// Makes the next thing happen. Returns false if there's none.
+pub fn Cluster.step(edit self) -> Bool {
+  next = @agenda.pop(is_sooner) else return false
+  @now = next.time
+  match take next.due {
+    :step(action) => @act(action)
+    :node_message(id, input) => if @is_up(id) { @run_node(id, input) }
+    :node_timer(id, crashes, timer) => if crashes == @crashes(id) { @run_node(id, :timer(timer)) }
+    :restart(id, crashes) => if crashes == @crashes(id) { @restart(id) }
+    :client_input(name, input) => @run_client(name, input)
+    :next_operation(name) => @begin_operation(name)
+  }
+
+  true
+}
+
+pub fn Cluster.holdings(self) -> List<Holding> { audit.holdings(@nodes) }
+
+pub fn Cluster.check_ownership(self) {
+  if not audit.every_key_has_one_range(@nodes) { panic("a key is in no range, or in two") }
+}
+
+fn Cluster.schedule(edit self, wait: Int, take due: Due) {
+  @appointments_made += 1
+  @agenda.push(Appointment { time: @now + wait, order: @appointments_made, due }, is_sooner)
+}
+
+fn Cluster.transmit(edit self, link: Link, due: Due) {
+  for wait in @network.transit_times(@now, link) { @schedule(wait, due) }
+}
+
+fn Cluster.act(edit self, take action: Action) {
+  match take action {
+    :operate(name, operation) => {
+      if not @sessions.has(name) {
+        @sessions[name] = Session { client: Client(name, @script.node_count, @script.page_rows) }
+      }
+
+      @session(name).operations.push_back(operation)
+      @begin_operation(name)
+    }
+    :crash(id, duration) => @crash(id, duration, trap: none)
+    :disturb(fault, duration) => @network.disturb(fault, until: @now + duration)
+    :set_trap(trap) => @traps.push(trap)
+  }
+}
+
+fn Cluster.is_up(self, id: NodeId) -> Bool { @power.get(id)?.down_until is none }
+
+fn Cluster.crashes(self, id: NodeId) -> Int { @power.get(id)?.crashes else 0 }
+
+fn Cluster.record(edit self, id: NodeId, take incident: Incident) {
+  @history.push(Entry { time: @now, node: id, incident })
+}
+
+fn Cluster.crash(edit self, id: NodeId, duration: Int, trap: Trap?) {
+  // A node that is down already stays down until both outages are over.
+  until = max(@now + duration, @power.get(id)?.down_until else @now)
+  @power[id] = Power { crashes: @crashes(id) + 1, down_until: until }
+  if edit @nodes.get(id) is some(victim) { victim.crash() }
+  @schedule(until - @now, :restart(id, @crashes(id)))
+  @record(id, :crashed(until, trap))
+  @check_ownership()
+}
+
+fn Cluster.restart(edit self, id: NodeId) {
+  @power[id] = Power { crashes: @crashes(id) }
+  @record(id, :restarted)
+  @run_node(id, :start)
+}
+
+fn Cluster.run_node(edit self, id: NodeId, take input: node.Input) {
+  edit actor = @nodes.get_or_insert_by(id, () => Node(id, @script.node_count, @script.limits))
+  effects = actor.handle(@now, input)
+  for effect in effects {
+    if effect is :record(event) {
+      @record(id, :did(event))
+      @spring_trap(event)
+    }
+  }
+
+  // A trap catches the node after it has written to its disk, and before it has told anyone.
+  if not @is_up(id) { return }
+
+  for effect in take effects {
+    match take effect {
+      :reply(name, reply) => @transmit(:with_client, :client_input(name, :reply(reply)))
+      :send(to, message) => @transmit(:between(id, to), :node_message(to, :peer(id, message)))
+      :wake(wait, timer) => @schedule(wait, :node_timer(id, @crashes(id), timer))
+      :record(_) => {}
+    }
+  }
+}
+
+fn Cluster.spring_trap(edit self, event: Event) {
+  :move(move, stage) = event else return
+  at = @traps.find_where(trap => trap.purpose == move.purpose and trap.stage == stage) else return
+  trap = @traps.remove(at)
+  if trap.victim is :sender | :both { @crash(move.from, trap.duration, trap) }
+  if trap.victim is :receiver | :both { @crash(move.to, trap.duration, trap) }
+}
+
+fn Cluster.session(self, name: Str) -> edit Session {
+  @sessions.get(name) else panic("a client has a session from its first operation on")
+}
+
+fn Cluster.begin_operation(edit self, name: Str) {
+  edit session = @session(name)
+  if not session.client.is_idle() { return }
+  operation = session.operations.first() else return
+  session.began = @now
+  @run_client(name, :begin(operation))
+}
+
+fn Cluster.run_client(edit self, name: Str, take input: client.Input) {
+  now = @now
+  for effect in @session(name).client.handle(now, input) {
+    match effect {
+      :send(to, request) => @transmit(:with_client, :node_message(to, :request(request)))
+      :wake(wait, retry) => @schedule(wait, :client_input(name, :timer(retry)))
+      :finish(outcome) => {
+        edit session = @session(name)
+        operation = session.operations.pop_front() else panic("it was under way")
+        @finished.push(Finished {
+          client: name,
+          operation,
+          began: session.began,
+          ended: now,
+          outcome,
+        })
+
+        @schedule(0, :next_operation(name))
+      }
+    }
+  }
+}
