@@ -1,3 +1,4 @@
+import random
 import ./node { Stage }
 import ./samples { rows_of }
 import ./script { Victim }
@@ -61,4 +62,138 @@ test "the longest faults take little work" {
 
   // To outlast the longest delay, a move's timeout doubles up to 45 times, with retries for each.
   expect cluster.appointments_made < if fault == "delay {longest}" { 45 * 1000 } else { 5000 }
+}
+
+// Writes a script in which three clients scan and write the same few keys, amid every kind of
+// fault.
+fn stormy_script(seed: u64) -> Text {
+  var dice = random.new(seed)
+  nodes = dice.between(1, 5)
+  split_at = dice.between(1, 40)
+  var lines: List<Text> = [
+    "nodes {nodes}",
+    "split-at {split_at}",
+    "merge-below {dice.between(0, split_at + 5)}",
+    "page {dice.between(1, 4)}",
+  ]
+
+  for key in storm_keys {
+    if dice.chance(0.8) { lines.push("row {key} {"v".repeat(dice.between(1, 9))}") }
+  }
+
+  for number in 0..dice.below(100) {
+    key = pick(edit dice, storm_keys)
+    operation = match dice.below(8) {
+      0 => "scan"
+      1 => "scan from {key} to {pick(edit dice, storm_keys)}"
+      2..=4 => "put {key} {number}{"w".repeat(dice.below(9))}"  // No two puts have the same value.
+      else => "delete {key}"
+    }
+
+    lines.push("at {dice.below(1000)} {pick(edit dice, ["ann", "bob", "cy"])}: {operation}")
+  }
+
+  for _ in 0..dice.below(20) {
+    lines.push("at {dice.below(1000)} {random_fault(edit dice, nodes)} for {dice.below(400)}")
+  }
+
+  lines.push("at 1000000 last: scan")
+  lines.join("\n")
+}
+
+const storm_keys: List<Text> = ["a", "aa", "ab", "b", "c", "d", "e", "f", "g", "h", "i", "z", "é"]
+
+fn pick(edit dice: random.Rng, words: [Text]) -> Text { words[dice.below(words.size)] }
+
+fn random_fault(edit dice: random.Rng, nodes: Int) -> Text {
+  match dice.below(8) {
+    0 => "crash n{dice.between(1, nodes)}"
+    1 => "cut n{dice.between(1, nodes)} n{dice.between(1, nodes)}"
+    2 => "lose {dice.below(70)}%"
+    3 => "duplicate {dice.below(101)}%"
+    4 => "delay {dice.below(300)}"
+    else => {
+      purpose = pick(edit dice, ["split", "merge"])
+      stage = pick(edit dice, ["frozen", "copied", "released", "arrived", "canceled"])
+      "on {purpose} {stage} crash {pick(edit dice, ["sender", "receiver", "both"])}"
+    }
+  }
+}
+
+// A value that a key took at some moment strictly between two times. With none, it had no row.
+data Change { value: Text?, began: Int, ended: Int }
+
+// Returns each value that a key may have had during a scan, going only by what the clients saw.
+fn possible_values(given: Script, all: [Finished], key: Str, scan: Finished) -> List<Text?> {
+  at_first = given.rows.first_where(row => row.key == key)?.value
+  var changes: List<Change> = [Change { value: at_first, began: -2, ended: -1 }]
+  for done in all {
+    if done.operation is :write(write) and write.key == key {
+      changes.push(Change { value: write.value, began: done.began, ended: done.ended })
+    }
+  }
+
+  changes
+    .filter(change => change.began < scan.ended)
+    .filter(
+      change => not changes.any(later => change.ended <= later.began and later.ended <= scan.began)
+    )
+    .map(change => change.value)
+}
+
+fn check_scan(given: Script, all: [Finished], scan: Finished) {
+  :scan(span) = scan.operation else return
+  rows = scan.outcome.rows
+  for i in 1..rows.size { expect rows[i - 1].key < rows[i].key }
+  expect rows.all(row => storm_keys.has(row.key))
+
+  for key in storm_keys {
+    found = rows.first_where(row => row.key == key)?.value
+    if key < span.start or (span.end is some(end) and key >= end) {
+      expect found is none
+    } else {
+      expect possible_values(given, all, key, scan).any(value => value == found)
+    }
+  }
+}
+
+fn check_storm(seed: u64) -> Cluster {
+  text = stormy_script(seed)
+  given = script.parse(text)
+  cluster = run_lines(text, seed)
+  expect cluster.finished.size == given.steps.count(step => step.action is :operate(_, _))
+  for done in cluster.finished { check_scan(given, cluster.finished, done) }
+
+  split_at = given.limits.split_at
+  for entry in cluster.history {
+    if entry.incident is :did(:merge(_, _, merged)) { expect merged.bytes < split_at }
+    if entry.incident is :did(:split(parent, _, _)) { expect parent.bytes >= split_at }
+  }
+
+  // Nothing is left to split, merge or deliver.
+  ranges = cluster.holdings().map(holding => holding.range)
+  expect ranges.all(held => held.bytes < split_at or held.rows == 1)
+  for i in 1..ranges.size {
+    (left, right) = (ranges[i - 1].bytes, ranges[i].bytes)
+    expect max(left, right) >= given.limits.merge_below or left + right >= split_at
+  }
+
+  expect cluster.nodes.all((_, holder) => holder.receiver.copies.is_empty())
+  cluster
+}
+
+test "every rule holds in a storm of writes, scans and faults" (seed: u64) { _ = check_storm(seed) }
+
+test "the rules hold in a fixed set of storms, which crash merges at every stage" {
+  set_time_limit(120s)
+  var crashes = Map<Stage, Int>()
+  for seed in 0..1000 {
+    for entry in check_storm(u64(seed)).history {
+      if entry.incident is :crashed(_, some(trap)) and trap.purpose is :merge {
+        crashes.increment(trap.stage)
+      }
+    }
+  }
+
+  for stage in Stage.all { expect (crashes.get(stage) else 0) >= 50 }
 }
