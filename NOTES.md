@@ -15,3 +15,21 @@
 4. A range splits as near to its middle byte as its rows allow.
 5. No split, move or merge loses a row, and no late or repeated message undoes a write.
 6. Once the faults are over, every scan and write finishes, and nothing is left to split or merge.
+
+## Other rules
+- Keys are ordered by their UTF-8 bytes. Two `row` lines can't have the same key.
+- A range of one row never splits, however large. Of two equally good cuts, a split takes the earlier.
+- A split sends its right half to another node, chosen at random but not by `--seed`. If that move is
+  canceled, the half stays where it is.
+- A merge is called off if either range has grown too much by the time that they're together.
+- A client does its operations one at a time, in order of their times and then of their lines, and
+  never gives up. Scans are printed in the order that they finish.
+- A scan isn't a snapshot: it may or may not see a write that's made while it runs. One whose `to`
+  isn't after its `from` returns no rows.
+- A message takes 1 to 5 ms. Network faults apply to the messages that are sent while they last.
+- A retry comes after 50 ms, or a quarter of the time already waited if that's longer.
+- An `on` line crashes once, after the stage's write to disk and before its messages are sent. If its
+  stage never comes, the output says so.
+- Times and durations in a script are at most 10^15 ms, so that the clock can't overflow.
+- The tree shows each range's size when it ended. Below 12 levels, a branch is continued separately.
+- Control characters in keys, values and names are printed as U+FFFD.
