@@ -1,4 +1,5 @@
 import random
+import ./handoff { Purpose }
 import ./node { Stage }
 import ./samples { rows_of }
 import ./script { Victim }
@@ -6,9 +7,14 @@ import ./script { Victim }
 // Four rows of two bytes each, which split into [..c) on n1 and [c..) on n2.
 const four_rows = "nodes 2; split-at 8; merge-below 5; page 1; row a v; row b v; row c v; row d v"
 
-// Runs these lines, which have semicolons between them, with an audit after every step.
+// Returns a cluster that is about to run these lines, which have semicolons between them.
+fn start(lines: Str, seed: u64 = 1) -> Cluster {
+  Cluster(script.parse(lines.replace(";", "\n")), seed)
+}
+
+// Runs the lines with an audit after every step.
 fn run_lines(lines: Str, seed: u64 = 1) -> Cluster {
-  var cluster = Cluster(script.parse(lines.replace(";", "\n")), seed)
+  var cluster = start(lines, seed)
   while cluster.step() { cluster.check_ownership() }
   cluster
 }
@@ -42,6 +48,79 @@ test "a split doesn't wait for a node that is down" {
 test "a short outage doesn't end a long one" {
   cluster = run_lines("{four_rows}; at 0 crash n1 for 900; at 5 crash n1 for 5; at 6 ann: scan")
   expect cluster.finished[0].ended > 900
+}
+
+// Returns when the first range was served by a node that it had moved to, for this purpose.
+fn Cluster.first_arrival(self, purpose: Purpose) -> Int? {
+  @history.first_where(
+    entry => entry.incident is :did(:move(move, :arrived)) and move.purpose == purpose
+  )?.time
+}
+
+test "a split's half stays if its copy can't reach the other node in time" {
+  fault = each("cut n1 n2", "cut n2 n1", "lose 100%", "delay 1000000")
+  expect run_lines("{four_rows}; at 0 {fault} for 1000").layout() == "[..c) n1, [c..) n1"
+}
+
+test "a cut holds up a merge until it ends, and doesn't hold up clients" {
+  cut = "at 100 cut {each("n1 n2", "n2 n1")} for 1000"
+  cluster = run_lines("{four_rows}; {cut}; at 100 bob: delete d; at 100 bob: scan")
+  expect cluster.finished.map(done => done.outcome.retries) == [0, 0]
+  expect cluster.first_arrival(:merge) is some(time) and time > 1100
+  expect cluster.layout() == "[..) n1"
+}
+
+test "a cut between other nodes changes nothing" {
+  lines = "{four_rows.replace("nodes 2", "nodes 4")}; at 100 bob: delete d"
+  calm = run_lines(lines)
+  (a, b) = each((1, 2), (1, 3), (1, 4), (2, 3), (2, 4), (3, 4))
+  is_in_the_way = calm.history.any(
+    entry => entry.incident is :did(:move(move, _)) and (move.from, move.to) == (a, b)
+  )
+  expect (run_lines("{lines}; at 0 cut n{a} n{b} for 1000").history != calm.history)
+    == is_in_the_way
+}
+
+const one_row = "nodes 1; split-at 100; merge-below 0; row a v"
+
+test "a client's request, or just the reply to it, can be lost or late" {
+  // The request is sent at 100 ms, and can't be answered before 101 ms.
+  fault = "at {each(100, 101)} {each("lose 100%", "delay 1000000")} for 1000"
+  expect run_lines("{one_row}; {fault}; at 100 ann: scan").finished[0].ended > 1100
+}
+
+// Returns how many requests, replies and copies of ranges arrive in a run.
+fn arrivals(lines: Str) -> (Int, Int, Int) {
+  var cluster = start(lines)
+  var requests = 0, replies = 0, copies = 0
+  while cluster.agenda.peek() is some(next) {
+    if next.due is :node_message(_, :request(_)) { requests += 1 }
+    if next.due is :client_input(_, :reply(_)) { replies += 1 }
+    if next.due is :node_message(_, :peer(_, :copy_of(_, _))) { copies += 1 }
+    _ = cluster.step()
+  }
+
+  (requests, replies, copies)
+}
+
+test "requests, replies and messages between nodes can all arrive twice" {
+  lines = "{four_rows}; at 0 ann: put a w"
+  expect arrivals(lines) == (2, 2, 1)
+  expect arrivals("at 0 duplicate 100% for 1000; {lines}") == (4, 8, 2)
+}
+
+test "a crash makes a sender forget its open move, however soon it's back" {
+  cluster = run_lines("{four_rows}; at 0 on split copied crash sender for 0")
+  expect cluster.layout() == "[..c) n1, [c..) n1"
+}
+
+test "a node that a trap crashes doesn't send that turn's messages" {
+  expect arrivals("{four_rows}; at 0 on split frozen crash sender for 0") == (0, 0, 0)
+}
+
+test "a node that is down does nothing, even if it had set a timer" {
+  cluster = run_lines("{four_rows}; at 0 crash n1 for 900")
+  expect cluster.history.first_where(entry => entry.incident is :did(_))?.time == 901
 }
 
 test "the longest faults take little work" {
@@ -196,4 +275,16 @@ test "the rules hold in a fixed set of storms, which crash merges at every stage
   }
 
   for stage in Stage.all { expect (crashes.get(stage) else 0) >= 50 }
+}
+
+test "each kind of fault changes how many of the storms go" {
+  set_time_limit(120s)
+  kind = each(" crash n", " cut ", " lose ", " duplicate ", " delay ", " on ")
+  changed = List.filled_by(40, i => u64(i)).count(seed => {
+    text = stormy_script(seed)
+    without = text.lines().filter(line => not line.contains(kind)).join("\n")
+    run_lines(without, seed).finished != run_lines(text, seed).finished
+  })
+
+  expect changed >= 5
 }
