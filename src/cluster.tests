@@ -1,4 +1,7 @@
 import random
+import runtime
+import sim
+import tasks
 import ./handoff { Purpose }
 import ./node { Stage }
 import ./samples { rows_of }
@@ -141,6 +144,59 @@ test "the longest faults take little work" {
 
   // To outlast the longest delay, a move's timeout doubles up to 45 times, with retries for each.
   expect cluster.appointments_made < if fault == "delay {longest}" { 45 * 1000 } else { 5000 }
+}
+
+// Returns a node as it is when the move of [c..) from n1 to n2 has just reached this stage.
+fn node_at(id: NodeId, stage: Stage) -> Node {
+  var cluster = start(four_rows)
+  while not (cluster.history.last()?.incident is some(:did(:move(_, reached)))
+      and reached == stage) {
+    expect cluster.step()
+  }
+
+  cluster.nodes.get(id) else Node(id, cluster.script.node_count, cluster.script.limits)
+}
+
+// Returns a cluster with nothing left to do, whose two disks are from different stages of one move.
+fn mismatched(sender: Stage, receiver: Stage) -> Cluster {
+  var cluster = run_lines(four_rows)
+  cluster.nodes[1] = node_at(1, sender)
+  cluster.nodes[2] = node_at(2, receiver)
+  cluster
+}
+
+type Audit = on_request | after_crash | at_end
+
+// Returns the message of the audit's panic, if there is one.
+fn Cluster.complaint(self, audit: Audit) -> Text? {
+  tasks.isolated(() => {
+    var cluster = copy self
+    match audit {
+      :on_request => cluster.check_ownership()
+      :after_crash => cluster.act(:crash(2, 10))
+      :at_end => cluster.run()
+    }
+  }) catch _ {
+    return runtime.last_stop()?.message
+  }
+
+  none
+}
+
+test "the audit stops a run in which a key is in two ranges, or in none" {
+  sim.allow_panics(1)
+  in_two = mismatched(sender: :frozen, receiver: :arrived)
+  in_none = mismatched(sender: :released, receiver: :frozen)
+  expect in_two.layout() == "[..c) n1, [c..) n1, [c..) n2" and in_none.layout() == "[..c) n1"
+  expect each(in_two, in_none).complaint(each(Audit.all)) == "a key is in no range, or in two"
+}
+
+test "the audit counts a copy from the moment that it's released" {
+  expect mismatched(sender: :frozen, receiver: :copied).layout() == "[..c) n1, [c..) n1"
+  expect mismatched(sender: :released, receiver: :copied).layout() == "[..c) n1, [c..) n2"
+
+  stage = each(Stage.frozen, :copied, :released, :arrived)
+  expect mismatched(sender: stage, receiver: stage).complaint(each(Audit.all)) is none
 }
 
 // Writes a script in which three clients scan and write the same few keys, amid every kind of
