@@ -60,6 +60,11 @@ pub type Range {
 
 pub fn Range.whole_table(take rows: List<Row>) -> Range {
   require in_order(rows)
+  claim result.rows == old rows
+  claim every key: Text { result.span.has(key) }
+  claim every client: Text {
+    every number: Int { not result.has_seen(client, number) }
+  }
 
   bytes = rows.sum(row => row.bytes())
   Range { id: first_id, span: Span {}, version: 0, rows, bytes, last_writes: Map() }
@@ -73,12 +78,42 @@ fn Range.position(self, key: Str) -> Int {
   @rows.partition_point(row => row.key < key)
 }
 
+// Whether this range, or one that it came from, has applied this write of the client's or a later
+// one.
+pub spec fn Range.has_seen(self, client: Str, number: Int) -> Bool {
+  @last_writes.get(client) is some(last) and number <= last
+}
+
+// Whether two ranges would take the same writes as repeats.
+pub spec fn remember_alike(a: Range, b: Range) -> Bool {
+  every client: Text {
+    every number: Int { a.has_seen(client, number) == b.has_seen(client, number) }
+  }
+}
+
+// Whether the write leaves this row in the table. `was_there` says if it was there before.
+pub spec fn Write.leaves(self, row: Row, was_there: Bool) -> Bool {
+  if row.key == @key { @value == row.value } else { was_there }
+}
+
 // Applies a write, unless it has been applied before. A client numbers its writes in rising order,
 // and finishes one before it starts the next.
 pub fn Range.apply(edit self, client: Str, number: Int, write: Write) {
   require @span.has(write.key)
-  claim if (old @last_writes).get(client) is some(last) and number <= last { @rows == old @rows }
-  claim @last_writes.get(client) is some(last) and number <= last
+  claim @id == old @id and @span == old @span and @version == old @version
+
+  // A repeat changes nothing. A new write sets or deletes its own row, and the other rows stay.
+  claim if (old self).has_seen(client, number) { identical(self, old self) }
+  claim if not (old self).has_seen(client, number) {
+    every row: Row { @rows.has(row) == write.leaves(row, (old @rows).has(row)) }
+  }
+
+  // From now on it's a repeat, as are the client's earlier writes. No other write becomes one.
+  claim every name: Text {
+    every n: Int {
+      @has_seen(name, n) == ((old self).has_seen(name, n) or (name == client and n <= number))
+    }
+  }
 
   if @last_writes.get(client) is some(last) and number <= last { return }
   @last_writes[client] = number
@@ -165,6 +200,7 @@ pub fn Range.split(take self, left_id: RangeId, right_id: RangeId) -> (Range, Ra
   require @rows.size >= 2
   claim divides(old @span, result.0.span, result.1.span)
   claim result.0.rows + result.1.rows == old @rows
+  claim remember_alike(result.0, old self) and remember_alike(result.1, old self)
   claim not result.0.rows.is_empty() and not result.1.rows.is_empty()
   claim every other in 1..(old @rows).size {
     (result.0.bytes - result.1.bytes).abs() <= imbalance(old @rows, other)
@@ -184,6 +220,10 @@ fn Range.part(self, id: RangeId, take span: Span, rows: [Row]) -> Range {
   Range { id, span, version: @version + 1, rows: copy rows, bytes, last_writes: @last_writes }
 }
 
+spec fn later(a: Int?, b: Int?) -> Int? {
+  if a is some(x) and b is some(y) { max(x, y) } else { a else b }
+}
+
 // The only way to join two ranges, so every caller has to prove that the limits allow it.
 pub fn merge(left: Range, right: Range, id: RangeId, limits: Limits) -> Range {
   require left.span.end == right.span.start
@@ -191,9 +231,24 @@ pub fn merge(left: Range, right: Range, id: RangeId, limits: Limits) -> Range {
   claim total_bytes(result.rows) < limits.split_at
   claim divides(result.span, left.span, right.span)
   claim result.rows == left.rows + right.rows
+  claim every client: Text {
+    every number: Int {
+      result.has_seen(client, number)
+        == (left.has_seen(client, number) or right.has_seen(client, number))
+    }
+  }
 
   var last_writes = left.last_writes
   for client, number in right.last_writes {
+    invariant every name: Text {
+      last_writes.get(name)
+        == if _rest.has(name) {
+          left.last_writes.get(name)
+        } else {
+          later(left.last_writes.get(name), right.last_writes.get(name))
+        }
+    }
+
     edit last = last_writes.get_or_insert(client, number)
     last = max(last, number)
   }
@@ -209,4 +264,10 @@ pub fn merge(left: Range, right: Range, id: RangeId, limits: Limits) -> Range {
 }
 
 // Returns the range as it will be once it has moved to another node.
-pub fn Range.moved(self) -> Range { Range { ..self, version: @version + 1 } }
+pub fn Range.moved(self) -> Range {
+  claim result.id == @id and result.span == @span and result.rows == @rows
+  claim remember_alike(result, self)
+  claim result.version > @version
+
+  Range { ..self, version: @version + 1 }
+}
