@@ -1,6 +1,6 @@
 // The rules that a client follows. It does one operation at a time, and its map changes only when a
 // node's reply teaches it something.
-import ./protocol { Operation, Reply, Request, retry_wait }
+import ./protocol { Answer, Operation, Reply, Request, retry_wait }
 import ./range { Page, Row, Write, ascending, in_order }
 import ./routes { NodeId, RouteMap }
 import ./span { Span }
@@ -12,13 +12,26 @@ pub type Scan { pub readonly rows: List<Row> = [], pub readonly remaining: Span?
     every row in @rows { row.key < span.start }
   }
 
+spec fn Scan.wants(self, key: Str) -> Bool { @remaining is some(span) and span.has(key) }
+
 fn Scan.new(span: Span) -> Scan {
+  claim result.rows.is_empty()
+  claim every key: Text { result.wants(key) == span.has(key) }
+
   Scan { remaining: if span.is_empty() { none } else { span } }
 }
 
 fn Scan.add(edit self, take page: Page) {
   require @remaining is some(span) and page.fits(span)
   claim @rows == old @rows + old page.rows
+
+  // It resumes at the page's `next`, so it still wants just the keys that the page didn't cover.
+  claim @remaining?.start == old page.next
+  claim if old @remaining is some(wanted) {
+    every key: Text {
+      @wants(key) == (wanted.has(key) and not (old page).covers(wanted, key))
+    }
+  }
 
   end = @remaining?.end
   @remaining = page.next.map(start => Span { start, end })
@@ -37,14 +50,16 @@ pub type Effect = send(NodeId, Request) | wake(wait: Int, Retry) | finish(Outcom
 type Task = idle | scanning(Scan) | writing(Write)
 
 pub type Client {
-  name: Text,
+  pub readonly name: Text,
   node_count: NodeId,
   page_rows: Int,
   map: RouteMap = RouteMap.new(),
-  number: Int = 0,  // Only a reply with this number counts. Others are late or repeated.
+  // Only a reply with this number counts. Others are late or repeated.
+  pub readonly number: Int = 0,
   task: Task = :idle,
   outcome: Outcome = Outcome {},
 }
+  claim @outcome.rows.is_empty()
 
 pub fn Client.new(name: Str, node_count: NodeId, page_rows: Int) -> Client {
   Client { name, node_count, page_rows }
@@ -52,8 +67,67 @@ pub fn Client.new(name: Str, node_count: NodeId, page_rows: Int) -> Client {
 
 pub fn Client.is_idle(self) -> Bool { @task is :idle }
 
+// The rows that the scan under way has so far.
+pub spec fn Client.collected(self) -> [Row] {
+  if @task is :scanning(scan) { scan.rows } else { [] }
+}
+
+// The answer that this input brings to the current request, if any.
+pub spec fn Client.answer_in(self, input: Input) -> Answer? {
+  if input is :reply(reply) and reply.number == @number and reply.answer is not :refused {
+    reply.answer
+  } else {
+    none
+  }
+}
+
+// What is left to ask for after this input.
+pub spec fn Client.pending_after(self, input: Input) -> Operation? {
+  if input is :begin(operation) {
+    return if operation is :scan(span) and span.is_empty() { none } else { operation }
+  }
+
+  answer = @answer_in(input) else return @pending()
+  if answer is :page(page) and page.next is some(start) and @pending() is some(:scan(wanted)) {
+    return :scan(Span { start, end: wanted.end })
+  }
+
+  none
+}
+
+// The rows that the operation has after this input, whether or not that finishes it.
+pub spec fn Client.collected_after(self, input: Input) -> [Row] {
+  if input is :begin(_) { return [] }
+  if @answer_in(input) is some(:page(page)) { @collected() + page.rows } else { @collected() }
+}
+
 pub fn Client.handle(edit self, now: Int, take input: Input) -> List<Effect> {
   require if input is :begin(_) { @is_idle() }
+  spec advances = old input is :begin(_) or (old self).answer_in(old input) is not none
+  spec rows = (old self).collected_after(old input)
+
+  // Only an answer to the current request moves an operation on, and it does so just once.
+  claim @name == old @name
+  claim if advances { @number > old @number } else { @number == old @number }
+  claim @pending() == (old self).pending_after(old input)
+  claim if @pending() is not none { @collected() == rows }
+  claim if (old self).answer_in(old input) is some(answer) {
+    (old self).pending() is some(asked) and (asked is :scan(_)) == (answer is :page(_))
+  }
+
+  // It finishes when nothing is left to ask for, with the rows of all its pages.
+  claim if advances and @pending() is none {
+    result is [:finish(outcome)] and @is_idle() and outcome.rows == rows and ascending(rows)
+  } else {
+    every effect in result { effect is not :finish(_) }
+  }
+
+  // Whatever it sends is the current request.
+  claim every effect in result {
+    if effect is :send(_, request) {
+      request.client == @name and request.number == @number and @pending() == request.operation
+    }
+  }
 
   match take input {
     :begin(operation) => {
@@ -70,7 +144,7 @@ pub fn Client.handle(edit self, now: Int, take input: Input) -> List<Effect> {
 }
 
 // Returns what is left to ask for, if anything.
-fn Client.pending(self) -> Operation? {
+pub fn Client.pending(self) -> Operation? {
   match @task {
     :idle => none
     :scanning(scan) => :scan(try scan.remaining)
@@ -114,7 +188,7 @@ fn Client.on_reply(edit self, now: Int, take reply: Reply) -> List<Effect> {
       (node, request) = @request()
       return [:send(node, request)]
     }
-    :written => @task = :idle
+    :written => if @task is :writing(_) { @task = :idle } else { panic("only a write is written") }
     :page(page) => {
       @outcome.pages += 1
 
