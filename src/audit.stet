@@ -9,7 +9,7 @@ pub data Holding { range: Summary, node: NodeId }
 pub fn holdings(nodes: Map<NodeId, Node>) -> List<Holding> {
   var found = List<Holding>()
   for id, holder in nodes {
-    for entry in holder.ranges.iter() {
+    for entry in holder.ranges.by_start.iter() {
       found.push(Holding { range: summarize(entry.value), node: id })
     }
 

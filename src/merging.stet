@@ -14,7 +14,7 @@ fn Node.seek_merge(edit self, edit turn: Turn, start: Text) {
   small = summarize(@ranges.get(start) else panic("only a range that's here is reviewed"))
   var remote = List<Place>()
   for place in neighbors(small.span) {
-    neighbor = @holding(place) else {
+    neighbor = @ranges.holding(place) else {
       remote.push(place)
       continue
     }
@@ -39,9 +39,10 @@ fn Node.try_merge(edit self, edit turn: Turn, left_start: Text, right_start: Tex
 
   merged = range.merge(left, right, id, @limits)
   turn.add(:record(:merge(summarize(left), summarize(right), summarize(merged))))
-  _ = @remove(left_start)
-  _ = @remove(right_start)
-  @install(edit turn, merged)
+  _ = @ranges.remove(left_start)
+  _ = @ranges.remove(right_start)
+  @ranges.add(merged)
+  turn.review_soon(left_start)
   true
 }
 
@@ -59,7 +60,7 @@ fn Node.close_probe(edit self, probe: Probe) {
 
 fn Node.repeat_probe(edit self, edit turn: Turn, probe: Probe, since: Int) {
   is_still_here = @ranges.get(probe.small.span.start)?.id == probe.small.route.range
-  if not is_still_here or @holding(probe.neighbor) is not none { @close_probe(probe) }
+  if not is_still_here or @ranges.holding(probe.neighbor) is not none { @close_probe(probe) }
   if not @is_probing(probe) { return }
 
   @send_probe(edit turn, probe)
@@ -78,7 +79,7 @@ fn Node.on_elsewhere(edit self, edit turn: Turn, probe: Probe, hint: Hint) {
 
 fn Node.on_probe(edit self, edit turn: Turn, from: NodeId, probe: Probe) {
   @map.learn(probe.small)
-  if @holding(probe.neighbor) is none {
+  if @ranges.holding(probe.neighbor) is none {
     turn.add(:send(from, :elsewhere(probe, @map.look_up(probe.neighbor))))
     return
   }
@@ -91,11 +92,11 @@ fn Node.on_probe(edit self, edit turn: Turn, from: NodeId, probe: Probe) {
   if probe.ticket <= latest { return }
   latest = probe.ticket
 
-  mine = @holding(probe.neighbor) else panic("the range was just found")
+  mine = @ranges.holding(probe.neighbor) else panic("the range was just found")
   if @sender.is_frozen(mine.id) or not @limits.should_merge(mine.bytes, probe.bytes) { return }
 
   if rank(mine.bytes, mine.id) < rank(probe.bytes, probe.small.route.range) {
-    @begin_move(edit turn, mine, from, :merge)
+    @begin_move(edit turn, mine.span.start, from, :merge)
   } else {
     @open_probe(edit turn, probe.neighbor.other_side(), hint_for(mine, @id), mine.bytes)
   }

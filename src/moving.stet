@@ -1,7 +1,8 @@
 // The messages and timers of a move, at both of its ends. handoff.stet explains the steps.
 part of node
 
-fn Node.begin_move(edit self, edit turn: Turn, leaving: Range, to: NodeId, purpose: Purpose) {
+fn Node.begin_move(edit self, edit turn: Turn, start: Text, to: NodeId, purpose: Purpose) {
+  leaving = @ranges.get(start) else panic("only a range that's here moves")
   move = @sender.begin(leaving, @id, to, purpose)
   turn.add(:record(:move(move, :frozen)))
   turn.add(:send(to, :copy_of(move, leaving.moved())))
@@ -33,7 +34,7 @@ fn Node.ask_verdict(self, edit turn: Turn, move: Move, since: Int) {
 fn Node.on_copied(edit self, edit turn: Turn, move: Move) {
   if @sender.is_open(move) {
     @sender.decide(move, :released)
-    gone = @remove(move.start).moved()
+    gone = @ranges.remove(move.start).moved()
     @map.learn(hint_for(gone, move.to))
     @move_timeout = first_timeout
     turn.add(:record(:move(move, :released)))
@@ -46,5 +47,7 @@ fn Node.on_copied(edit self, edit turn: Turn, move: Move) {
 fn Node.on_verdict(edit self, edit turn: Turn, move: Move, verdict: Verdict) {
   arrived = @receiver.settle(move, verdict) else return
   turn.add(:record(:move(move, :arrived)))
-  @install(edit turn, arrived)
+  turn.review_soon(arrived.span.start)
+  if not @ranges.has_room_for(arrived.span) { panic("a range arrived whose keys are here already") }
+  @ranges.add(arrived)
 }

@@ -3,12 +3,12 @@
 part moving, merging
 
 import random
-import sorted { SortedMap }
 import ./handoff { Move, Purpose, Receiver, Sender, Verdict }
 import ./limits { Limits }
 import ./protocol { Answer, PeerMessage, Probe, Reply, Request, first_timeout, retry_wait }
 import ./range { Range, RangeId }
-import ./routes { Hint, NodeId, Place, Route, RouteMap, start_for }
+import ./routes { Hint, NodeId, Place, Route, RouteMap }
+import ./shelf { Shelf }
 import ./span { Span }
 
 pub type Input = request(Request) | peer(NodeId, PeerMessage) | timer(Timer) | start
@@ -53,7 +53,7 @@ pub type Node {
   dice: random.Rng,
 
   // These are on the disk.
-  pub readonly ranges: SortedMap<Text, Range> = SortedMap.new(),  // By their starts.
+  pub readonly ranges: Shelf = Shelf.new(),
   pub readonly sender: Sender = Sender.new(),
   pub readonly receiver: Receiver = Receiver.new(),
   map: RouteMap = RouteMap.new(),  // Where the keys that aren't here have gone.
@@ -67,7 +67,7 @@ pub type Node {
 
 pub fn Node.new(id: NodeId, node_count: NodeId, limits: Limits, take table: Range? = none) -> Node {
   var node = Node { id, node_count, limits, dice: random.new(u64(id)) }
-  if take table is some(whole) { _ = node.ranges.put("", whole) }
+  if take table is some(whole) { node.ranges.add(whole) }
   node
 }
 
@@ -83,7 +83,7 @@ pub fn Node.handle(edit self, now: Int, take input: Input) -> List<Effect> {
   var turn = Turn { now }
   match take input {
     :start => {
-      for start in @ranges.keys() { turn.review_soon(start) }
+      for start in @ranges.by_start.keys() { turn.review_soon(start) }
       for move, _ in @receiver.copies { @ask_verdict(edit turn, move, now) }
     }
     :request(request) => {
@@ -106,36 +106,25 @@ pub fn Node.handle(edit self, now: Int, take input: Input) -> List<Effect> {
   turn.effects
 }
 
-fn Node.holding(self, place: Place) -> read Range? {
-  held = try @ranges.get(try start_for(@ranges, place))
-  reaches = match place {
-    :at(key) => held.span.has(key)
-    :below(key) => held.span.has(key) or held.span.end == key
-  }
-
-  if reaches { held } else { none }
-}
-
 fn hint_for(held: Range, node: NodeId) -> Hint {
   Hint { span: held.span, route: Route { range: held.id, node, version: held.version } }
 }
 
 fn Node.best_hint(self, place: Place) -> Hint {
-  if @holding(place) is some(held) { hint_for(held, @id) } else { @map.look_up(place) }
+  if @ranges.holding(place) is some(held) { hint_for(held, @id) } else { @map.look_up(place) }
 }
 
 fn Node.serve(edit self, edit turn: Turn, request: Request) -> Answer {
-  key = request.operation.key()
-  start = start_for(@ranges, :at(key)) else return :refused
-  edit held = @ranges.get(start) else panic("the range was just found")
-  if held.id != request.range or not held.span.has(key) { return :refused }
+  held = @ranges.holding(:at(request.operation.key())) else return :refused
+  if held.id != request.range { return :refused }
 
   match request.operation {
     // A frozen range is still this node's, and can't change, so it's safe to read.
     :scan(wanted) => :page(held.page(wanted, request.max_rows))
     :write(write) => {
       if @sender.is_frozen(held.id) { return :refused }
-      held.apply(request.client, request.number, write)
+      start = copy held.span.start
+      @ranges.apply(start, request.client, request.number, write)
       turn.review_soon(start)
       :written
     }
@@ -155,14 +144,17 @@ fn Node.review(edit self, edit turn: Turn, start: Text) {
 }
 
 fn Node.split(edit self, edit turn: Turn, start: Text) {
-  parent = @remove(start)
+  parent = @ranges.remove(start)
   before = summarize(parent)
   (left, right) = parent.split(@new_id(), @new_id())
   turn.add(:record(:split(before, summarize(left), summarize(right))))
 
-  if @other_node() is some(other) { @begin_move(edit turn, right, other, :split) }
-  @install(edit turn, left)
-  @install(edit turn, right)
+  middle = copy right.span.start
+  @ranges.add(left)
+  @ranges.add(right)
+  if @other_node() is some(other) { @begin_move(edit turn, middle, other, :split) }
+  turn.review_soon(start)
+  turn.review_soon(middle)
 }
 
 fn Node.other_node(edit self) -> NodeId? {
@@ -177,13 +169,3 @@ fn Node.new_serial(edit self) -> Int {
 }
 
 fn Node.new_id(edit self) -> RangeId { RangeId { creator: @id, serial: @new_serial() } }
-
-fn Node.install(edit self, edit turn: Turn, take held: Range) {
-  start = copy held.span.start
-  turn.review_soon(start)
-  _ = @ranges.put(start, held)
-}
-
-fn Node.remove(edit self, start: Text) -> Range {
-  @ranges.remove(start) else panic("only a range that's here is removed")
-}

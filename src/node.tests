@@ -65,7 +65,7 @@ test "a released range arrives though both nodes crash" {
 
   verdict = first.answer_to(2, only_message(second.handle(0, :start)))
   _ = second.handle(0, :peer(1, verdict))
-  expect first.ranges.keys() == [""] and second.ranges.keys() == ["c"]
+  expect first.ranges.by_start.keys() == [""] and second.ranges.by_start.keys() == ["c"]
 }
 
 test "a range stays if its sender crashes before releasing it" {
@@ -73,8 +73,8 @@ test "a range stays if its sender crashes before releasing it" {
   first.crash()
   verdict = first.answer_to(2, second.answer_to(1, sent))
   _ = second.handle(0, :peer(1, verdict))
-  expect first.ranges.keys() == ["", "c"]
-  expect second.ranges.is_empty() and second.receiver.copies.is_empty()
+  expect first.ranges.by_start.keys() == ["", "c"]
+  expect second.ranges.by_start.is_empty() and second.receiver.copies.is_empty()
 }
 
 // Returns a node with the rows a and b, another with just c, and the first one's probe.
@@ -98,8 +98,8 @@ fn bring_together(edit first: Node, edit second: Node, probe: PeerMessage) {
 test "the smaller neighbor moves to the other, and they merge" {
   var (first, second, probe) = small_neighbors()
   bring_together(edit first, edit second, probe)
-  expect first.ranges.values().map(held => held.rows) == [rows_of("a b c")]
-  expect second.ranges.is_empty()
+  expect first.ranges.by_start.values().map(held => held.rows) == [rows_of("a b c")]
+  expect second.ranges.by_start.is_empty()
 }
 
 test "a merge is called off if a neighbor has grown since its probe" {
@@ -107,5 +107,5 @@ test "a merge is called off if a neighbor has grown since its probe" {
   _ = first.ask(left_id, :write(Write { key: "a", value: "vv" }), number: 2)
   _ = second.ask(right_id, :write(Write { key: "c", value: "vv" }), number: 2)
   bring_together(edit first, edit second, probe)
-  expect first.ranges.values().map(held => held.bytes) == [5, 3]
+  expect first.ranges.by_start.values().map(held => held.bytes) == [5, 3]
 }

@@ -25,6 +25,13 @@ pub fn Place.other_side(self) -> Place {
 
 // Of pieces of the key space that are stored by their starts, finds the last to start by `place`.
 pub fn start_for<V>(pieces: SortedMap<Text, V>, place: Place) -> Text? {
+  claim if pieces.is_valid() and place is :at(key) {
+    (result is none or result is some(start) and start <= key and pieces.has(start))
+      and every piece in pieces.entries() {
+        if piece.key <= key { result is some(start) and piece.key <= start }
+      }
+  }
+
   earlier = match place {
     :at(key) => pieces.iter().at_most(key)
     :below(key) => pieces.iter().less_than(key)
