@@ -28,6 +28,9 @@ pub type Sender {
   released: Set<Move> = Set(),
   open: Map<RangeId, Move> = Map(),  // Unlike the other fields, this isn't on the disk.
 }
+  claim every id, move in @open { move.range == id }
+  claim every _, move in @open { move.number <= @last_number and not @released.has(move) }
+  claim every move in @released { move.number <= @last_number }
   // A verdict is final.
   claim every method {
     every move: Move {
@@ -41,6 +44,16 @@ pub fn Sender.new() -> Sender { Sender {} }
 pub fn Sender.verdict(self, move: Move) -> Verdict? {
   if @released.has(move) { return :released }
   if move.number > @last_number or @is_open(move) { none } else { :canceled }
+}
+
+// Whether a move that had begun is still open or has a verdict, and one that had a verdict keeps
+// it.
+pub spec fn Sender.follows(self, was: Sender, move: Move) -> Bool {
+  if was.verdict(move) is some(earlier) {
+    @verdict(move) == earlier
+  } else {
+    not was.is_open(move) or @is_open(move) or @verdict(move) is not none
+  }
 }
 
 pub fn Sender.is_open(self, move: Move) -> Bool { @open.get(move.range) == move }
@@ -77,6 +90,9 @@ pub type Receiver {
   }
 
 pub fn Receiver.new() -> Receiver { Receiver {} }
+
+// Whether the move's copy has ever been saved here.
+pub spec fn Receiver.has_heard(self, move: Move) -> Bool { @copies.has(move) or @settled.has(move) }
 
 // Saves a copy. Returns false if it's a repeat.
 pub fn Receiver.save(edit self, move: Move, take range: Range) -> Bool {

@@ -11,9 +11,15 @@ fn neighbors(span: Span) -> List<Place> {
 }
 
 fn Node.seek_merge(edit self, edit turn: Turn, start: Text) {
+  proved require @is_at_rest(start)
+  claim @keeps_table(old self)
+  claim if (old turn).is_quiet() { @stands_by(turn) }
+
   small = summarize(@ranges.get(start) else panic("only a range that's here is reviewed"))
   var remote = List<Place>()
   for place in neighbors(small.span) {
+    invariant @has_disk_of(old self) and identical(turn, old turn)
+
     neighbor = @ranges.holding(place) else {
       remote.push(place)
       continue
@@ -26,12 +32,23 @@ fn Node.seek_merge(edit self, edit turn: Turn, start: Text) {
   }
 
   for place in remote {
+    invariant @has_disk_of(old self)
+    invariant if (old turn).is_quiet() { turn.is_quiet() }
+
     @open_probe(edit turn, place, @best_hint(:at(start)), small.bytes)
   }
 }
 
 // Merges two neighbors that are both here, if the limits allow it.
 fn Node.try_merge(edit self, edit turn: Turn, left_start: Text, right_start: Text) -> Bool {
+  proved require @is_at_rest(left_start) and @is_at_rest(right_start)
+  claim @keeps_table(old self)
+  claim if (old turn).is_quiet() { @stands_by(turn) }
+  claim if not result { @has_disk_of(old self) and identical(turn, old turn) }
+  claim if result {
+    @ranges.range_for(left_start) is some(merged) and total_bytes(merged.rows) < @limits.split_at
+  }
+
   id = @new_id()
   left = @ranges.get(left_start) else panic("both neighbors are here")
   right = @ranges.get(right_start) else panic("both neighbors are here")
@@ -78,6 +95,9 @@ fn Node.on_elsewhere(edit self, edit turn: Turn, probe: Probe, hint: Hint) {
 }
 
 fn Node.on_probe(edit self, edit turn: Turn, from: NodeId, probe: Probe) {
+  claim @keeps_table(old self)
+  claim if (old turn).is_quiet() { @stands_by(turn) }
+
   @map.learn(probe.small)
   if @ranges.holding(probe.neighbor) is none {
     turn.add(:send(from, :elsewhere(probe, @map.look_up(probe.neighbor))))

@@ -2,6 +2,9 @@
 part of node
 
 fn Node.begin_move(edit self, edit turn: Turn, start: Text, to: NodeId, purpose: Purpose) {
+  claim @keeps_table(old self)
+  claim if (old turn).is_quiet() { @stands_by(turn) }
+
   leaving = @ranges.get(start) else panic("only a range that's here moves")
   move = @sender.begin(leaving, @id, to, purpose)
   turn.add(:record(:move(move, :frozen)))

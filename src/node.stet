@@ -1,12 +1,12 @@
 // The rules that a storage node follows. It takes one input at a time, and returns what it wants
 // done. Its changes to the disk in a turn are saved all at once, before any of that happens.
-part moving, merging
+part duties, moving, merging
 
 import random
 import ./handoff { Move, Purpose, Receiver, Sender, Verdict }
 import ./limits { Limits }
 import ./protocol { Answer, PeerMessage, Probe, Reply, Request, first_timeout, retry_wait }
-import ./range { Range, RangeId }
+import ./range { Range, RangeId, Row, Write, total_bytes }
 import ./routes { Hint, NodeId, Place, Route, RouteMap }
 import ./shelf { Shelf }
 import ./span { Span }
@@ -47,7 +47,7 @@ fn Turn.add(edit self, take effect: Effect) { @effects.push(effect) }
 fn Turn.review_soon(edit self, start: Str) { @add(:wake(1, :review(start))) }
 
 pub type Node {
-  id: NodeId,
+  pub readonly id: NodeId,
   node_count: NodeId,
   limits: Limits,
   dice: random.Rng,
@@ -64,6 +64,14 @@ pub type Node {
   probes: Map<Place, Int> = Map(),  // The ticket of the unanswered probe for each neighbor.
   probes_seen: Map<(NodeId, Place), Int> = Map(),  // The latest tickets of other nodes' probes.
 }
+  // A range is here for as long as its move is open.
+  claim every move: Move {
+    if @sender.is_open(move) {
+      @ranges.range_for(move.start) is some(held)
+        and held.id == move.range
+        and held.span.start == move.start
+    }
+  }
 
 pub fn Node.new(id: NodeId, node_count: NodeId, limits: Limits, take table: Range? = none) -> Node {
   var node = Node { id, node_count, limits, dice: random.new(u64(id)) }
@@ -73,6 +81,19 @@ pub fn Node.new(id: NodeId, node_count: NodeId, limits: Limits, take table: Rang
 
 // Forgets all that isn't on the disk. The node's next input has to be `:start`.
 pub fn Node.crash(edit self) {
+  // It keeps its ranges, its copies and its verdicts, and each open move is canceled.
+  claim @id == old @id and identical(@ranges, old @ranges) and identical(@receiver, old @receiver)
+  claim every move: Move {
+    @sender.verdict(move)
+      == if (old @sender).is_open(move) {
+        some(Verdict.canceled)
+      } else {
+        (old @sender).verdict(move)
+      }
+  }
+
+  claim every move: Move { not @sender.is_open(move) }
+
   @sender.crash()
   @probes = Map()
   @probes_seen = Map()
@@ -80,6 +101,72 @@ pub fn Node.crash(edit self) {
 }
 
 pub fn Node.handle(edit self, now: Int, take input: Input) -> List<Effect> {
+  spec was = old self
+  spec given = old input
+
+  // It gives up keys only by releasing their move, and gets keys only from a released one.
+  claim every key: Text { @ranges.holds(key) == (was.source(given, key) is not none) }
+  claim every move: Move {
+    (@sender.verdict(move) == :released)
+      == (was.sender.verdict(move) == :released or was.releases(given) == move)
+  }
+
+  // Rows and the records of writes go with their keys. Only a new write changes a row.
+  claim every row: Row {
+    had = was.source(given, row.key) is some(source) and source.rows.has(row)
+    @ranges.has_row(row)
+      == if was.applies(given) is some(write) { write.leaves(row, had) } else { had }
+  }
+
+  claim every key: Text, client: Text, number: Int {
+    if was.source(given, key) is some(source) and source.has_seen(client, number) {
+      @ranges.has_seen(key, client, number)
+    }
+  }
+
+  claim @id == was.id and @limits == was.limits
+
+  // No verdict is taken back.
+  claim every move: Move { @sender.follows(was.sender, move) }
+
+  // It saves each move's copy once, and keeps it until it hears a verdict.
+  claim every move: Move {
+    identical(@receiver.copies.get(move), was.copy_after(given, move))
+  }
+
+  claim every move: Move {
+    @receiver.has_heard(move)
+      == (was.receiver.has_heard(move) or (given is :peer(_, :copy_of(sent, _)) and sent == move))
+  }
+
+  // A range doesn't change while its move is open.
+  claim every move: Move {
+    if was.sender.is_open(move) and @sender.is_open(move) {
+      identical(@ranges.range_for(move.start), was.ranges.range_for(move.start))
+    }
+  }
+
+  claim every effect in result {
+    if effect is :send(to, message) { @may_send(to, message) }
+  }
+
+  // It answers each request, and nothing else.
+  claim if given is :request(_) { result.last() is some(:reply(_, _)) }
+  claim every effect in result {
+    if effect is :reply(client, reply) {
+      given is :request(request)
+        and client == request.client
+        and reply.number == request.number
+        and was.may_answer(request, reply.answer)
+    }
+  }
+
+  claim if given is :request(request)
+      and request.operation is :write(write)
+      and was.accepts(request) {
+    @ranges.has_seen(write.key, request.client, request.number)
+  }
+
   var turn = Turn { now }
   match take input {
     :start => {
@@ -115,12 +202,25 @@ fn Node.best_hint(self, place: Place) -> Hint {
 }
 
 fn Node.serve(edit self, edit turn: Turn, request: Request) -> Answer {
+  claim (old self).may_answer(request, result)
+
   held = @ranges.holding(:at(request.operation.key())) else return :refused
   if held.id != request.range { return :refused }
 
   match request.operation {
     // A frozen range is still this node's, and can't change, so it's safe to read.
-    :scan(wanted) => :page(held.page(wanted, request.max_rows))
+    :scan(wanted) => {
+      page = held.page(wanted, request.max_rows)
+      prove every key: Text {
+        if held.span.has(key) { identical(@ranges.range_for(key), some(held)) }
+      }
+
+      prove every row: Row {
+        page.rows.has(row) == (page.covers(wanted, row.key) and held.rows.has(row))
+      }
+
+      :page(page)
+    }
     :write(write) => {
       if @sender.is_frozen(held.id) { return :refused }
       start = copy held.span.start
@@ -133,6 +233,9 @@ fn Node.serve(edit self, edit turn: Turn, request: Request) -> Answer {
 
 // Acts on the size of a range that is new here, or has changed.
 fn Node.review(edit self, edit turn: Turn, start: Text) {
+  claim @keeps_table(old self)
+  claim if (old turn).is_quiet() { @stands_by(turn) }
+
   held = @ranges.get(start) else return
   if @sender.is_frozen(held.id) { return }  // It's reviewed again when its move ends, either way.
 
@@ -144,6 +247,10 @@ fn Node.review(edit self, edit turn: Turn, start: Text) {
 }
 
 fn Node.split(edit self, edit turn: Turn, start: Text) {
+  proved require @is_at_rest(start)
+  claim @keeps_table(old self)
+  claim if (old turn).is_quiet() { @stands_by(turn) }
+
   parent = @ranges.remove(start)
   before = summarize(parent)
   (left, right) = parent.split(@new_id(), @new_id())

@@ -91,6 +91,11 @@ pub spec fn remember_alike(a: Range, b: Range) -> Bool {
   }
 }
 
+// Whether the two differ in nothing but their ids and versions.
+pub spec fn Range.is_copy_of(self, other: Range) -> Bool {
+  @span == other.span and @rows == other.rows and remember_alike(self, other)
+}
+
 // Whether the write leaves this row in the table. `was_there` says if it was there before.
 pub spec fn Write.leaves(self, row: Row, was_there: Bool) -> Bool {
   if row.key == @key { @value == row.value } else { was_there }
@@ -265,9 +270,7 @@ pub fn merge(left: Range, right: Range, id: RangeId, limits: Limits) -> Range {
 
 // Returns the range as it will be once it has moved to another node.
 pub fn Range.moved(self) -> Range {
-  claim result.id == @id and result.span == @span and result.rows == @rows
-  claim remember_alike(result, self)
-  claim result.version > @version
+  claim result.is_copy_of(self) and result.id == @id and result.version > @version
 
   Range { ..self, version: @version + 1 }
 }

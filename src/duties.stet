@@ -1,0 +1,128 @@
+// The terms of the claims on `Node.handle`, which say what a node may do in one turn.
+part of node
+
+// The move whose range this input makes the node give up: an open one, whose copy has been saved.
+pub spec fn Node.releases(self, input: Input) -> Move? {
+  if input is :peer(_, :copied(move)) and @sender.is_open(move) { move } else { none }
+}
+
+// The saved copy that this input makes the node serve: one whose move has been released.
+pub spec fn Node.receives(self, input: Input) -> Range? {
+  if input is :peer(_, :verdict(move, :released)) { @receiver.copies.get(move) } else { none }
+}
+
+// The range that the node is to have this key from, after the input. With none, it hasn't the key.
+pub spec fn Node.source(self, input: Input, key: Str) -> Range? {
+  if @receives(input) is some(arriving) and arriving.span.has(key) { return arriving }
+  held = @ranges.range_for(key) else return none
+  if @releases(input)?.start == held.span.start { none } else { held }
+}
+
+// The copy that the node is to have for this move, after the input.
+pub spec fn Node.copy_after(self, input: Input, move: Move) -> Range? {
+  match input {
+    :peer(_, :copy_of(named, sent)) if named == move and not @receiver.has_heard(move) => sent
+    :peer(_, :verdict(named, _)) if named == move => none
+    else => @receiver.copies.get(move)
+  }
+}
+
+// Whether the node serves a request: it has the key, in the range that's named, and a write's range
+// isn't moving.
+pub spec fn Node.accepts(self, request: Request) -> Bool {
+  @ranges.range_for(request.operation.key()) is some(held)
+    and held.id == request.range
+    and (request.operation is :scan(_) or not @sender.is_frozen(held.id))
+}
+
+// Whether this is the right answer. A page covers only keys that are here, and has just their rows.
+pub spec fn Node.may_answer(self, request: Request, answer: Answer) -> Bool {
+  match answer {
+    :refused => not @accepts(request)
+    :written => @accepts(request) and request.operation is :write(_)
+    :page(page) => @accepts(request)
+      and request.operation is :scan(wanted)
+      and page.fits(wanted)
+      and every key: Text {
+        if page.covers(wanted, key) { @ranges.holds(key) }
+      }
+      and every row: Row {
+        page.rows.has(row) == (page.covers(wanted, row.key) and @ranges.has_row(row))
+      }
+  }
+}
+
+// The write that this input makes the node apply. A repeat isn't applied again.
+pub spec fn Node.applies(self, input: Input) -> Write? {
+  if input is :request(request)
+      and request.operation is :write(write)
+      and @accepts(request)
+      and not @ranges.has_seen(write.key, request.client, request.number) {
+    write
+  } else {
+    none
+  }
+}
+
+// Whether a message says what's true of this node's disk.
+pub spec fn Node.may_send(self, to: NodeId, message: PeerMessage) -> Bool {
+  match message {
+    :copy_of(move, sent) => move.from == @id
+      and move.to == to
+      and @sender.is_open(move)
+      and @ranges.range_for(move.start) is some(held)
+      and sent.is_copy_of(held)
+    :copied(move) => move.from == to and @receiver.copies.has(move)
+    :verdict(move, verdict) => @sender.verdict(move) == verdict
+    :probe(_) | :noted(_) | :elsewhere(_, _) => true
+  }
+}
+
+// Whether the range with this key is here, and isn't moving.
+spec fn Node.is_at_rest(self, key: Str) -> Bool {
+  @ranges.range_for(key) is some(held) and not @sender.is_frozen(held.id)
+}
+
+// Whether nothing has changed that the claims on `Node.handle` are about.
+spec fn Node.has_disk_of(self, was: Node) -> Bool {
+  @id == was.id
+    and @limits == was.limits
+    and identical(@ranges, was.ranges)
+    and identical(@sender, was.sender)
+    and identical(@receiver, was.receiver)
+}
+
+// Whether the node has the same keys and rows as before, however they're now divided into ranges.
+// It may have begun a move.
+spec fn Node.keeps_table(self, was: Node) -> Bool {
+  @id == was.id
+    and @limits == was.limits
+    and identical(@receiver, was.receiver)
+    and every key: Text { @ranges.holds(key) == was.ranges.holds(key) }
+    and every row: Row { @ranges.has_row(row) == was.ranges.has_row(row) }
+    and every key: Text, client: Text, number: Int {
+      if was.ranges.has_seen(key, client, number) { @ranges.has_seen(key, client, number) }
+    }
+    and every move: Move {
+      @sender.follows(was.sender, move)
+        and (@sender.verdict(move) == :released) == (was.sender.verdict(move) == :released)
+        and if was.sender.is_open(move) {
+          @sender.is_open(move)
+            and identical(@ranges.range_for(move.start), was.ranges.range_for(move.start))
+        }
+    }
+}
+
+// Whether a turn has said nothing yet about a move or a request.
+spec fn Turn.is_quiet(self) -> Bool {
+  every effect in @effects {
+    effect is not :reply(_, _) | :send(_, :copy_of(_, _) | :copied(_) | :verdict(_, _))
+  }
+}
+
+// Whether a turn replies to no client, and sends only what's true of this node.
+spec fn Node.stands_by(self, turn: Turn) -> Bool {
+  every effect in turn.effects {
+    effect is not :reply(_, _) and if effect is :send(to, message) { @may_send(to, message) }
+  }
+}
