@@ -1,10 +1,10 @@
 // Runs a script: the nodes, the clients and the network between them, on a simulated clock.
 import ./audit { Holding }
 import ./client { Client, Outcome }
+import ./fleet { Fleet }
 import ./network { Link, Network }
-import ./node { Event, Node }
+import ./node { Event }
 import ./protocol { Operation }
-import ./range { Range }
 import ./routes { NodeId, first_node }
 import ./script { Action, Script, Trap }
 
@@ -35,7 +35,7 @@ data Session { client: Client, operations: Deque<Operation> = Deque(), began: In
 pub type Cluster {
   script: Script,
   network: Network,
-  nodes: Map<NodeId, Node> = Map(),  // A node is added when it first gets a message.
+  fleet: Fleet,
   power: Map<NodeId, Power> = Map(),
   sessions: Map<Text, Session> = Map(),
   agenda: Heap<Appointment> = Heap(),
@@ -45,14 +45,21 @@ pub type Cluster {
   pub readonly history: List<Entry> = [],
   pub readonly finished: List<Finished> = [],
 }
+  // Every key belongs to exactly one range, whatever is lost, repeated, late or crashed.
+  claim @fleet.every_key_has_one_range()
+  // That's because the ends of each move agree, and every message that's on its way is true.
+  claim @fleet.moves_agree()
+  claim every appointment in @agenda.items() { @may_happen(appointment.due) }
+
+spec fn Cluster.may_happen(self, due: Due) -> Bool {
+  if due is :node_message(to, :peer(_, message)) { @fleet.is_true(to, message) } else { true }
+}
 
 pub fn Cluster.new(take script: Script, seed: u64) -> Cluster {
-  table = Range.whole_table(replace(edit script.rows, []))
+  fleet = Fleet(script.node_count, script.limits, replace(edit script.rows, []))
   steps = replace(edit script.steps, [])
-  first = Node(first_node, script.node_count, script.limits, table)
 
-  var cluster = Cluster { script, network: Network(seed) }
-  cluster.nodes[first_node] = first
+  var cluster = Cluster { script, network: Network(seed), fleet }
   for step in take steps { cluster.schedule(step.time, :step(take step.action)) }
   cluster.run_node(first_node, :start)
   cluster
@@ -80,18 +87,22 @@ pub fn Cluster.step(edit self) -> Bool {
   true
 }
 
-pub fn Cluster.holdings(self) -> List<Holding> { audit.holdings(@nodes) }
+pub fn Cluster.holdings(self) -> List<Holding> { audit.holdings(@fleet.nodes) }
 
 pub fn Cluster.check_ownership(self) {
-  if not audit.every_key_has_one_range(@nodes) { panic("a key is in no range, or in two") }
+  if not audit.every_key_has_one_range(@fleet.nodes) { panic("a key is in no range, or in two") }
 }
 
 fn Cluster.schedule(edit self, wait: Int, take due: Due) {
+  proved require @may_happen(due)
+
   @appointments_made += 1
   @agenda.push(Appointment { time: @now + wait, order: @appointments_made, due }, is_sooner)
 }
 
 fn Cluster.transmit(edit self, link: Link, due: Due) {
+  proved require @may_happen(due)
+
   for wait in @network.transit_times(@now, link) { @schedule(wait, due) }
 }
 
@@ -123,7 +134,7 @@ fn Cluster.crash(edit self, id: NodeId, duration: Int, trap: Trap?) {
   // A node that is down already stays down until both outages are over.
   until = max(@now + duration, @power.get(id)?.down_until else @now)
   @power[id] = Power { crashes: @crashes(id) + 1, down_until: until }
-  if edit @nodes.get(id) is some(victim) { victim.crash() }
+  @fleet.crash(id)
   @schedule(until - @now, :restart(id, @crashes(id)))
   @record(id, :crashed(until, trap))
   @check_ownership()
@@ -136,9 +147,14 @@ fn Cluster.restart(edit self, id: NodeId) {
 }
 
 fn Cluster.run_node(edit self, id: NodeId, take input: node.Input) {
-  edit actor = @nodes.get_or_insert_by(id, () => Node(id, @script.node_count, @script.limits))
-  effects = actor.handle(@now, input)
+  proved require @may_happen(:node_message(id, input))
+
+  @fleet.join(id)
+  effects = @fleet.handle(id, @now, input)
+  spec after_turn = @fleet
   for effect in effects {
+    invariant @fleet.follows(after_turn)
+
     if effect is :record(event) {
       @record(id, :did(event))
       @spring_trap(event)
@@ -149,6 +165,8 @@ fn Cluster.run_node(edit self, id: NodeId, take input: node.Input) {
   if not @is_up(id) { return }
 
   for effect in take effects {
+    invariant @fleet.follows(after_turn)
+
     match take effect {
       :reply(name, reply) => @transmit(:with_client, :client_input(name, :reply(reply)))
       :send(to, message) => @transmit(:between(id, to), :node_message(to, :peer(id, message)))

@@ -3,7 +3,7 @@ import runtime
 import sim
 import tasks
 import ./handoff { Purpose }
-import ./node { Stage }
+import ./node { Node, Stage }
 import ./samples { rows_of }
 import ./script { Victim }
 
@@ -154,14 +154,14 @@ fn node_at(id: NodeId, stage: Stage) -> Node {
     expect cluster.step()
   }
 
-  cluster.nodes.get(id) else Node(id, cluster.script.node_count, cluster.script.limits)
+  cluster.fleet.nodes.get(id) else Node(id, cluster.script.node_count, cluster.script.limits)
 }
 
 // Returns a cluster with nothing left to do, whose two disks are from different stages of one move.
 fn mismatched(sender: Stage, receiver: Stage) -> Cluster {
   var cluster = run_lines(four_rows)
-  cluster.nodes[1] = node_at(1, sender)
-  cluster.nodes[2] = node_at(2, receiver)
+  cluster.fleet.nodes[1] = node_at(1, sender)
+  cluster.fleet.nodes[2] = node_at(2, receiver)
   cluster
 }
 
@@ -313,7 +313,7 @@ fn check_storm(seed: u64) -> Cluster {
     expect max(left, right) >= given.limits.merge_below or left + right >= split_at
   }
 
-  expect cluster.nodes.all((_, holder) => holder.receiver.copies.is_empty())
+  expect cluster.fleet.nodes.all((_, holder) => holder.receiver.copies.is_empty())
   cluster
 }
 

@@ -73,7 +73,7 @@ pub spec fn Node.may_send(self, to: NodeId, message: PeerMessage) -> Bool {
       and @ranges.range_for(move.start) is some(held)
       and sent.is_copy_of(held)
     :copied(move) => move.from == to and @receiver.copies.has(move)
-    :verdict(move, verdict) => @sender.verdict(move) == verdict
+    :verdict(move, verdict) => move.from == @id and @sender.verdict(move) == verdict
     :probe(_) | :noted(_) | :elsewhere(_, _) => true
   }
 }

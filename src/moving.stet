@@ -48,9 +48,14 @@ fn Node.on_copied(edit self, edit turn: Turn, move: Move) {
 }
 
 fn Node.on_verdict(edit self, edit turn: Turn, move: Move, verdict: Verdict) {
+  proved require if verdict is :released and @receiver.copies.get(move) is some(arriving) {
+    every key: Text {
+      if arriving.span.has(key) { not @ranges.holds(key) }
+    }
+  }
+
   arrived = @receiver.settle(move, verdict) else return
   turn.add(:record(:move(move, :arrived)))
   turn.review_soon(arrived.span.start)
-  if not @ranges.has_room_for(arrived.span) { panic("a range arrived whose keys are here already") }
   @ranges.add(arrived)
 }

@@ -67,7 +67,8 @@ pub type Node {
   // A range is here for as long as its move is open.
   claim every move: Move {
     if @sender.is_open(move) {
-      @ranges.range_for(move.start) is some(held)
+      move.from == @id
+        and @ranges.range_for(move.start) is some(held)
         and held.id == move.range
         and held.span.start == move.start
     }
@@ -103,6 +104,12 @@ pub fn Node.crash(edit self) {
 pub fn Node.handle(edit self, now: Int, take input: Input) -> List<Effect> {
   spec was = old self
   spec given = old input
+  proved require if input is :peer(_, :copied(move)) { move.from == @id }
+  proved require if @receives(input) is some(arriving) {
+    every key: Text {
+      if arriving.span.has(key) { not @ranges.holds(key) }
+    }
+  }
 
   // It gives up keys only by releasing their move, and gets keys only from a released one.
   claim every key: Text { @ranges.holds(key) == (was.source(given, key) is not none) }

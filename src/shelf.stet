@@ -2,7 +2,7 @@
 import sorted { SortedMap }
 import ./range { Range, Row, Write }
 import ./routes { Place, start_for }
-import ./span { Span, is_before }
+import ./span { is_before }
 
 pub type Shelf { pub readonly by_start: SortedMap<Text, Range> = SortedMap.new() }
   claim @by_start.is_valid()
@@ -31,6 +31,14 @@ pub spec fn Shelf.has_row(self, row: Row) -> Bool {
 // Whether this write of the client's would be taken as a repeat, if it were to this key.
 pub spec fn Shelf.has_seen(self, key: Str, client: Str, number: Int) -> Bool {
   @range_for(key) is some(held) and held.has_seen(client, number)
+}
+
+// A range has all the keys of its span.
+pub proof fn finds_by_any_key(shelf: Shelf, key: Text, other: Text) {
+  about shelf.range_for(key), shelf.range_for(other)
+  claim if shelf.range_for(key) is some(held) and held.span.has(other) {
+    identical(shelf.range_for(other), some(held))
+  }
 }
 
 pub fn Shelf.new() -> Shelf {
@@ -62,22 +70,6 @@ pub fn Shelf.holding(self, place: Place) -> read Range? {
   }
 
   if reaches { held } else { none }
-}
-
-// Whether none of the span's keys is here.
-pub fn Shelf.has_room_for(self, span: Span) -> Bool {
-  claim if result {
-    every key: Text {
-      if span.has(key) { @range_for(key) is none }
-    }
-  }
-
-  for entry in @by_start.iter().at_least(span.start) {
-    if span.has(entry.key) { return false }
-    break
-  }
-
-  @holding(:at(span.start)) is none
 }
 
 pub fn Shelf.add(edit self, take added: Range) {
