@@ -64,6 +64,47 @@ pub spec fn Node.applies(self, input: Input) -> Write? {
   }
 }
 
+// It gives up keys only by releasing their move, and gets keys only from a released one.
+pub spec fn Node.obeys_verdicts(self, was: Node, input: Input) -> Bool {
+  every key: Text { @ranges.holds(key) == (was.source(input, key) is not none) }
+    and every move: Move {
+      (@sender.verdict(move) == :released)
+        == (was.sender.verdict(move) == :released or was.releases(input) == move)
+    }
+}
+
+// Rows and the records of writes go with their keys. Only a new write changes a row.
+pub spec fn Node.carries_rows(self, was: Node, input: Input) -> Bool {
+  every row: Row {
+    had = was.source(input, row.key) is some(source) and source.rows.has(row)
+    @ranges.has_row(row)
+      == if was.applies(input) is some(write) { write.leaves(row, had) } else { had }
+  }
+    and every key: Text, client: Text, number: Int {
+      if was.source(input, key) is some(source) and source.has_seen(client, number) {
+        @ranges.has_seen(key, client, number)
+      }
+    }
+}
+
+// As a sender, it takes no verdict back, and doesn't change a range while its move is open. As a
+// receiver, it saves each move's copy once, and keeps it until it hears a verdict.
+pub spec fn Node.keeps_moves_safe(self, was: Node, input: Input) -> Bool {
+  every move: Move { @sender.follows(was.sender, move) }
+    and every move: Move {
+      if was.sender.is_open(move) and @sender.is_open(move) {
+        identical(@ranges.range_for(move.start), was.ranges.range_for(move.start))
+      }
+    }
+    and every move: Move {
+      identical(@receiver.copies.get(move), was.copy_after(input, move))
+    }
+    and every move: Move {
+      @receiver.has_heard(move)
+        == (was.receiver.has_heard(move) or (input is :peer(_, :copy_of(sent, _)) and sent == move))
+    }
+}
+
 // Whether a message says what's true of this node's disk.
 pub spec fn Node.may_send(self, to: NodeId, message: PeerMessage) -> Bool {
   match message {

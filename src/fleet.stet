@@ -1,11 +1,11 @@
 // All the nodes together. The claims here are about every disk at once, as no node's can be.
-part ownership
+part ownership, succession
 
 import ./handoff { Move, Verdict }
 import ./limits { Limits }
 import ./node { Effect, Input, Node }
-import ./protocol { PeerMessage }
-import ./range { Range, Row }
+import ./protocol { Answer, PeerMessage, Request }
+import ./range { Range, Row, Write }
 import ./routes { NodeId, first_node }
 
 pub data Fleet {
@@ -16,6 +16,7 @@ pub data Fleet {
 
 pub fn Fleet.new(node_count: NodeId, limits: Limits, take rows: List<Row>) -> Fleet {
   claim result.every_key_has_one_range() and result.moves_agree()
+  claim every row: Row { result.has_row(row) == (old rows).has(row) }
 
   var fleet = Fleet { node_count, limits, nodes: Map() }
   fleet.nodes[first_node] = Node(first_node, node_count, limits, Range.whole_table(rows))
@@ -27,6 +28,8 @@ pub fn Fleet.crash(edit self, id: NodeId) {
   proved require @every_key_has_one_range() and @moves_agree()
   claim @every_key_has_one_range() and @moves_agree()
   claim @follows(old self)
+  claim every row: Row { @has_row(row) == (old self).has_row(row) }
+  claim @remembers_writes(old self)
 
   if edit @nodes.get(id) is some(victim) { victim.crash() }
   prove every key: Text, owner: Owner {
@@ -38,6 +41,8 @@ pub fn Fleet.join(edit self, id: NodeId) {
   proved require @every_key_has_one_range() and @moves_agree()
   claim @every_key_has_one_range() and @moves_agree()
   claim @follows(old self)
+  claim every row: Row { @has_row(row) == (old self).has_row(row) }
+  claim @remembers_writes(old self)
 
   if not @nodes.has(id) { @nodes[id] = Node(id, @node_count, @limits) }
   prove every key: Text, owner: Owner {
@@ -55,6 +60,30 @@ pub fn Fleet.handle(edit self, id: NodeId, now: Int, take input: Input) -> List<
     if effect is :send(to, message) { @is_true(to, message) }
   }
 
+  // No split, move or merge changes a row. A write does, but only the first time that it comes.
+  claim every row: Row {
+    had = (old self).has_row(row)
+    @has_row(row)
+      == if (old self).applies(id, old input) is some(write) { write.leaves(row, had) } else { had }
+  }
+
+  claim if (old self).applies(id, old input) is some(write) {
+    old input is :request(request)
+      and request.operation == :write(write)
+      and not (old self).has_seen(write.key, request.client, request.number)
+      and @has_seen(write.key, request.client, request.number)
+  }
+
+  claim @remembers_writes(old self)
+  claim every effect in result {
+    if effect is :reply(client, reply) {
+      old input is :request(request)
+        and client == request.client
+        and reply.number == request.number
+        and @bears_out(request, reply.answer)
+    }
+  }
+
   spec was = self
   spec given = input
   edit actor = @nodes.get(id) else panic("the node has joined")
@@ -70,62 +99,11 @@ pub fn Fleet.handle(edit self, id: NodeId, now: Int, take input: Input) -> List<
   effects = actor.handle(now, input)
   spec after = actor
   proof {
-    prove identical(@nodes.get(id), some(after)) and identical(was.nodes.get(id), some(before))
-    prove every other: NodeId {
-      other == id or identical(@nodes.get(other), was.nodes.get(other))
-    }
-
-    prove every move: Move {
-      (@verdict(move) == :released)
-        == (was.verdict(move) == :released or before.releases(given) == move)
-    }
-
-    prove every move: Move {
-      if was.verdict(move) is some(verdict) { @verdict(move) == verdict }
-    }
-
-    prove every move: Move {
-      if was.is_copied(move) { @is_copied(move) }
-    }
-
-    prove every move: Move {
-      if was.verdict(move) == :released
-          and (before.receives(given) is none
-            or given is :peer(_, :verdict(named, _)) and named != move) {
-        identical(@copy_for(move), was.copy_for(move))
-      }
-    }
-
-    prove if before.releases(given) is some(move) {
-      move.from == id
-        and was.verdict(move) is none
-        and identical(@copy_for(move), was.copy_for(move))
-        and was.copy_for(move) is some(sent)
-        and before.ranges.range_for(move.start) is some(held)
-        and sent.is_copy_of(held)
-        and every key: Text {
-          held.span.has(key) == (before.ranges.range_for(key)?.span.start == move.start)
-        }
-    }
-
-    prove every move: Move, sent: Range {
-      if was.is_fair_copy(move, sent) { @is_fair_copy(move, sent) }
-    }
-
-    prove every key: Text, owner: Owner {
-      if was.owns(owner, key) { @owns(heir(owner, key, before, given), key) }
-    } by {
-      cases owner
-    }
-
-    prove every key: Text, owner: Owner {
-      if @owns(owner, key) {
-        was.owns(forebear(owner, key, before, given), key)
-          and heir(forebear(owner, key, before, given), key, before, given) == owner
-      }
-    } by {
-      cases owner
-    }
+    moves_still_agree(was, self, before, after, given)
+    keys_pass_on(was, self, before, after, given)
+    rows_pass_on(was, self, before, after, given)
+    node_speaks_for_table(was, before)
+    node_speaks_for_table(self, after)
   }
 
   effects

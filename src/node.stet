@@ -111,48 +111,10 @@ pub fn Node.handle(edit self, now: Int, take input: Input) -> List<Effect> {
     }
   }
 
-  // It gives up keys only by releasing their move, and gets keys only from a released one.
-  claim every key: Text { @ranges.holds(key) == (was.source(given, key) is not none) }
-  claim every move: Move {
-    (@sender.verdict(move) == :released)
-      == (was.sender.verdict(move) == :released or was.releases(given) == move)
-  }
-
-  // Rows and the records of writes go with their keys. Only a new write changes a row.
-  claim every row: Row {
-    had = was.source(given, row.key) is some(source) and source.rows.has(row)
-    @ranges.has_row(row)
-      == if was.applies(given) is some(write) { write.leaves(row, had) } else { had }
-  }
-
-  claim every key: Text, client: Text, number: Int {
-    if was.source(given, key) is some(source) and source.has_seen(client, number) {
-      @ranges.has_seen(key, client, number)
-    }
-  }
-
   claim @id == was.id and @limits == was.limits
-
-  // No verdict is taken back.
-  claim every move: Move { @sender.follows(was.sender, move) }
-
-  // It saves each move's copy once, and keeps it until it hears a verdict.
-  claim every move: Move {
-    identical(@receiver.copies.get(move), was.copy_after(given, move))
-  }
-
-  claim every move: Move {
-    @receiver.has_heard(move)
-      == (was.receiver.has_heard(move) or (given is :peer(_, :copy_of(sent, _)) and sent == move))
-  }
-
-  // A range doesn't change while its move is open.
-  claim every move: Move {
-    if was.sender.is_open(move) and @sender.is_open(move) {
-      identical(@ranges.range_for(move.start), was.ranges.range_for(move.start))
-    }
-  }
-
+  claim @obeys_verdicts(was, given)
+  claim @carries_rows(was, given)
+  claim @keeps_moves_safe(was, given)
   claim every effect in result {
     if effect is :send(to, message) { @may_send(to, message) }
   }

@@ -39,6 +39,44 @@ pub spec fn Fleet.every_key_has_one_range(self) -> Bool {
   }
 }
 
+// Whether the table has this row, in whichever range its key is.
+pub spec fn Fleet.has_row(self, row: Row) -> Bool {
+  any owner: Owner {
+    @range_of(owner, row.key) is some(held) and held.rows.has(row)
+  }
+}
+
+// Whether the key's range would take this write of the client's as a repeat.
+pub spec fn Fleet.has_seen(self, key: Str, client: Str, number: Int) -> Bool {
+  any owner: Owner {
+    @range_of(owner, key) is some(held) and held.has_seen(client, number)
+  }
+}
+
+// Whether every write that was a repeat before still is one.
+pub spec fn Fleet.remembers_writes(self, was: Fleet) -> Bool {
+  every key: Text, client: Text, number: Int {
+    if was.has_seen(key, client, number) { @has_seen(key, client, number) }
+  }
+}
+
+// The write that a node applies on this input, if any.
+pub spec fn Fleet.applies(self, id: NodeId, input: Input) -> Write? {
+  if @nodes.get(id) is some(node) { node.applies(input) } else { none }
+}
+
+// Whether an answer is true of the table. A page has just the rows of the keys that it covers.
+pub spec fn Fleet.bears_out(self, request: Request, answer: Answer) -> Bool {
+  match answer {
+    :refused => true
+    :written =>
+      request.operation is :write(write) and @has_seen(write.key, request.client, request.number)
+    :page(page) => request.operation is :scan(wanted) and every row: Row {
+      page.rows.has(row) == (page.covers(wanted, row.key) and @has_row(row))
+    }
+  }
+}
+
 // Whether the move has begun, and its range is just like this copy for as long as it's open.
 pub spec fn Fleet.is_fair_copy(self, move: Move, sent: Range) -> Bool {
   sender = @nodes.get(move.from) else return false
@@ -85,34 +123,4 @@ pub spec fn Fleet.follows(self, was: Fleet) -> Bool {
   every to: NodeId, message: PeerMessage {
     if was.is_true(to, message) { @is_true(to, message) }
   }
-}
-
-// Who has the key after a node's input, if this owner had it before.
-spec fn heir(owner: Owner, key: Str, node: Node, input: Input) -> Owner {
-  if owner == :node(node.id)
-      and node.releases(input) is some(move)
-      and node.ranges.range_for(key)?.span.start == move.start {
-    return :receiver(move)
-  }
-
-  if input is :peer(_, :verdict(move, :released))
-      and owner == :receiver(move)
-      and move.to == node.id {
-    return :node(node.id)
-  }
-
-  owner
-}
-
-// Who had the key before a node's input, if this owner has it after.
-spec fn forebear(owner: Owner, key: Str, node: Node, input: Input) -> Owner {
-  if node.releases(input) is some(move) and owner == :receiver(move) { return :node(node.id) }
-  if input is :peer(_, :verdict(move, :released))
-      and owner == :node(node.id)
-      and node.receives(input) is some(arriving)
-      and arriving.span.has(key) {
-    return :receiver(move)
-  }
-
-  owner
 }
