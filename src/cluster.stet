@@ -1,18 +1,33 @@
 // Runs a script: the nodes, the clients and the network between them, on a simulated clock.
+part session
+
 import ./audit { Holding }
 import ./client { Client, Outcome }
 import ./fleet { Fleet }
 import ./network { Link, Network }
 import ./node { Event }
-import ./protocol { Operation }
+import ./protocol { Operation, Reply, Request }
+import ./range { Row, ascending }
 import ./routes { NodeId, first_node }
 import ./script { Action, Script, Trap }
+import ./span { Span }
 
 pub type Incident = did(Event) | crashed(until: Int, trap: Trap?) | restarted
 
 pub data Entry { time: Int, node: NodeId, incident: Incident }
 
-pub data Finished { client: Text, operation: Operation, began: Int, ended: Int, outcome: Outcome }
+pub type Finished {
+  pub readonly client: Text,
+  pub readonly operation: Operation,
+  pub readonly began: Int,
+  pub readonly ended: Int,
+  pub readonly outcome: Outcome,
+  // The cluster's past when the operation ended, and where in that it began.
+  past: ProofOnly<List<Fleet>>,
+  since: ProofOnly<Mark>,
+}
+  // A scan returns each row that existed throughout it once, in order, and makes no row up.
+  claim if @operation is :scan(span) { is_right_scan(@outcome.rows, span, @past, @since) }
 
 type Due =
   | step(Action)
@@ -29,13 +44,11 @@ fn is_sooner(a: Appointment, b: Appointment) -> Bool { (a.time, a.order) < (b.ti
 // A timer or a restart carries the count of crashes, and is void if there has been another since.
 data Power { crashes: Int = 0, down_until: Int? = none }
 
-// A client, with the operations that it hasn't finished. The first of them may be under way.
-data Session { client: Client, operations: Deque<Operation> = Deque(), began: Int = 0 }
-
 pub type Cluster {
   script: Script,
   network: Network,
   fleet: Fleet,
+  past: ProofOnly<List<Fleet>>,  // Each state that the fleet has been in.
   power: Map<NodeId, Power> = Map(),
   sessions: Map<Text, Session> = Map(),
   agenda: Heap<Appointment> = Heap(),
@@ -45,21 +58,42 @@ pub type Cluster {
   pub readonly history: List<Entry> = [],
   pub readonly finished: List<Finished> = [],
 }
-  // Every key belongs to exactly one range, whatever is lost, repeated, late or crashed.
-  claim @fleet.every_key_has_one_range()
+  claim @past.size > 0 and identical(@past[@past.size - 1], @fleet)
+  // Every key has always belonged to exactly one range, whatever was lost, late or crashed.
+  claim every fleet in @past { fleet.every_key_has_one_range() }
   // That's because the ends of each move agree, and every message that's on its way is true.
-  claim @fleet.moves_agree()
+  claim every fleet in @past { fleet.moves_agree() }
   claim every appointment in @agenda.items() { @may_happen(appointment.due) }
+  // No scan that's under way has skipped a row.
+  claim every name, session in @sessions {
+    session.client.name == name and session.is_on_track(@past)
+  }
 
+// Whether this could be on the agenda. Once it could, it always can, so it may be late or repeated.
 spec fn Cluster.may_happen(self, due: Due) -> Bool {
-  if due is :node_message(to, :peer(_, message)) { @fleet.is_true(to, message) } else { true }
+  match due {
+    :node_message(to, :peer(_, message)) => @fleet.is_true(to, message)
+    :node_message(_, :request(request)) =>
+      @sessions.get(request.client) is some(session) and session.has_asked(request)
+    :client_input(name, input) => input is not :begin(_)
+      and @sessions.get(name) is some(session)
+      and session.may_take(input, @past)
+    else => true
+  }
+}
+
+// Whether all that could be on the agenda before still could.
+spec fn Cluster.follows(self, was: Cluster) -> Bool {
+  every due: Due {
+    if was.may_happen(due) { @may_happen(due) }
+  }
 }
 
 pub fn Cluster.new(take script: Script, seed: u64) -> Cluster {
   fleet = Fleet(script.node_count, script.limits, replace(edit script.rows, []))
   steps = replace(edit script.steps, [])
 
-  var cluster = Cluster { script, network: Network(seed), fleet }
+  var cluster = Cluster { script, network: Network(seed), past: proof_only([fleet]), fleet }
   for step in take steps { cluster.schedule(step.time, :step(take step.action)) }
   cluster.run_node(first_node, :start)
   cluster
@@ -131,10 +165,13 @@ fn Cluster.record(edit self, id: NodeId, take incident: Incident) {
 }
 
 fn Cluster.crash(edit self, id: NodeId, duration: Int, trap: Trap?) {
+  claim @follows(old self)
+
   // A node that is down already stays down until both outages are over.
   until = max(@now + duration, @power.get(id)?.down_until else @now)
   @power[id] = Power { crashes: @crashes(id) + 1, down_until: until }
   @fleet.crash(id)
+  @past = proof_only(@past + [@fleet])
   @schedule(until - @now, :restart(id, @crashes(id)))
   @record(id, :crashed(until, trap))
   @check_ownership()
@@ -151,9 +188,14 @@ fn Cluster.run_node(edit self, id: NodeId, take input: node.Input) {
 
   @fleet.join(id)
   effects = @fleet.handle(id, @now, input)
-  spec after_turn = @fleet
+  @past = proof_only(@past + [@fleet])
+  spec after_turn = self
+  prove every effect in effects {
+    if effect is :reply(name, reply) { @may_happen(:client_input(name, :reply(reply))) }
+  }
+
   for effect in effects {
-    invariant @fleet.follows(after_turn)
+    invariant @follows(after_turn)
 
     if effect is :record(event) {
       @record(id, :did(event))
@@ -165,7 +207,7 @@ fn Cluster.run_node(edit self, id: NodeId, take input: node.Input) {
   if not @is_up(id) { return }
 
   for effect in take effects {
-    invariant @fleet.follows(after_turn)
+    invariant @follows(after_turn)
 
     match take effect {
       :reply(name, reply) => @transmit(:with_client, :client_input(name, :reply(reply)))
@@ -193,12 +235,21 @@ fn Cluster.begin_operation(edit self, name: Str) {
   if not session.client.is_idle() { return }
   operation = session.operations.first() else return
   session.began = @now
+  session.since = proof_only(Mark { index: @past.size - 1 })
   @run_client(name, :begin(operation))
 }
 
 fn Cluster.run_client(edit self, name: Str, take input: client.Input) {
+  proved require @sessions.get(name) is some(session) and session.may_take(input, @past)
+
   now = @now
-  for effect in @session(name).client.handle(now, input) {
+  past = @past
+  effects = @session(name).handle(now, input, past)
+  spec after_turn = self
+  for index, effect in effects {
+    invariant identical(@past, after_turn.past)
+    invariant identical(@sessions, after_turn.sessions) or (index == 1 and effects.size == 1)
+
     match effect {
       :send(to, request) => @transmit(:with_client, :node_message(to, :request(request)))
       :wake(wait, retry) => @schedule(wait, :client_input(name, :timer(retry)))
@@ -211,6 +262,8 @@ fn Cluster.run_client(edit self, name: Str, take input: client.Input) {
           began: session.began,
           ended: now,
           outcome,
+          past: @past,
+          since: session.since,
         })
 
         @schedule(0, :next_operation(name))

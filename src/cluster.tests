@@ -333,13 +333,17 @@ test "the rules hold in a fixed set of storms, which crash merges at every stage
   for stage in Stage.all { expect (crashes.get(stage) else 0) >= 50 }
 }
 
+fn Cluster.outcomes(self) -> List<(Int, Outcome)> {
+  @finished.map(done => (done.ended, done.outcome))
+}
+
 test "each kind of fault changes how many of the storms go" {
   set_time_limit(120s)
   kind = each(" crash n", " cut ", " lose ", " duplicate ", " delay ", " on ")
   changed = List.filled_by(40, i => u64(i)).count(seed => {
     text = stormy_script(seed)
     without = text.lines().filter(line => not line.contains(kind)).join("\n")
-    run_lines(without, seed).finished != run_lines(text, seed).finished
+    run_lines(without, seed).outcomes() != run_lines(text, seed).outcomes()
   })
 
   expect changed >= 5

@@ -25,8 +25,8 @@ pub fn Fleet.new(node_count: NodeId, limits: Limits, take rows: List<Row>) -> Fl
 }
 
 pub fn Fleet.crash(edit self, id: NodeId) {
-  proved require @every_key_has_one_range() and @moves_agree()
-  claim @every_key_has_one_range() and @moves_agree()
+  claim if (old self).every_key_has_one_range() { @every_key_has_one_range() }
+  claim if (old self).moves_agree() { @moves_agree() }
   claim @follows(old self)
   claim every row: Row { @has_row(row) == (old self).has_row(row) }
   claim @remembers_writes(old self)
