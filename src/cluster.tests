@@ -92,6 +92,12 @@ test "a client's request, or just the reply to it, can be lost or late" {
   expect run_lines("{one_row}; {fault}; at 100 ann: scan").finished[0].ended > 1100
 }
 
+test "a network fault ends on time" {
+  duration = each(100, 101)
+  cluster = run_lines("{one_row}; at 0 lose 100% for {duration}; at 100 ann: scan")
+  expect cluster.finished[0].outcome.retries == duration - 100
+}
+
 // Returns how many requests, replies and copies of ranges arrive in a run.
 fn arrivals(lines: Str) -> (Int, Int, Int) {
   var cluster = start(lines)
@@ -110,6 +116,21 @@ test "requests, replies and messages between nodes can all arrive twice" {
   lines = "{four_rows}; at 0 ann: put a w"
   expect arrivals(lines) == (2, 2, 1)
   expect arrivals("at 0 duplicate 100% for 1000; {lines}") == (4, 8, 2)
+}
+
+test "a trap crashes whom it names, once, in the move that it names" {
+  (victim, ends) = each((Victim.sender, "from"), (:receiver, "to"), (:both, "from to"))
+  (purpose, from, to) = each((Purpose.split, 1, 2), (:merge, 2, 1))
+  trap = "at 0 on {purpose.name} arrived crash {victim.name} for 7"
+  cluster = run_lines("{four_rows}; {trap}; at 100 bob: delete d")
+  arrival = try cluster.first_arrival(purpose)
+
+  crashes = cluster.history.filter_map(entry => {
+    if entry.incident is :crashed(until, _) { (Int(entry.node), entry.time, until) } else { none }
+  })
+
+  expect crashes
+    == ends.words().map(end => (if end == "from" { from } else { to }, arrival, arrival + 7))
 }
 
 test "a crash makes a sender forget its open move, however soon it's back" {
@@ -274,6 +295,16 @@ fn possible_values(given: Script, all: [Finished], key: Str, scan: Finished) -> 
       change => not changes.any(later => change.ended <= later.began and later.ended <= scan.began)
     )
     .map(change => change.value)
+}
+
+test "the storms let a scan see a write that overlaps it, and no undone or later one" {
+  lines = "{one_row}; at 100 bob: put a w; at 0 ann: scan; at 100 ann: scan; at 200 ann: scan"
+  given = script.parse(lines.replace(";", "\n"))
+  all = run_lines(lines).finished
+  allowed = all
+    .filter(done => done.client == "ann")
+    .map(scan => possible_values(given, all, "a", scan).map(value => value else "none").join(" "))
+  expect allowed == ["v", "v w", "w"]
 }
 
 fn check_scan(given: Script, all: [Finished], scan: Finished) {

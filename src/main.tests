@@ -37,3 +37,20 @@ test "a bad script exits with 1, and one that can't be read with 2" with scenari
       == CommandResult { exit_code: 2, stderr: "ranges: \"x\": no such file or folder\n" }
   })
 }
+
+test "a wrong option exits with 2" with scenarios {
+  with_tool(() => { expect run_command("- --sed 2").exit_code == 2 })
+}
+
+test "the timeline has each crash and restart, and a trap that was never sprung" with scenarios {
+  with_tool(() => {
+    given = "split-at 9\nmerge-below 0\nat 5 crash n2 for 10\nat 0 on merge copied crash both for 1"
+    expect run_command("- --trace", input: given).stdout.ends_with("""
+      Timeline
+        5 ms: n2 crashed, until 15 ms
+        15 ms: n2 restarted
+        never happened: the crash on merge copied
+
+      """)
+  })
+}

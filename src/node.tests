@@ -109,3 +109,36 @@ test "a merge is called off if a neighbor has grown since its probe" {
   bring_together(edit first, edit second, probe)
   expect first.ranges.by_start.values().map(held => held.bytes) == [5, 3]
 }
+
+// Returns how long the sender waits for the move that these effects begin, and its timer.
+fn move_timer(effects: [Effect]) -> (Int, Timer) {
+  timers = effects.filter(effect => effect is :wake(_, :cancel_move(_, _)))
+  [:wake(wait, timer)] = timers else panic("expected just one move")
+  (wait, timer)
+}
+
+test "a canceled move doubles the timeout, until a release or a crash" {
+  var first = Node(1, 2, test_limits, table_of("a b c d e f g h"))
+  (wait, timer) = move_timer(first.handle(0, :timer(:review(""))))
+  _ = first.handle(wait, :timer(timer))
+  retry = first.handle(wait, :timer(:review("")))
+  expect wait == 50 and move_timer(retry).0 == 100
+
+  if each(true, false) {
+    first.crash()
+  } else {
+    var second = Node(2, 2, test_limits)
+    _ = first.answer_to(2, second.answer_to(1, only_message(retry)))
+  }
+
+  expect move_timer(first.handle(wait, :timer(:review("e")))).0 == 50
+}
+
+test "a crash makes both neighbors forget a probe" {
+  var (first, second, probe) = small_neighbors()
+  _ = second.handle(0, :peer(1, probe))
+  expect first.probes.size == 1 and second.probes_seen.size == 1
+  first.crash()
+  second.crash()
+  expect first.probes.is_empty() and second.probes_seen.is_empty()
+}

@@ -11,6 +11,8 @@ pub const first_timeout = 50
 // costs few messages.
 pub fn retry_wait(waited: Int) -> Int { max(first_timeout, waited / 4) }
 
+expect retry_wait(0) == 50 and retry_wait(200) == 50 and retry_wait(1000) == 250
+
 pub type Operation = scan(Span) | write(Write)
 
 pub fn Operation.key(self) -> Str {

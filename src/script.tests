@@ -37,6 +37,13 @@ test "every kind of line is read" {
   ]
 }
 
+test "a script has three nodes and ten rows to a page by default, and a scan may have one end" {
+  script = parse("split-at 9\nmerge-below 0\nat 0 ann: scan from b\nat 0 ann: scan to b")
+  expect script.node_count == 3 and script.page_rows == 10
+  expect script.steps.map(step => step.action)
+    == [:operate("ann", :scan(Span { start: "b" })), :operate("ann", :scan(Span { end: "b" }))]
+}
+
 fn complaint(text: Str) -> Text {
   _ = parse(text) catch e { return e.message }
   "no complaint"
@@ -46,6 +53,7 @@ test "each mistake is named" {
   expect complaint("") == "the script has no `split-at BYTES` line"
   expect complaint("split-at 9") == "the script has no `merge-below BYTES` line"
   expect complaint("\nnodes 0") == "line 2: `nodes` has to be at least 1"
+  expect complaint("merge-below -1") == "line 1: `merge-below` has to be at least 0"
   expect complaint("page x") == "line 1: expected a number, but found `x`"
   expect complaint("page 1\npage 1") == "line 2: `page` is set twice"
   expect complaint("row a") == "line 1: expected `row KEY VALUE`, but found `row a`"
