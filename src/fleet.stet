@@ -24,6 +24,7 @@ pub fn Fleet.new(node_count: NodeId, limits: Limits, take rows: List<Row>) -> Fl
   fleet
 }
 
+// Its claims need no `require`, since the audit's tests crash a fleet that breaks the rules.
 pub fn Fleet.crash(edit self, id: NodeId) {
   claim if (old self).every_key_has_one_range() { @every_key_has_one_range() }
   claim if (old self).moves_agree() { @moves_agree() }
@@ -37,6 +38,7 @@ pub fn Fleet.crash(edit self, id: NodeId) {
   }
 }
 
+// Adds a node with an empty disk, unless it's there already.
 pub fn Fleet.join(edit self, id: NodeId) {
   proved require @every_key_has_one_range() and @moves_agree()
   claim @every_key_has_one_range() and @moves_agree()
@@ -50,6 +52,7 @@ pub fn Fleet.join(edit self, id: NodeId) {
   }
 }
 
+// Gives an input to a node that has joined.
 pub fn Fleet.handle(edit self, id: NodeId, now: Int, take input: Input) -> List<Effect> {
   proved require @every_key_has_one_range() and @moves_agree()
   proved require if input is :peer(_, message) { @is_true(id, message) }

@@ -93,10 +93,8 @@ pub spec fn Fleet.moves_agree(self) -> Bool {
     if @nodes.get(id) is some(node) { node.id == id }
   }
     and every id: NodeId, move: Move {
-      if @nodes.get(id) is some(node) {
-        if node.receiver.copies.get(move) is some(sent) {
-          move.to == id and @is_fair_copy(move, sent)
-        }
+      if @nodes.get(id) is some(node) and node.receiver.copies.get(move) is some(sent) {
+        move.to == id and @is_fair_copy(move, sent)
       }
     }
     and every move: Move {
@@ -119,6 +117,7 @@ pub spec fn Fleet.is_true(self, to: NodeId, message: PeerMessage) -> Bool {
   }
 }
 
+// Whether every message that was true still is.
 pub spec fn Fleet.follows(self, was: Fleet) -> Bool {
   every to: NodeId, message: PeerMessage {
     if was.is_true(to, message) { @is_true(to, message) }

@@ -130,7 +130,30 @@ pub fn Shelf.apply(edit self, start: Text, client: Str, number: Int, write: Writ
   }
 
   edit held = @by_start.get(start) else panic("only a range that's here is written to")
+  spec before = held
 
   // allow(slow-guard): it only compares the key with the span's ends.
   held.apply(client, number, write)
+
+  // The claims follow from those of `Range.apply`, since the shelf differs by just that range.
+  spec after = held
+  proof replaces_one_range(old self, self, before, after)
+}
+
+proof fn replaces_one_range(was: Shelf, now: Shelf, before: Range, after: Range) {
+  require before.span == after.span
+  require identical(was.by_start.value_of(before.span.start), some(before))
+  require identical(now.by_start.value_of(before.span.start), some(after))
+  require every start: Text {
+    start == before.span.start
+      or identical(now.by_start.value_of(start), was.by_start.value_of(start))
+  }
+
+  claim every key: Text {
+    if before.span.has(key) {
+      identical(was.range_for(key), some(before)) and identical(now.range_for(key), some(after))
+    } else {
+      identical(now.range_for(key), was.range_for(key))
+    }
+  }
 }
