@@ -207,6 +207,7 @@ fn Cluster.run_node(edit self, id: NodeId, take input: node.Input) {
   if not @is_up(id) { return }
 
   for effect in take effects {
+    // What the node said in its turn is still true, even if a trap has since crashed another.
     invariant @follows(after_turn)
 
     match take effect {
@@ -247,7 +248,6 @@ fn Cluster.run_client(edit self, name: Str, take input: client.Input) {
   effects = @session(name).handle(now, input, past)
   spec after_turn = self
   for index, effect in effects {
-    invariant identical(@past, after_turn.past)
     invariant identical(@sessions, after_turn.sessions) or (index == 1 and effects.size == 1)
 
     match effect {

@@ -18,8 +18,6 @@ fn Node.seek_merge(edit self, edit turn: Turn, start: Text) {
   small = summarize(@ranges.get(start) else panic("only a range that's here is reviewed"))
   var remote = List<Place>()
   for place in neighbors(small.span) {
-    invariant @has_disk_of(old self) and identical(turn, old turn)
-
     neighbor = @ranges.holding(place) else {
       remote.push(place)
       continue

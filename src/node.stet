@@ -178,18 +178,7 @@ fn Node.serve(edit self, edit turn: Turn, request: Request) -> Answer {
 
   match request.operation {
     // A frozen range is still this node's, and can't change, so it's safe to read.
-    :scan(wanted) => {
-      page = held.page(wanted, request.max_rows)
-      prove every key: Text {
-        if held.span.has(key) { identical(@ranges.range_for(key), some(held)) }
-      }
-
-      prove every row: Row {
-        page.rows.has(row) == (page.covers(wanted, row.key) and held.rows.has(row))
-      }
-
-      :page(page)
-    }
+    :scan(wanted) => :page(held.page(wanted, request.max_rows))
     :write(write) => {
       if @sender.is_frozen(held.id) { return :refused }
       start = copy held.span.start

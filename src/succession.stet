@@ -159,8 +159,6 @@ proof fn heir_has_all(
       and input is :peer(_, :verdict(move, _)) {
     was.owns(:receiver(move), key) and owner == :receiver(move)
   }
-
-  cases owner
 }
 
 proof fn rows_pass_on(was: Fleet, now: Fleet, before: Node, after: Node, input: Input) {
@@ -189,6 +187,8 @@ proof fn rows_pass_on(was: Fleet, now: Fleet, before: Node, after: Node, input: 
   } by {
     heir_has_all(was, now, before, after, input, owner, row.key)
     owner_decides(was, owner, row.key)
+
+    // The heir is the key's only owner now, so no other range can have the row.
     owner_decides(now, heir(owner, row.key, before, input), row.key)
   }
 
