@@ -60,26 +60,46 @@ node's newest route for that key. A scan resumes from a key, so it survives any 
 
 The nodes' rules are in src/node.stet, with moving.stet and merging.stet, and the clients' are in
 src/client.stet. Both take one input and return effects, which src/cluster.stet carries out.
+A node keeps its ranges on a shelf (src/shelf.stet), and src/fleet.stet is all the nodes together.
 
 ## What's proved, checked and tested
-**Proved**, for every input:
-- No merge creates a range already big enough to split.
-- A split or a merge keeps every row, and leaves each of its keys in exactly one of the ranges that it
-  returns. No other cut between rows is nearer to the middle byte than a split's.
-- A page has exactly its range's rows for the keys that it covers. The rows that a scan collects are
-  in order, with none twice, given a check of each page as it arrives.
-- A sender's verdict on a move never changes, even by a crash, and a receiver takes delivery of a move
-  at most once. That the nodes act on those verdicts is only tested.
+**Proved**, for every script and seed, whatever is lost, repeated, late or crashed:
 
-**Checked on every run**, after each crash and at the end: across all the nodes' disks, every key
-belongs to exactly one range. The program panics if not.
+| Rule | Claims |
+|-|-|
+| After every step, each key belongs to exactly one range, across all the nodes. A receiver's copy counts from the moment that it's released. | `Cluster`, with terms in ownership.stet |
+| A finished scan has every row of its span that existed throughout it, once and in order. Each row that it has was in the table at some moment of the scan. | `Finished`, with terms in session.stet |
+| No merge creates a range already big enough to split. | `range.merge`, `Node.try_merge` |
+| No cut between rows is nearer to the middle byte than a split's. | `Range.split` |
+| No split, move, merge or crash changes a row, or loses the record of a client's latest write. | `Fleet.handle`, `Fleet.crash` |
+| A new write sets or deletes its own row, and the others stay. Once it's applied, a repeat of it changes nothing, wherever its key has gone. | `Range.apply`, `Fleet.handle` |
+| A node gives up keys only by releasing their move, and gains keys only from a released one. A verdict never changes, and a range doesn't change while its move is open. | `Node.handle`, with terms in duties.stet |
+| A node serves a request if it has the key in the range that's named, unless it's a write to a frozen range. It refuses all others. | `Node.handle` |
+
+Where the proofs stop:
+- They say what never goes wrong, and not that anything gets done. A run that panicked or never
+  ended, or nodes that never split or merged, would break none of them.
+- They start from the script as it was read, and end before printing. That the nodes get the script's
+  rows and limits, and the clients its operations, is only tested.
+- A scan's "throughout" is the states of the nodes from its first request to its last page. The times
+  that are printed for it are only tested.
+- The code and the claims share `Span.has` and `is_before`, which say what keys a span has, and
+  `Sender.verdict`, which says when a move is released. Tests check those against examples.
+
+**Checked on every run**, after each crash and at the end: an audit of all the disks, written apart
+from the proof, finds each key in exactly one range. The program panics if not. Tests give it disks
+with a key in two ranges and in none.
 
 **Only tested**, in over a thousand random scripts with concurrent clients and every kind of fault:
-- Every key belongs to exactly one range after every single step.
-- A scan misses no row that existed throughout it and makes none up, and no write is lost or undone.
 - After the faults, every operation finishes, and nothing is left to split or merge.
+- Only a range that's big enough splits.
+- A write that has finished is seen by later scans, until another replaces it. The proofs don't rule
+  out that a new write is taken for a repeat.
 
-Reading scripts and printing are tested by examples.
+Those scripts also run the audit after every step, and judge each scan by what the clients saw.
+
+Examples test that each fault does what its line says, and the timeouts, reading scripts and
+printing. The map of routes is tested against a plain list.
 
 Two million rows split and scan in about 6 seconds. A write takes time in proportion to the rows in its
 range, and a crash in proportion to the number of ranges.
