@@ -48,6 +48,19 @@ test "a split doesn't wait for a node that is down" {
   expect cluster.finished[0].ended < 200
 }
 
+test "a node that is down for a day doesn't hold up writes to another" {
+  puts = List.filled_by(200, i => "at 0 ann: put k{i.zero_pad(3)} v").join(";")
+  cluster = run_lines("nodes 2; split-at 40; merge-below 0; at 0 crash n2 for 86400000; {puts}")
+  expect cluster.finished[199].ended < 10_000
+}
+
+test "a merge finishes soon after many short crashes of its receiver" {
+  traps = "at 0 on merge frozen crash receiver for 10;".repeat(each(20, 60))
+  cluster = run_lines("{four_rows}; {traps} at 100 bob: delete d")
+  expect cluster.traps.is_empty() and cluster.layout() == "[..) n1"
+  expect cluster.now < 10_000
+}
+
 test "a short outage doesn't end a long one" {
   cluster = run_lines("{four_rows}; at 0 crash n1 for 900; at 5 crash n1 for 5; at 6 ann: scan")
   expect cluster.finished[0].ended > 900
