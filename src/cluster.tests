@@ -392,3 +392,35 @@ test "each kind of fault changes how many of the storms go" {
 
   expect changed >= 5
 }
+
+// Returns the puts and deletes of one client, which make the same ranges split and merge many
+// times.
+fn tides(count: Int) -> Text {
+  puts = storm_keys.map(key => "at 0 ann: put {key} v;").join("")
+  deletes = storm_keys.map(key => "at 0 ann: delete {key};").join("")
+  (puts + deletes).repeat(count)
+}
+
+test "no write waits long for a node that has never had a range" (seed: u64) {
+  var dice = random.new(seed)
+  nodes = dice.between(2, 5)
+  split_at = dice.between(4, 12)
+  limits = "nodes {nodes}; split-at {split_at}; merge-below {dice.between(0, split_at)}"
+  outage = "at 0 crash n{dice.between(2, nodes)} for {network.max_millis}"
+  cluster = run_lines("{limits}; {outage}; {tides(3)}", seed)
+  expect cluster.finished.all(done => done.ended - done.began < 1000)
+}
+
+// The time that a crash may cost is a few times its length, and a few timeouts.
+fn allowance(crashes: Int, duration: Int) -> Int { crashes * (4 * duration + 200) }
+
+test "repeated crashes at any stage cost time in proportion to their lengths" {
+  set_time_limit(120s)
+  stage = "{each(Purpose.all).name} {each(Stage.all).name}"
+  duration = each(0, 10, 300, 5000)
+  traps = "at 0 on {stage} crash {each(Victim.all).name} for {duration};".repeat(70)
+  lines = "nodes 3; split-at 8; merge-below 5; {tides(10)}"
+  calm = run_lines(lines)
+  cluster = run_lines(traps + lines)
+  expect cluster.now < 2 * calm.now + allowance(70 - cluster.traps.size, duration)
+}
