@@ -28,6 +28,8 @@
   isn't after its `from` returns no rows.
 - A message takes 1 to 5 ms. Network faults apply to the messages that are sent while they last.
 - A retry comes after 50 ms, or a quarter of the time already waited if that's longer.
+- A move is canceled if its copy isn't answered in 50 ms. A late answer makes the sender wait
+  longer for its next moves, until a release or a crash. A copy that's never answered doesn't.
 - An `on` line crashes once, after the stage's write to disk and before its messages are sent. If its
   stage never comes, the output says so.
 - Times and durations in a script are at most 10^15 ms, so that the clock can't overflow.

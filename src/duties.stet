@@ -3,7 +3,7 @@ part of node
 
 // The move whose range this input makes the node give up: an open one, whose copy has been saved.
 pub spec fn Node.releases(self, input: Input) -> Move? {
-  if input is :peer(_, :copied(move)) and @sender.is_open(move) { move } else { none }
+  if input is :peer(_, :copied(move, _)) and @sender.is_open(move) { move } else { none }
 }
 
 // The saved copy that this input makes the node serve: one whose move has been released.
@@ -113,7 +113,7 @@ pub spec fn Node.may_send(self, to: NodeId, message: PeerMessage) -> Bool {
       and @sender.is_open(move)
       and @ranges.range_for(move.start) is some(held)
       and sent.is_copy_of(held)
-    :copied(move) => move.from == to and @receiver.copies.has(move)
+    :copied(move, _) => move.from == to and @receiver.copies.has(move)
     :verdict(move, verdict) => move.from == @id and @sender.verdict(move) == verdict
     :probe(_) | :noted(_) | :elsewhere(_, _) => true
   }
@@ -157,7 +157,7 @@ spec fn Node.keeps_table(self, was: Node) -> Bool {
 // Whether a turn has said nothing yet about a move or a request.
 spec fn Turn.is_quiet(self) -> Bool {
   every effect in @effects {
-    effect is not :reply(_, _) | :send(_, :copy_of(_, _) | :copied(_) | :verdict(_, _))
+    effect is not :reply(_, _) | :send(_, :copy_of(_, _) | :copied(_, _) | :verdict(_, _))
   }
 }
 

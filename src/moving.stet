@@ -1,6 +1,8 @@
 // The messages and timers of a move, at both of its ends. handoff.stet explains the steps.
 part of node
 
+data Attempt { began: Int, waited: Int }
+
 fn Node.begin_move(edit self, edit turn: Turn, start: Text, to: NodeId, purpose: Purpose) {
   claim @keeps_table(old self)
   claim if (old turn).is_quiet() { @stands_by(turn) }
@@ -17,24 +19,22 @@ fn Node.cancel_move(edit self, edit turn: Turn, move: Move, waited: Int) {
   @sender.decide(move, :canceled)
   turn.add(:record(:move(move, :canceled)))
   turn.review_soon(move.start)
-
-  // Without this, no move would ever finish on a slow network.
-  @move_timeout = max(@move_timeout, 2 * waited)
+  @timed_out[move] = Attempt { began: turn.now - waited, waited }
 }
 
 fn Node.on_copy(edit self, edit turn: Turn, move: Move, take sent: Range) {
   if not @receiver.save(move, sent) { return }
   turn.add(:record(:move(move, :copied)))
-  @ask_verdict(edit turn, move, turn.now)
+  @ask_verdict(edit turn, move, turn.now, is_prompt: true)
 }
 
-fn Node.ask_verdict(self, edit turn: Turn, move: Move, since: Int) {
+fn Node.ask_verdict(self, edit turn: Turn, move: Move, since: Int, is_prompt: Bool = false) {
   if not @receiver.copies.has(move) { return }
-  turn.add(:send(move.from, :copied(move)))
+  turn.add(:send(move.from, :copied(move, is_prompt)))
   turn.add(:wake(retry_wait(turn.now - since), :ask_verdict(move, since)))
 }
 
-fn Node.on_copied(edit self, edit turn: Turn, move: Move) {
+fn Node.on_copied(edit self, edit turn: Turn, move: Move, is_prompt: Bool) {
   if @sender.is_open(move) {
     @sender.decide(move, :released)
     gone = @ranges.remove(move.start).moved()
@@ -43,8 +43,19 @@ fn Node.on_copied(edit self, edit turn: Turn, move: Move) {
     turn.add(:record(:move(move, :released)))
   }
 
+  @learn_timeout(turn.now, move, is_prompt)
   verdict = @sender.verdict(move) else panic("a move that began here and isn't open has a verdict")
   turn.add(:send(move.to, :verdict(move, verdict)))
+}
+
+// A late answer shows that the timeout was too short. Silence doesn't, since a lost copy would be
+// lost however long the range stayed frozen.
+fn Node.learn_timeout(edit self, now: Int, move: Move, is_prompt: Bool) {
+  attempt = @timed_out.get(move) else return
+
+  // Only a prompt answer times the network. A retry may have had to wait for an outage to end.
+  too_short = if is_prompt { now - attempt.began } else { attempt.waited }
+  @move_timeout = max(@move_timeout, 2 * too_short)
 }
 
 fn Node.on_verdict(edit self, edit turn: Turn, move: Move, verdict: Verdict) {

@@ -61,6 +61,7 @@ pub type Node {
 
   // These are lost in a crash, as are the sender's open moves.
   move_timeout: Int = first_timeout,
+  timed_out: Map<Move, Attempt> = Map(),
   probes: Map<Place, Int> = Map(),  // The ticket of the unanswered probe for each neighbor.
   probes_seen: Map<(NodeId, Place), Int> = Map(),  // The latest tickets of other nodes' probes.
 }
@@ -99,12 +100,13 @@ pub fn Node.crash(edit self) {
   @probes = Map()
   @probes_seen = Map()
   @move_timeout = first_timeout
+  @timed_out = Map()
 }
 
 pub fn Node.handle(edit self, now: Int, take input: Input) -> List<Effect> {
   spec was = old self
   spec given = old input
-  proved require if input is :peer(_, :copied(move)) { move.from == @id }
+  proved require if input is :peer(_, :copied(move, _)) { move.from == @id }
   proved require if @receives(input) is some(arriving) {
     every key: Text {
       if arriving.span.has(key) { not @ranges.holds(key) }
@@ -148,7 +150,7 @@ pub fn Node.handle(edit self, now: Int, take input: Input) -> List<Effect> {
       turn.add(:reply(request.client, Reply { number: request.number, answer, hint }))
     }
     :peer(_, :copy_of(move, sent)) => @on_copy(edit turn, move, sent)
-    :peer(_, :copied(move)) => @on_copied(edit turn, move)
+    :peer(_, :copied(move, is_prompt)) => @on_copied(edit turn, move, is_prompt)
     :peer(_, :verdict(move, verdict)) => @on_verdict(edit turn, move, verdict)
     :peer(from, :probe(probe)) => @on_probe(edit turn, from, probe)
     :peer(_, :noted(probe)) => @close_probe(probe)

@@ -117,21 +117,42 @@ fn move_timer(effects: [Effect]) -> (Int, Timer) {
   (wait, timer)
 }
 
-test "a canceled move doubles the timeout, until a release or a crash" {
+// Returns a sender whose first move has timed out, its receiver, and the copy that it sent.
+fn after_timeout() -> (Node, Node, PeerMessage) {
   var first = Node(1, 2, test_limits, table_of("a b c d e f g h"))
-  (wait, timer) = move_timer(first.handle(0, :timer(:review(""))))
+  effects = first.handle(0, :timer(:review("")))
+  (wait, timer) = move_timer(effects)
+  expect wait == 50
   _ = first.handle(wait, :timer(timer))
-  retry = first.handle(wait, :timer(:review("")))
-  expect wait == 50 and move_timer(retry).0 == 100
+  (first, Node(2, 2, test_limits), only_message(effects))
+}
+
+test "a late answer lengthens the timeout, until a release or a crash" {
+  var (first, second, sent) = after_timeout()
+  prompt = second.answer_to(1, sent)
+  after_restart = only_message(second.handle(0, :start))
+  (answer, timeout) = each((prompt, 1800), (after_restart, 100))
+  for _ in 0..each(1, 2) { _ = first.handle(900, :peer(2, answer)) }
+  retry = first.handle(900, :timer(:review("")))
+  expect move_timer(retry).0 == timeout
 
   if each(true, false) {
     first.crash()
   } else {
-    var second = Node(2, 2, test_limits)
     _ = first.answer_to(2, second.answer_to(1, only_message(retry)))
   }
 
-  expect move_timer(first.handle(wait, :timer(:review("e")))).0 == 50
+  expect move_timer(first.handle(900, :timer(:review("e")))).0 == 50
+}
+
+test "the timeout stays if a copy is lost, or the sender crashes before the answer" {
+  var (first, second, sent) = after_timeout()
+  if each(true, false) {
+    first.crash()
+    _ = first.answer_to(2, second.answer_to(1, sent))
+  }
+
+  expect move_timer(first.handle(50, :timer(:review("")))).0 == 50
 }
 
 test "a crash makes both neighbors forget a probe" {

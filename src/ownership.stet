@@ -111,7 +111,7 @@ pub spec fn Fleet.is_true(self, to: NodeId, message: PeerMessage) -> Bool {
   opaque
   match message {
     :copy_of(move, sent) => to == move.to and @is_fair_copy(move, sent)
-    :copied(move) => to == move.from and @is_copied(move)
+    :copied(move, _) => to == move.from and @is_copied(move)
     :verdict(move, verdict) => @verdict(move) == verdict
     :probe(_) | :noted(_) | :elsewhere(_, _) => true
   }

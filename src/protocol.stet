@@ -40,7 +40,7 @@ pub data Probe { ticket: Int, neighbor: Place, small: Hint, bytes: Int }
 
 pub type PeerMessage =
   | copy_of(Move, Range)
-  | copied(Move)
+  | copied(Move, is_prompt: Bool)  // The first is sent as the copy comes, and the rest are retries.
   | verdict(Move, Verdict)
   | probe(Probe)
   | noted(Probe)            // The neighbor's node has seen the probe.
