@@ -61,6 +61,14 @@ test "a merge finishes soon after many short crashes of its receiver" {
   expect cluster.now < 10_000
 }
 
+test "waiting clients get through, though each one's write leads to a crash" {
+  outages = "at 0 crash n1 for 5000; at 0 crash n2 for 86400000"
+  traps = "at 0 on split frozen crash sender for 5000;".repeat(250)
+  puts = List.filled_by(250, i => "at {10 * i} c{i}: put k{999 - i} v").join(";")
+  cluster = run_lines("nodes 2; split-at 4; merge-below 0; {outages}; {traps} {puts}")
+  expect cluster.finished[249].ended < 86_400_000
+}
+
 test "a short outage doesn't end a long one" {
   cluster = run_lines("{four_rows}; at 0 crash n1 for 900; at 5 crash n1 for 5; at 6 ann: scan")
   expect cluster.finished[0].ended > 900
