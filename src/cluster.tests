@@ -432,3 +432,17 @@ test "repeated crashes at any stage cost time in proportion to their lengths" {
   cluster = run_lines(traps + lines)
   expect cluster.now < 2 * calm.now + allowance(70 - cluster.traps.size, duration)
 }
+
+test "repeated crashes cost a waiting crowd time in proportion to their lengths" {
+  set_time_limit(120s)
+  stage = "{each(Purpose.all).name} {each(Stage.all).name}"
+  traps = "at 0 on {stage} crash {each(Victim.all).name} for 5000;".repeat(100)
+  (gap, nodes) = each((0, 3), (10, 2), (40, 3))
+  crowd = List.filled_by(100, i => {
+    "at {gap * i} c{i}: put k{999 - i} v; at {gap * i} c{i}: delete k{999 - i};"
+  })
+
+  limits = "nodes {nodes}; split-at 6; merge-below 5; row z v"
+  cluster = run_lines("{limits}; at 0 crash n1 for 20000; {traps} {crowd.join("")}")
+  expect cluster.now < allowance(1, 20_000) + allowance(100 - cluster.traps.size, 5000)
+}
