@@ -27,7 +27,8 @@
 - A scan isn't a snapshot: it may or may not see a write that's made while it runs. One whose `to`
   isn't after its `from` returns no rows.
 - A message takes 1 to 5 ms. Network faults apply to the messages that are sent while they last.
-- A retry comes after 50 ms, or a quarter of the time already waited if that's longer.
+- A retry comes after a sixth to a third of the time already waited, and at least 50 ms. That's chosen
+  at random, but not by `--seed`.
 - A move is canceled if its copy isn't answered in 50 ms. A late answer makes the sender wait
   longer for its next moves, until a release or a crash. A copy that's never answered doesn't.
 - An `on` line crashes once, after the stage's write to disk and before its messages are sent. If its

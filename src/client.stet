@@ -1,6 +1,6 @@
 // The rules that a client follows. It does one operation at a time, and its map changes only when a
 // node's reply teaches it something.
-import ./protocol { Answer, Operation, Reply, Request, retry_wait }
+import ./protocol { Answer, Backoff, Operation, Reply, Request, first_timeout }
 import ./range { Page, Row, Write, ascending, in_order }
 import ./routes { NodeId, RouteMap }
 import ./span { Span }
@@ -53,6 +53,7 @@ pub type Client {
   pub readonly name: Text,
   node_count: NodeId,
   page_rows: Int,
+  backoff: Backoff,
   map: RouteMap = RouteMap.new(),
   // Only a reply with this number counts. Others are late or repeated.
   pub readonly number: Int = 0,
@@ -61,8 +62,8 @@ pub type Client {
 }
   claim @outcome.rows.is_empty()
 
-pub fn Client.new(name: Str, node_count: NodeId, page_rows: Int) -> Client {
-  Client { name, node_count, page_rows }
+pub fn Client.new(name: Str, node_count: NodeId, page_rows: Int, seed: u64) -> Client {
+  Client { name, node_count, page_rows, backoff: Backoff(seed) }
 }
 
 pub fn Client.is_idle(self) -> Bool { @task is :idle }
@@ -176,7 +177,7 @@ fn Client.advance(edit self, now: Int) -> List<Effect> {
   }
 
   (node, request) = @request()
-  [:send(node, request), :wake(retry_wait(0), Retry { number: @number, since: now, tries: 1 })]
+  [:send(node, request), :wake(first_timeout, Retry { number: @number, since: now, tries: 1 })]
 }
 
 fn Client.on_reply(edit self, now: Int, take reply: Reply) -> List<Effect> {
@@ -211,6 +212,6 @@ fn Client.on_timeout(edit self, now: Int, retry: Retry) -> List<Effect> {
     effects.push(:send(if other < node { other } else { other + 1 }, request))
   }
 
-  effects.push(:wake(retry_wait(now - retry.since), Retry { ..retry, tries: retry.tries + 1 }))
+  effects.push(:wake(@backoff.wait(now - retry.since), Retry { ..retry, tries: retry.tries + 1 }))
   effects
 }

@@ -16,7 +16,7 @@ fn reply(number: Int, answer: Answer, node: NodeId, version: Int) -> Input {
 }
 
 test "a refused scan resumes where it was, and ignores a repeated page" {
-  var client = Client("ann", 3, 2)
+  var client = Client("ann", 3, 2, seed: 1)
   expect requests(client.handle(0, :begin(:scan(Span { start: "a" })))) == ["n1 a"]
 
   first_page = reply(1, :page(Page { rows: rows_of("a b"), next: "c" }), node: 1, version: 0)
@@ -34,7 +34,7 @@ test "a refused scan resumes where it was, and ignores a repeated page" {
 }
 
 test "when a node is silent, each of the others is asked too" {
-  var client = Client("ann", 3, 2)
+  var client = Client("ann", 3, 2, seed: 1)
   _ = client.handle(0, :begin(:write(Write { key: "k", value: none })))
   expect requests(client.handle(50, :timer(Retry { number: 1, since: 0, tries: 1 })))
     == ["n1 k", "n2 k"]
@@ -43,7 +43,7 @@ test "when a node is silent, each of the others is asked too" {
 }
 
 test "a scan of no keys finishes at once" {
-  var client = Client("ann", 3, 2)
+  var client = Client("ann", 3, 2, seed: 1)
   expect client.handle(0, :begin(:scan(Span { start: "m", end: each("a", "m") })))
     == [:finish(Outcome {})]
 }

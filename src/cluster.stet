@@ -144,7 +144,8 @@ fn Cluster.act(edit self, take action: Action) {
   match take action {
     :operate(name, operation) => {
       if not @sessions.has(name) {
-        @sessions[name] = Session { client: Client(name, @script.node_count, @script.page_rows) }
+        newcomer = Client(name, @script.node_count, @script.page_rows, seed: u64(@sessions.size))
+        @sessions[name] = Session { client: newcomer }
       }
 
       @session(name).operations.push_back(operation)

@@ -79,7 +79,7 @@ fn Node.repeat_probe(edit self, edit turn: Turn, probe: Probe, since: Int) {
   if not @is_probing(probe) { return }
 
   @send_probe(edit turn, probe)
-  turn.add(:wake(retry_wait(turn.now - since), :repeat_probe(probe, since)))
+  turn.add(:wake(@backoff.wait(turn.now - since), :repeat_probe(probe, since)))
 }
 
 fn Node.send_probe(self, edit turn: Turn, probe: Probe) {

@@ -28,10 +28,10 @@ fn Node.on_copy(edit self, edit turn: Turn, move: Move, take sent: Range) {
   @ask_verdict(edit turn, move, turn.now, is_prompt: true)
 }
 
-fn Node.ask_verdict(self, edit turn: Turn, move: Move, since: Int, is_prompt: Bool = false) {
+fn Node.ask_verdict(edit self, edit turn: Turn, move: Move, since: Int, is_prompt: Bool = false) {
   if not @receiver.copies.has(move) { return }
   turn.add(:send(move.from, :copied(move, is_prompt)))
-  turn.add(:wake(retry_wait(turn.now - since), :ask_verdict(move, since)))
+  turn.add(:wake(@backoff.wait(turn.now - since), :ask_verdict(move, since)))
 }
 
 fn Node.on_copied(edit self, edit turn: Turn, move: Move, is_prompt: Bool) {

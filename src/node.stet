@@ -5,7 +5,7 @@ part duties, moving, merging
 import random
 import ./handoff { Move, Purpose, Receiver, Sender, Verdict }
 import ./limits { Limits }
-import ./protocol { Answer, PeerMessage, Probe, Reply, Request, first_timeout, retry_wait }
+import ./protocol { Answer, Backoff, PeerMessage, Probe, Reply, Request, first_timeout }
 import ./range { Range, RangeId, Row, Write, total_bytes }
 import ./routes { Hint, NodeId, Place, Route, RouteMap }
 import ./shelf { Shelf }
@@ -51,6 +51,7 @@ pub type Node {
   node_count: NodeId,
   limits: Limits,
   dice: random.Rng,
+  backoff: Backoff,
 
   // These are on the disk.
   pub readonly ranges: Shelf = Shelf.new(),
@@ -76,7 +77,7 @@ pub type Node {
   }
 
 pub fn Node.new(id: NodeId, node_count: NodeId, limits: Limits, take table: Range? = none) -> Node {
-  var node = Node { id, node_count, limits, dice: random.new(u64(id)) }
+  var node = Node { id, node_count, limits, dice: random.new(u64(id)), backoff: Backoff(u64(id)) }
   if take table is some(whole) { node.ranges.add(whole) }
   node
 }
@@ -142,7 +143,7 @@ pub fn Node.handle(edit self, now: Int, take input: Input) -> List<Effect> {
   match take input {
     :start => {
       for start in @ranges.by_start.keys() { turn.review_soon(start) }
-      for move, _ in @receiver.copies { @ask_verdict(edit turn, move, now) }
+      for move in @receiver.copies.keys() { @ask_verdict(edit turn, move, now) }
     }
     :request(request) => {
       answer = @serve(edit turn, request)

@@ -1,4 +1,5 @@
 // The messages between clients and nodes. Any of them may be lost, late or repeated.
+import random
 import ./handoff { Move, Verdict }
 import ./range { Page, Range, RangeId, Write }
 import ./routes { Hint, Place }
@@ -7,11 +8,26 @@ import ./span { Span }
 // How long to wait for an answer at first, in milliseconds of simulated time.
 pub const first_timeout = 50
 
-// How long to wait before the next try. It grows with the time already spent, so that a long outage
-// costs few messages.
-pub fn retry_wait(waited: Int) -> Int { max(first_timeout, waited / 4) }
+// Chooses the waits of one client or node.
+pub type Backoff { dice: random.Rng }
 
-expect retry_wait(0) == 50 and retry_wait(200) == 50 and retry_wait(1000) == 250
+pub fn Backoff.new(seed: u64) -> Backoff { Backoff { dice: random.new(seed) } }
+
+// How long to wait before the next try. It grows with the time already spent, so that a long outage
+// costs few messages. It's random, or else those who waited together could all miss a node each
+// time that it was briefly down, and wait ever longer.
+pub fn Backoff.wait(edit self, waited: Int) -> Int {
+  require waited >= 0
+
+  max(first_timeout, @dice.between(waited / 6, waited / 3))
+}
+
+test "a retry waits 50 ms, or from a sixth to a third of the time already spent" {
+  (waited, least, most) = each((0, 50, 50), (150, 50, 50), (240, 50, 80), (600, 100, 200))
+  var backoff = Backoff(1)
+  waits = List.filled_by(2000, _ => backoff.wait(waited))
+  expect waits.min() == least and waits.max() == most
+}
 
 pub type Operation = scan(Span) | write(Write)
 
