@@ -54,3 +54,13 @@ test "the timeline has each crash and restart, and a trap that was never sprung"
       """)
   })
 }
+
+test "a script that would outlast the clock exits with 1" with scenarios {
+  with_tool(() => {
+    setup = "nodes 2\nsplit-at 4\nmerge-below 3\nrow a v\nrow b v\nat 100 bob: delete b\n"
+    traps = "at 0 on merge frozen crash both for 1000000000000000\n".repeat(10_000)
+    complaint = "ranges: the run would last more than 1000000000000000000 ms\n"
+    expect run_command("-", input: setup + traps)
+      == CommandResult { exit_code: 1, stderr: complaint }
+  })
+}
