@@ -12,6 +12,11 @@ import ./routes { NodeId, first_node }
 import ./script { Action, Script, Trap }
 import ./span { Span }
 
+// No wait is more than a script's longest duration or twice the time so far, so with this limit the
+// time that anything is due fits in an Int.
+pub const max_time = 1_000_000_000_000_000_000
+pub type Time = Int where 0 <= it <= max_time
+
 pub type Incident = did(Event) | crashed(until: Int, trap: Trap?) | restarted
 
 pub data Entry { time: Int, node: NodeId, incident: Incident }
@@ -53,7 +58,7 @@ pub type Cluster {
   sessions: Map<Text, Session> = Map(),
   agenda: Heap<Appointment> = Heap(),
   appointments_made: Int = 0,
-  pub readonly now: Int = 0,
+  pub readonly now: Time = 0,
   pub readonly traps: List<Trap> = [],  // These are set, and haven't been sprung.
   pub readonly history: List<Entry> = [],
   pub readonly finished: List<Finished> = [],

@@ -2,7 +2,7 @@
 import random
 import ./routes { NodeId }
 
-// A time or a duration in a script. The limit, some 30,000 years, keeps sums far from overflowing.
+// A time or a duration in a script. The limit is some 30,000 years.
 pub const max_millis = 1_000_000_000_000_000
 pub type Millis = Int where 0 <= it <= max_millis
 
