@@ -33,6 +33,7 @@
   longer for its next moves, until a release or a crash. A copy that's never answered doesn't.
 - An `on` line crashes once, after the stage's write to disk and before its messages are sent. If its
   stage never comes, the output says so.
-- Times and durations in a script are at most 10^15 ms, so that the clock can't overflow.
+- Times and durations in a script are at most 10^15 ms. A run that would pass 10^18 ms is a mistake in
+  the script, and prints no results.
 - The tree shows each range's size when it ended. Below 12 levels, a branch is continued separately.
 - Control characters in keys, values and names are printed as U+FFFD.

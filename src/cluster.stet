@@ -17,6 +17,8 @@ import ./span { Span }
 pub const max_time = 1_000_000_000_000_000_000
 pub type Time = Int where 0 <= it <= max_time
 
+pub data OutOfTime {}
+
 pub type Incident = did(Event) | crashed(until: Int, trap: Trap?) | restarted
 
 pub data Entry { time: Int, node: NodeId, incident: Incident }
@@ -113,7 +115,7 @@ pub fn Cluster.run(edit self) {
 // Makes the next thing happen. Returns false if there's none.
 pub fn Cluster.step(edit self) -> Bool {
   next = @agenda.pop(is_sooner) else return false
-  @now = next.time
+  @now = Time.of(next.time) else fail OutOfTime {}
   match take next.due {
     :step(action) => @act(action)
     :node_message(id, input) => if @is_up(id) { @run_node(id, input) }

@@ -28,7 +28,10 @@ fn main() -> u8 {
   }
 
   var run = Cluster(given, options.seed)
-  run.run()
+  run.run() catch cluster.OutOfTime(_) {
+    return io.report(1, "ranges: the run would last more than {cluster.max_time} ms")
+  }
+
   for line in report.lines(run, options.trace) { Console.print(printf.replace_control_chars(line)) }
   0
 }
