@@ -67,3 +67,15 @@ test "repeated writes are still recognized after a split, a move and a merge" {
   merged.apply("ann", 2, Write { key: "d", value: none })
   expect merged.rows == rows_of("a b c d")
 }
+
+test "ranges don't pile up records of the clients who wrote to their ancestors" {
+  var last = table_of("a"), records = 0
+  for number in 0..1000 {
+    last.apply("c{number}", 1, Write { key: "k{number.zero_pad(3)}", value: "v" })
+    (left, right) = last.split(id(2 * number + 1), id(2 * number + 2))
+    records += left.last_writes.size
+    last = right
+  }
+
+  expect records + last.last_writes.size == 1000
+}
