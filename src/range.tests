@@ -79,3 +79,40 @@ test "ranges don't pile up records of the clients who wrote to their ancestors" 
 
   expect records + last.last_writes.size == 1000
 }
+
+type Step = put(Letter) | delete(Letter) | split(u8) | merge(u8) | move(u8)
+
+test "a client who has written one key has one record, in that key's range" (steps: List<Step>) {
+  var ranges: List<Range> = [table_of("a b c d e f")], writers = List<(Text, Text)>()
+  for index, step in steps {
+    match step {
+      :put(letter) | :delete(letter) => {
+        write = Write { key: letter.name, value: if step is :put(_) { "v" } else { none } }
+        edit holder = try ranges.first_where(range => range.span.has(write.key))
+        holder.apply("c{index}", 1, write)
+        writers.push(("c{index}", write.key))
+      }
+      :split(choice) => {
+        at = Int(choice) % ranges.size
+        if ranges[at].rows.size < 2 { continue }
+        (left, right) = ranges[at].split(id(2 * index + 1), id(2 * index + 2))
+        ranges[at] = left
+        ranges.insert(at + 1, right)
+      }
+      :merge(choice) => {
+        if ranges.size < 2 { continue }
+        at = Int(choice) % (ranges.size - 1)
+        right = ranges.remove(at + 1)
+        ranges[at] = merge(ranges[at], right, id(2 * index + 1), roomy)
+      }
+      :move(choice) => {
+        at = Int(choice) % ranges.size
+        ranges[at] = ranges[at].moved()
+      }
+    }
+  }
+
+  for (client, key) in writers {
+    expect ranges.all(range => range.last_writes.has(client) == range.span.has(key))
+  }
+}
