@@ -81,7 +81,7 @@ pub spec fn Node.carries_rows(self, was: Node, input: Input) -> Bool {
       == if was.applies(input) is some(write) { write.leaves(row, had) } else { had }
   }
     and every key: Text, client: Text, number: Int {
-      if was.source(input, key) is some(source) and source.has_seen(client, number) {
+      if was.source(input, key) is some(source) and source.has_seen(key, client, number) {
         @ranges.has_seen(key, client, number)
       }
     }

@@ -49,7 +49,7 @@ pub spec fn Fleet.has_row(self, row: Row) -> Bool {
 // Whether the key's range would take this write of the client's as a repeat.
 pub spec fn Fleet.has_seen(self, key: Str, client: Str, number: Int) -> Bool {
   any owner: Owner {
-    @range_of(owner, key) is some(held) and held.has_seen(client, number)
+    @range_of(owner, key) is some(held) and held.has_seen(key, client, number)
   }
 }
 

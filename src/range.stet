@@ -42,6 +42,23 @@ pub spec fn ascending(rows: [Row]) -> Bool {
 
 pub spec fn total_bytes(rows: [Row]) -> Int { rows.sum(row => row.key.size + row.value.size) }
 
+// What a range keeps of one client's writes: the latest number, and the lowest and highest keys.
+data Writes { number: Int, lowest: Text, highest: Text }
+
+fn Writes.covers(self, key: Str) -> Bool { @lowest <= key <= @highest }
+
+fn Writes.touches(self, span: Span) -> Bool {
+  span.start <= @highest and is_before(@lowest, span.end)
+}
+
+fn Writes.joined(self, other: Writes) -> Writes {
+  Writes {
+    number: max(@number, other.number),
+    lowest: if other.lowest < @lowest { other.lowest } else { @lowest },
+    highest: if other.highest > @highest { other.highest } else { @highest },
+  }
+}
+
 pub type Range {
   pub readonly id: RangeId,
   pub readonly span: Span,
@@ -49,9 +66,9 @@ pub type Range {
   pub readonly version: Int,
   pub readonly rows: List<Row>,
   pub readonly bytes: Int,
-  // The number of each client's latest write. It goes wherever the rows go, so a repeated write is
-  // recognized even by a later range on another node.
-  last_writes: Map<Text, Int>,
+  // Each client's record goes wherever its keys go, so a repeated write is recognized even by a
+  // later range on another node.
+  last_writes: Map<Text, Writes>,
 }
   claim not @span.is_empty()
   claim ascending(@rows)
@@ -63,7 +80,7 @@ pub fn Range.whole_table(take rows: List<Row>) -> Range {
   claim result.rows == old rows
   claim every key: Text { result.span.has(key) }
   claim every client: Text {
-    every number: Int { not result.has_seen(client, number) }
+    every number: Int { not result.has_reached(client, number) }
   }
 
   bytes = rows.sum(row => row.bytes())
@@ -78,22 +95,28 @@ fn Range.position(self, key: Str) -> Int {
   @rows.partition_point(row => row.key < key)
 }
 
-// Whether this range, or one that it came from, has applied this write of the client's or a later
-// one.
-pub spec fn Range.has_seen(self, client: Str, number: Int) -> Bool {
-  @last_writes.get(client) is some(last) and number <= last
+// Whether the range has a record of this write of the client's, or of a later one.
+pub spec fn Range.has_reached(self, client: Str, number: Int) -> Bool {
+  @last_writes.get(client) is some(writes) and number <= writes.number
 }
 
-// Whether two ranges would take the same writes as repeats.
-pub spec fn remember_alike(a: Range, b: Range) -> Bool {
-  every client: Text {
-    every number: Int { a.has_seen(client, number) == b.has_seen(client, number) }
+// Whether this write of the client's would be taken as a repeat, if it were to this key.
+pub spec fn Range.has_seen(self, key: Str, client: Str, number: Int) -> Bool {
+  @last_writes.get(client) is some(writes) and number <= writes.number and writes.covers(key)
+}
+
+// Whether the two would take the same writes to this range's keys as repeats.
+pub spec fn Range.remembers_like(self, other: Range) -> Bool {
+  every key: Text, client: Text, number: Int {
+    if @span.has(key) {
+      @has_seen(key, client, number) == other.has_seen(key, client, number)
+    }
   }
 }
 
 // Whether the two differ in nothing but their ids and versions.
 pub spec fn Range.is_copy_of(self, other: Range) -> Bool {
-  @span == other.span and @rows == other.rows and remember_alike(self, other)
+  @span == other.span and @rows == other.rows and @remembers_like(other)
 }
 
 // Whether the write leaves this row in the table. `was_there` says if it was there before.
@@ -108,20 +131,30 @@ pub fn Range.apply(edit self, client: Str, number: Int, write: Write) {
   claim @id == old @id and @span == old @span and @version == old @version
 
   // A repeat changes nothing. A new write sets or deletes its own row, and the other rows stay.
-  claim if (old self).has_seen(client, number) { identical(self, old self) }
-  claim if not (old self).has_seen(client, number) {
+  claim if (old self).has_seen(write.key, client, number) { identical(self, old self) }
+  claim if not (old self).has_seen(write.key, client, number) {
     every row: Row { @rows.has(row) == write.leaves(row, (old @rows).has(row)) }
   }
 
-  // From now on it's a repeat, as are the client's earlier writes. No other write becomes one.
+  // From now on it's a repeat, and so is all that was before. No later write becomes one.
+  claim @has_seen(write.key, client, number)
+  claim every key: Text, name: Text, n: Int {
+    if (old self).has_seen(key, name, n) { @has_seen(key, name, n) }
+  }
+
   claim every name: Text {
     every n: Int {
-      @has_seen(name, n) == ((old self).has_seen(name, n) or (name == client and n <= number))
+      @has_reached(name, n) == ((old self).has_reached(name, n) or (name == client and n <= number))
     }
   }
 
-  if @last_writes.get(client) is some(last) and number <= last { return }
-  @last_writes[client] = number
+  var writes = Writes { number, lowest: write.key, highest: write.key }
+  if @last_writes.get(client) is some(earlier) {
+    if number <= earlier.number and earlier.covers(write.key) { return }
+    writes = earlier.joined(writes)
+  }
+
+  @last_writes[client] = writes
 
   at = @position(write.key)
   if at < @rows.size and @rows[at].key == write.key {
@@ -205,7 +238,7 @@ pub fn Range.split(take self, left_id: RangeId, right_id: RangeId) -> (Range, Ra
   require @rows.size >= 2
   claim divides(old @span, result.0.span, result.1.span)
   claim result.0.rows + result.1.rows == old @rows
-  claim remember_alike(result.0, old self) and remember_alike(result.1, old self)
+  claim result.0.remembers_like(old self) and result.1.remembers_like(old self)
   claim not result.0.rows.is_empty() and not result.1.rows.is_empty()
   claim every other in 1..(old @rows).size {
     (result.0.bytes - result.1.bytes).abs() <= imbalance(old @rows, other)
@@ -222,11 +255,12 @@ fn Range.part(self, id: RangeId, take span: Span, rows: [Row]) -> Range {
   proved require ascending(rows) and every row in rows { span.has(row.key) }
 
   bytes = rows.sum(row => row.bytes())
-  Range { id, span, version: @version + 1, rows: copy rows, bytes, last_writes: @last_writes }
+  last_writes = @last_writes.filter((_, writes) => writes.touches(span))
+  Range { id, span, version: @version + 1, rows: copy rows, bytes, last_writes }
 }
 
-spec fn later(a: Int?, b: Int?) -> Int? {
-  if a is some(x) and b is some(y) { max(x, y) } else { a else b }
+spec fn both(a: Writes?, b: Writes?) -> Writes? {
+  if a is some(x) and b is some(y) { x.joined(y) } else { a else b }
 }
 
 // The only way to join two ranges, so every caller has to prove that the limits allow it.
@@ -238,24 +272,30 @@ pub fn merge(left: Range, right: Range, id: RangeId, limits: Limits) -> Range {
   claim result.rows == left.rows + right.rows
   claim every client: Text {
     every number: Int {
-      result.has_seen(client, number)
-        == (left.has_seen(client, number) or right.has_seen(client, number))
+      result.has_reached(client, number)
+        == (left.has_reached(client, number) or right.has_reached(client, number))
+    }
+  }
+
+  claim every key: Text, client: Text, number: Int {
+    if left.has_seen(key, client, number) or right.has_seen(key, client, number) {
+      result.has_seen(key, client, number)
     }
   }
 
   var last_writes = left.last_writes
-  for client, number in right.last_writes {
+  for client, writes in right.last_writes {
     invariant every name: Text {
       last_writes.get(name)
         == if _rest.has(name) {
           left.last_writes.get(name)
         } else {
-          later(left.last_writes.get(name), right.last_writes.get(name))
+          both(left.last_writes.get(name), right.last_writes.get(name))
         }
     }
 
-    edit last = last_writes.get_or_insert(client, number)
-    last = max(last, number)
+    edit kept = last_writes.get_or_insert(client, writes)
+    kept = kept.joined(writes)
   }
 
   Range {

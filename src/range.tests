@@ -57,7 +57,7 @@ test "a merge undoes a split, and is newer than both halves" {
 
 test "repeated writes are still recognized after a split, a move and a merge" {
   var range = table_of("a b c d")
-  range.apply("ann", 1, Write { key: "a", value: "v" })
+  range.apply("ann", 1, Write { key: "c", value: "v" })
   (left, half) = range.split(id(1), id(2))
   var right = half.moved()
   right.apply("ann", 1, Write { key: "c", value: none })
@@ -66,6 +66,17 @@ test "repeated writes are still recognized after a split, a move and a merge" {
   var merged = merge(left, right, id(3), roomy)
   merged.apply("ann", 2, Write { key: "d", value: none })
   expect merged.rows == rows_of("a b c d")
+}
+
+test "both halves recognize a client's writes to their own keys" {
+  var range = table_of("a b c d")
+  (first, second) = each(("b", "c"), ("c", "b"))
+  range.apply("ann", 1, Write { key: first, value: "v" })
+  range.apply("ann", 2, Write { key: second, value: "v" })
+  var (left, right) = range.split(id(1), id(2))
+  left.apply("ann", 1, Write { key: "b", value: none })
+  right.apply("ann", 1, Write { key: "c", value: none })
+  expect left.rows + right.rows == rows_of("a b c d")
 }
 
 test "ranges don't pile up records of the clients who wrote to their ancestors" {

@@ -30,7 +30,7 @@ pub spec fn Shelf.has_row(self, row: Row) -> Bool {
 
 // Whether this write of the client's would be taken as a repeat, if it were to this key.
 pub spec fn Shelf.has_seen(self, key: Str, client: Str, number: Int) -> Bool {
-  @range_for(key) is some(held) and held.has_seen(client, number)
+  @range_for(key) is some(held) and held.has_seen(key, client, number)
 }
 
 // A range has all the keys of its span.

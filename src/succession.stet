@@ -116,7 +116,7 @@ proof fn owner_decides(fleet: Fleet, owner: Owner, key: Text) {
       if row.key == key { fleet.has_row(row) == held.rows.has(row) }
     }
       and every client: Text, number: Int {
-        fleet.has_seen(key, client, number) == held.has_seen(client, number)
+        fleet.has_seen(key, client, number) == held.has_seen(key, client, number)
       }
   }
 }
@@ -144,7 +144,7 @@ proof fn heir_has_all(
         }
       }
       and every client: Text, number: Int {
-        if source.has_seen(client, number) { held.has_seen(client, number) }
+        if source.has_seen(key, client, number) { held.has_seen(key, client, number) }
       }
   }
 
@@ -194,7 +194,7 @@ proof fn rows_pass_on(was: Fleet, now: Fleet, before: Node, after: Node, input: 
 
   prove every row: Row { was.has_owner(row.key) }
   prove every key: Text, owner: Owner, client: Text, number: Int {
-    if was.range_of(owner, key) is some(source) and source.has_seen(client, number) {
+    if was.range_of(owner, key) is some(source) and source.has_seen(key, client, number) {
       now.has_seen(key, client, number)
     }
   } by {
