@@ -52,10 +52,9 @@ fn Node.try_merge(edit self, edit turn: Turn, left_start: Text, right_start: Tex
   right = @ranges.get(right_start) else panic("both neighbors are here")
   if not @limits.should_merge(left.bytes, right.bytes) { return false }
 
-  merged = range.merge(left, right, id, @limits)
-  turn.add(:record(:merge(summarize(left), summarize(right), summarize(merged))))
-  _ = @ranges.remove(left_start)
-  _ = @ranges.remove(right_start)
+  parents = (summarize(left), summarize(right))
+  merged = range.merge(@ranges.remove(left_start), @ranges.remove(right_start), id, @limits)
+  turn.add(:record(:merge(parents.0, parents.1, summarize(merged))))
   @ranges.add(merged)
   turn.review_soon(left_start)
   true

@@ -67,8 +67,8 @@ pub type Range {
   pub readonly rows: List<Row>,
   pub readonly bytes: Int,
   // Each client's record goes wherever its keys go, so a repeated write is recognized even by a
-  // later range on another node.
-  last_writes: Map<Text, Writes>,
+  // later range on another node. Records outlive their rows, so even an empty range may have many.
+  last_writes: Frozen<Map<Text, Writes>>,
 }
   claim not @span.is_empty()
   claim ascending(@rows)
@@ -84,7 +84,7 @@ pub fn Range.whole_table(take rows: List<Row>) -> Range {
   }
 
   bytes = rows.sum(row => row.bytes())
-  Range { id: first_id, span: Span {}, version: 0, rows, bytes, last_writes: Map() }
+  Range { id: first_id, span: Span {}, version: 0, rows, bytes, last_writes: Frozen.of(Map()) }
 }
 
 // Returns how many rows come before the key.
@@ -154,7 +154,7 @@ pub fn Range.apply(edit self, client: Str, number: Int, write: Write) {
     writes = earlier.joined(writes)
   }
 
-  @last_writes[client] = writes
+  @last_writes.edit_value(records => { records[client] = writes })
 
   at = @position(write.key)
   if at < @rows.size and @rows[at].key == write.key {
@@ -255,7 +255,7 @@ fn Range.part(self, id: RangeId, take span: Span, rows: [Row]) -> Range {
   proved require ascending(rows) and every row in rows { span.has(row.key) }
 
   bytes = rows.sum(row => row.bytes())
-  last_writes = @last_writes.filter((_, writes) => writes.touches(span))
+  last_writes = Frozen.of(@last_writes.filter((_, writes) => writes.touches(span)))
   Range { id, span, version: @version + 1, rows: copy rows, bytes, last_writes }
 }
 
@@ -263,48 +263,58 @@ spec fn both(a: Writes?, b: Writes?) -> Writes? {
   if a is some(x) and b is some(y) { x.joined(y) } else { a else b }
 }
 
+// Takes time in proportion to just `few`.
+fn join_records(take many: Map<Text, Writes>, few: Map<Text, Writes>) -> Map<Text, Writes> {
+  claim every name: Text {
+    result.get(name) == both((old many).get(name), few.get(name))
+  }
+
+  for client, writes in few {
+    invariant every name: Text {
+      many.get(name)
+        == if _rest.has(name) {
+          (old many).get(name)
+        } else {
+          both((old many).get(name), few.get(name))
+        }
+    }
+
+    edit kept = many.get_or_insert(client, writes)
+    kept = kept.joined(writes)
+  }
+
+  many
+}
+
 // The only way to join two ranges, so every caller has to prove that the limits allow it.
-pub fn merge(left: Range, right: Range, id: RangeId, limits: Limits) -> Range {
+pub fn merge(take left: Range, take right: Range, id: RangeId, limits: Limits) -> Range {
   require left.span.end == right.span.start
   proved require limits.should_merge(left.bytes, right.bytes)
   claim total_bytes(result.rows) < limits.split_at
-  claim divides(result.span, left.span, right.span)
-  claim result.rows == left.rows + right.rows
+  claim divides(result.span, old left.span, old right.span)
+  claim result.rows == old left.rows + old right.rows
   claim every client: Text {
     every number: Int {
       result.has_reached(client, number)
-        == (left.has_reached(client, number) or right.has_reached(client, number))
+        == ((old left).has_reached(client, number) or (old right).has_reached(client, number))
     }
   }
 
   claim every key: Text, client: Text, number: Int {
-    if left.has_seen(key, client, number) or right.has_seen(key, client, number) {
+    if (old left).has_seen(key, client, number) or (old right).has_seen(key, client, number) {
       result.has_seen(key, client, number)
     }
   }
 
-  var last_writes = left.last_writes
-  for client, writes in right.last_writes {
-    invariant every name: Text {
-      last_writes.get(name)
-        == if _rest.has(name) {
-          left.last_writes.get(name)
-        } else {
-          both(left.last_writes.get(name), right.last_writes.get(name))
-        }
-    }
-
-    edit kept = last_writes.get_or_insert(client, writes)
-    kept = kept.joined(writes)
-  }
-
+  var many = take left.last_writes, few = take right.last_writes
+  if many.size < few.size { swap(edit many, edit few) }
   Range {
     id,
     span: Span { start: left.span.start, end: right.span.end },
     version: max(left.version, right.version) + 1,
     rows: left.rows + right.rows,
     bytes: left.bytes + right.bytes,
-    last_writes,
+    last_writes: Frozen.of(join_records(many.into_owned(), few)),
   }
 }
 
