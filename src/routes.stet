@@ -79,11 +79,12 @@ pub fn RouteMap.learn(edit self, hint: Hint) {
   }
 }
 
-// Learns a hint, and returns whether that changed the route to this place.
+// Learns a hint about this place if it's news there, and returns whether it was. An outdated hint
+// is often wide, so going through its other keys could cost as much as the whole map.
 pub fn RouteMap.reroutes(edit self, place: Place, hint: Hint) -> Bool {
-  before = @look_up(place).route
+  if hint.route.version <= @look_up(place).route.version { return false }
   @learn(hint)
-  @look_up(place).route != before
+  true
 }
 
 fn RouteMap.cut_at(edit self, key: Text) { _ = @pieces.put(key, @look_up(:at(key)).route) }

@@ -5,7 +5,7 @@ set -eu
 ulimit -t 30
 
 awk 'BEGIN {
-  print "nodes 5000\nsplit-at 40\nmerge-below 10"
+  print "nodes 5000\nsplit-at 40\nmerge-below 20"
   for (i = 0; i < 200000; i++) printf "row k%06d v\n", i
   print "at 5000 lose 30% for 1000000000000000"
 }' > table
