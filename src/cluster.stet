@@ -7,7 +7,7 @@ import ./fleet { Fleet }
 import ./network { Link, Network }
 import ./node { Event }
 import ./protocol { Operation, Reply, Request }
-import ./range { Row, ascending }
+import ./range { Row, ascending, includes }
 import ./routes { NodeId, first_node }
 import ./script { Action, Script, Trap }
 import ./span { Span }

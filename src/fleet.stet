@@ -5,7 +5,7 @@ import ./handoff { Move, Verdict }
 import ./limits { Limits }
 import ./node { Effect, Input, Node }
 import ./protocol { Answer, PeerMessage, Request }
-import ./range { Range, Row, Write }
+import ./range { Range, Row, Write, includes }
 import ./routes { NodeId, first_node }
 
 pub data Fleet {

@@ -46,6 +46,10 @@ pub spec fn Fleet.has_row(self, row: Row) -> Bool {
   }
 }
 
+pub spec fn Fleet.has_key(self, key: Text) -> Bool {
+  any row: Row { row.key == key and @has_row(row) }
+}
+
 // Whether the key's range would take this write of the client's as a repeat.
 pub spec fn Fleet.has_seen(self, key: Str, client: Str, number: Int) -> Bool {
   any owner: Owner {
@@ -71,9 +75,13 @@ pub spec fn Fleet.bears_out(self, request: Request, answer: Answer) -> Bool {
     :refused => true
     :written =>
       request.operation is :write(write) and @has_seen(write.key, request.client, request.number)
-    :page(page) => request.operation is :scan(wanted) and every row: Row {
-      page.rows.has(row) == (page.covers(wanted, row.key) and @has_row(row))
-    }
+    :page(page) => request.operation is :scan(wanted)
+      and every row: Row {
+        page.rows.has(row) == (page.covers(wanted, row.key) and @has_row(row))
+      }
+      and every key: Text {
+        if page.covers(wanted, key) and @has_key(key) { includes(page.rows, key) }
+      }
   }
 }
 

@@ -40,6 +40,10 @@ pub spec fn ascending(rows: [Row]) -> Bool {
   }
 }
 
+pub spec fn includes(rows: [Row], key: Text) -> Bool {
+  any row in rows { row.key == key }
+}
+
 pub spec fn total_bytes(rows: [Row]) -> Int { rows.sum(row => row.key.size + row.value.size) }
 
 // What a range keeps of one client's writes: the latest number, and the lowest and highest keys.

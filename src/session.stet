@@ -51,14 +51,15 @@ fn Session.handle(
 // A position in a cluster's past.
 spec data Mark { index: Int }
 
-// Whether the table has had this row at every moment from the mark on.
-spec fn lasted(past: [Fleet], since: Mark, row: Row) -> Bool {
+// Whether the table has had a row with this key at every moment from the mark on. Its value may
+// have changed.
+spec fn lasted(past: [Fleet], since: Mark, key: Text) -> Bool {
   every i in 0..past.size {
-    if i >= since.index { past[i].has_row(row) }
+    if i >= since.index { past[i].has_key(key) }
   }
 }
 
-// Whether it has had it at any of those moments.
+// Whether the table has had this very row at any moment from the mark on.
 spec fn appeared(past: [Fleet], since: Mark, row: Row) -> Bool {
   any i in 0..past.size { i >= since.index and past[i].has_row(row) }
 }
@@ -66,8 +67,8 @@ spec fn appeared(past: [Fleet], since: Mark, row: Row) -> Bool {
 // Whether these rows have all of the span's that lasted, once and in order, and none that's made
 // up.
 spec fn is_right_scan(rows: [Row], span: Span, past: [Fleet], since: Mark) -> Bool {
-  every row: Row {
-    if span.has(row.key) and lasted(past, since, row) { rows.has(row) }
+  every key: Text {
+    if span.has(key) and lasted(past, since, key) { includes(rows, key) }
   }
     and ascending(rows)
     and every row in rows { span.has(row.key) and appeared(past, since, row) }
@@ -84,9 +85,9 @@ spec fn Session.is_on_track(self, past: [Fleet]) -> Bool {
       if wanted.has(key) { span.has(key) }
     }
     and every row in @client.collected() { span.has(row.key) and appeared(past, @since, row) }
-    and every row: Row {
-      if span.has(row.key) and lasted(past, @since, row) {
-        @client.collected().has(row) or wanted.has(row.key)
+    and every key: Text {
+      if span.has(key) and lasted(past, @since, key) {
+        includes(@client.collected(), key) or wanted.has(key)
       }
     }
 }
@@ -103,8 +104,8 @@ spec fn Session.may_hear(self, reply: Reply, past: [Fleet]) -> Bool {
   :page(page) = reply.answer else return true
   some(:scan(wanted)) = @client.pending() else return false
   every row in page.rows { page.covers(wanted, row.key) and appeared(past, @since, row) }
-    and every row: Row {
-      if page.covers(wanted, row.key) and lasted(past, @since, row) { page.rows.has(row) }
+    and every key: Text {
+      if page.covers(wanted, key) and lasted(past, @since, key) { includes(page.rows, key) }
     }
 }
 
