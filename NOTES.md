@@ -7,6 +7,12 @@
   sparse without deletes. So the script's clients also put and delete rows.
 - **Can a node be lost for good?** Ranges aren't replicated, so no: every fault has a duration, and a
   crashed node comes back with its disk.
+- **Do very large ranges, or thousands of crashes, have to be fast?** They aren't. 50,000 puts at the
+  start of a range of 50,000 rows take 11 s, since its rows are one list. 3,000 crashes in a table of
+  300,000 rows take 34 s, since each audits and reviews every range. The cures would be a tree of rows,
+  with new proofs, and an audit only at the end.
+- **Is a move that its sender's crash cancels at the stage `canceled`?** Not today, so `--trace` has no
+  line for it and `on merge canceled` waits for a timeout. It could be recorded at the crash instead.
 
 ## Rules that must always hold
 1. Every key belongs to exactly one range, even after a crash halfway through a merge.
@@ -15,6 +21,7 @@
 4. A range splits as near to its middle byte as its rows allow.
 5. No split, move or merge loses a row, and no late or repeated message undoes a write.
 6. Once the faults are over, every scan and write finishes, and nothing is left to split or merge.
+7. Repeated crashes delay a run only in proportion to their lengths.
 
 ## Other rules
 - Keys are ordered by their UTF-8 bytes. Two `row` lines can't have the same key.

@@ -53,7 +53,9 @@ sends its right half away, and the smaller of two small neighbors goes to the ot
 | `copied` | The receiver has saved the copy, doesn't serve it, and keeps asking for a verdict. |
 | `released` | The sender has given the range up. From this write on, it's the receiver's. |
 | `arrived` | The receiver has heard so, and serves it. |
-| `canceled` | The sender timed out before releasing, and keeps the range. Its crash has the same effect. |
+| `canceled` | The sender timed out before releasing, and keeps the range. |
+
+A sender's crash also cancels its open moves, but `--trace` and `on` lines don't count that as a stage.
 
 There's no central map. A request names the range that the client expects, and a refusal carries the
 node's newest route for that key. A scan resumes from a key, so it survives any change of boundaries.
@@ -68,7 +70,7 @@ A node keeps its ranges on a shelf (src/shelf.stet), and src/fleet.stet is all t
 | Rule | Claims |
 |-|-|
 | After every step, each key belongs to exactly one range, across all the nodes. A receiver's copy counts from the moment that it's released. | `Cluster`, with terms in ownership.stet |
-| A finished scan has every row of its span that existed throughout it, once and in order. Each row that it has was in the table at some moment of the scan. | `Finished`, with terms in session.stet |
+| A finished scan has every row of its span that existed throughout it, once and in order, even one whose value changed. Each row that it has was in the table at some moment of the scan. | `Finished`, with terms in session.stet |
 | No merge creates a range already big enough to split. | `range.merge`, `Node.try_merge` |
 | No cut between rows is nearer to the middle byte than a split's. | `Range.split` |
 | No split, move, merge or crash changes a row, or loses the record of a client's latest write. | `Fleet.handle`, `Fleet.crash` |
@@ -81,6 +83,8 @@ Where the proofs stop:
   ended, or nodes that never split or merged, would break none of them.
 - They start from the script as it was read, and end before printing. That the nodes get the script's
   rows and limits, and the clients its operations, is only tested.
+- They assume that a node saves each step's changes all at once, so a crash comes between two steps.
+  That a script's faults really happen is only tested.
 - A scan's "throughout" is the states of the nodes from its first request to its last page. The times
   that are printed for it are only tested.
 - The code and the claims share `Span.has` and `is_before`, which say what keys a span has, and
@@ -99,7 +103,8 @@ with a key in two ranges and in none.
 Those scripts also run the audit after every step, and judge each scan by what the clients saw.
 
 Examples test that each fault does what its line says, and the timeouts, reading scripts and
-printing. The map of routes is tested against a plain list.
+printing. The map of routes is tested against a plain list. Other tests check that repeated crashes
+delay a run only in proportion to their lengths, and that 150,000 clients or 5,000 nodes take seconds.
 
 Two million rows split and scan in about 6 seconds. A write takes time in proportion to the rows in its
 range, and a crash in proportion to the number of ranges.
