@@ -1,18 +1,9 @@
 # Notes
 
 ## Open questions
-- **Must both neighbors be small to merge?** The spec says "small neighbors", so both must. An empty
-  range between two middling ones therefore stays.
-- **Where do rows change?** The spec gives only rows, limits and faults, but no range would become
-  sparse without deletes. So the script's clients also put and delete rows.
-- **Can a node be lost for good?** Ranges aren't replicated, so no: every fault has a duration, and a
-  crashed node comes back with its disk.
-- **Do very large ranges, or thousands of crashes, have to be fast?** They aren't. 50,000 puts at the
-  start of a range of 50,000 rows take 11 s, since its rows are one list. 3,000 crashes in a table of
-  300,000 rows take 34 s, since each audits and reviews every range. The cures would be a tree of rows,
-  with new proofs, and an audit only at the end.
-- **Is a move that its sender's crash cancels at the stage `canceled`?** Not today, so `--trace` has no
-  line for it and `on merge canceled` waits for a timeout. It could be recorded at the crash instead.
+- **Do nodes know who starts in service?** They learn of each other's service "only by messages". I took
+  that to be about changes, so each is set up with the starting list, as it is with the first map.
+  Otherwise the first splits would try machines that haven't joined yet.
 
 ## Rules that must always hold
 1. Every key belongs to exactly one range, even after a crash halfway through a merge.
@@ -22,13 +13,22 @@
 5. No split, move or merge loses a row, and no late or repeated message undoes a write.
 6. Once the faults are over, every scan and write finishes, and nothing is left to split or merge.
 7. Repeated crashes delay a run only in proportion to their lengths.
+8. A drained node holds no range, and gets none until it joins again. Switching it off loses nothing
+   and stalls nothing.
+9. Once the faults and writes are over, the run ends with every node out of service drained and, if
+   balancing is on, every two in service even.
+
+Rules 1 to 7 hold during the moves of a drain or a balance too, whatever crashes.
 
 ## Other rules
 - Keys are ordered by their UTF-8 bytes. Two `row` lines can't have the same key.
 - A range of one row never splits, however large. Of two equally good cuts, a split takes the earlier.
-- A split sends its right half to another node, chosen at random but not by `--seed`. If that move is
-  canceled, the half stays where it is.
+- A split sends its right half to another node that it believes to be in service, chosen at random but
+  not by `--seed`. If there's none, or that move is canceled, the half stays where it is.
+- Both neighbors have to be small to merge, so an empty range between two middling ones stays.
 - A merge is called off if either range has grown too much by the time that they're together.
+- No node is lost for good: every fault has a duration, and a crashed node comes back with its disk.
+- Very large ranges, and thousands of crashes, needn't be fast.
 - A client does its operations one at a time, in order of their times and then of their lines, and
   never gives up. Scans are printed in the order that they finish.
 - A scan isn't a snapshot: it may or may not see a write that's made while it runs. One whose `to`
@@ -44,3 +44,15 @@
   the script, and prints no results.
 - The tree shows each range's size when it ended. Below 12 levels, a branch is continued separately.
 - Control characters in keys, values and names are printed as U+FFFD.
+- A node out of service still splits and merges its own ranges, but none moves to or from it for a merge.
+- A drain sends each range to the emptiest node in service that answers. A `join` cancels its open moves.
+- A node isn't drained until each range that it released is known to have arrived, and each copy that
+  it saved has a verdict. One that starts out of service is drained already, with no line in the trace.
+- Balancing moves a node's smallest nonempty ranges first. A receiver ignores a copy if the two nodes
+  are no longer uneven enough for it, so that move is canceled.
+- A node that's down or cut off holds up only the moves that involve it.
+- When a fifth node joins four even ones that hold 512 equal ranges, at most 204 move.
+- In a script with `join`, `drain` or `balance-within`, a client asks every node from its second retry
+  on, so its count of refusals can be high.
+- Of several mistakes in a script, a line that can't be read is reported first, then a node beyond
+  `nodes`, then too many nodes, and then a drain of the last node.
