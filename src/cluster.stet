@@ -52,7 +52,7 @@ fn is_sooner(a: Appointment, b: Appointment) -> Bool { (a.time, a.order) < (b.ti
 data Power { crashes: Int = 0, down_until: Int? = none }
 
 pub type Cluster {
-  script: Script,
+  pub readonly script: Script,
   network: Network,
   fleet: Fleet,
   past: ProofOnly<List<Fleet>>,  // Each state that the fleet has been in.

@@ -12,6 +12,7 @@ data Options {
   file: cli.FileOrDash,  // the script, or - for standard input
   seed: u64 = 1,         // chooses the network's delays and losses
   trace: Bool,           // also list each split, merge and stage of a move
+  summary: Bool,         // print only what each node holds at the end
 }
 
 Options is cli.Cli { file as "SCRIPT" }
@@ -23,7 +24,7 @@ fn main() -> u8 {
   }
 
   text = input.utf8() else return io.report(1, "ranges: the script isn't UTF-8")
-  given = script.parse(text) catch e {
+  given = script.parse(text, options.summary) catch e {
     return io.report(1, "ranges: {system.unquoted_line(e.message)}")
   }
 
@@ -32,6 +33,7 @@ fn main() -> u8 {
     return io.report(1, "ranges: the run would last more than {cluster.max_time} ms")
   }
 
-  for line in report.lines(run, options.trace) { Console.print(printf.replace_control_chars(line)) }
+  lines = if options.summary { report.summary(run) } else { report.lines(run, options.trace) }
+  for line in lines { Console.print(printf.replace_control_chars(line)) }
   0
 }

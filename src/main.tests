@@ -64,3 +64,20 @@ test "a script that would outlast the clock exits with 1" with scenarios {
       == CommandResult { exit_code: 1, stderr: complaint }
   })
 }
+
+test "a summary is just what each node holds, even with a trace" with scenarios {
+  with_tool(() => {
+    write_file("orchard", orchard)
+    expect run_command(each("orchard --summary", "orchard --trace --summary")).stdout == """
+      Nodes at the end
+        n1 0 ranges, 0 rows, 0 bytes
+        n2 1 range, 2 rows, 22 bytes
+        n3 2 ranges, 4 rows, 38 bytes
+
+      """
+
+    complaint = "ranges: line 1: `nodes` can be at most 200 with `--summary`\n"
+    expect run_command("- --summary", input: "nodes 201\nsplit-at 9\nmerge-below 0")
+      == CommandResult { exit_code: 1, stderr: complaint }
+  })
+}

@@ -1,4 +1,5 @@
 // What the command prints about a finished run.
+import ./audit { Holding }
 import ./cluster { Cluster, Entry, Finished }
 import ./family { Family }
 import ./span { Span }
@@ -42,6 +43,37 @@ pub fn lines(run: Cluster, with_trace: Bool) -> List<Text> {
   }
 
   out
+}
+
+pub fn summary(run: Cluster) -> List<Text> {
+  var out = List<Text>()
+  add_nodes(edit out, run, run.holdings())
+  out
+}
+
+data Totals { ranges: Int = 0, rows: Int = 0, bytes: Int = 0 }
+
+fn add_nodes(edit out: List<Text>, run: Cluster, survivors: [Holding]) {
+  var totals = List.filled(run.script.node_count, Totals {})
+  for holding in survivors {
+    edit total = totals[holding.node - 1]
+    total.ranges += 1
+    total.rows += holding.range.rows
+    total.bytes += holding.range.bytes
+  }
+
+  var nodes = List<Text>()
+  for index, total in totals {
+    counts = [
+      total.ranges.with_noun("range", "ranges"),
+      total.rows.with_noun("row", "rows"),
+      total.bytes.with_noun("byte", "bytes"),
+    ]
+
+    nodes.push("n{index + 1} {counts.join(", ")}")
+  }
+
+  add_section(edit out, "Nodes at the end", nodes)
 }
 
 fn add_section(edit out: List<Text>, heading: Str, body: [Text]) {

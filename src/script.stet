@@ -34,29 +34,36 @@ pub data ScriptError { message: Text }
 
 const default_node_count = 3
 const default_page_rows = 10
+const max_listed_nodes = 200
+
+data Setting { line: Int, number: Int }
+
+data Mention { line: Int, node: NodeId }
 
 // What has been read so far.
 data Draft {
-  settings: Map<Text, Int> = Map(),
+  line: Int = 0,
+  settings: Map<Text, Setting> = Map(),
   values: Map<Text, Text> = Map(),
   steps: List<Step> = [],
-  highest_node: NodeId = 1,
+  mentions: List<Mention> = [],
 }
 
-pub fn parse(text: Str) -> Script {
+pub fn parse(text: Str, with_summary: Bool = false) -> Script {
   var draft = Draft {}
   for index, line in text.lines() {
     if line.is_blank() or line.trim_start().starts_with("#") { continue }
-    draft.add_line(line.words().list()) catch e {
-      fail ScriptError { message: "line {index + 1}: {e.message}" }
-    }
+    draft.line = index + 1
+    draft.add_line(line.words().list()) catch e { fail mistake(draft.line, e.message) }
   }
 
-  node_count = draft.settings.get("nodes") else default_node_count
-  if draft.highest_node > node_count {
-    fail ScriptError {
-      message: "a fault names n{draft.highest_node}, but the last node is n{node_count}",
-    }
+  node_count = draft.settings.get("nodes")?.number else default_node_count
+  if draft.mentions.first_where(mention => mention.node > node_count) is some(stray) {
+    fail mistake(stray.line, "there's no n{stray.node}, since the last node is n{node_count}")
+  }
+
+  if with_summary and draft.settings.get("nodes") is some(nodes) and node_count > max_listed_nodes {
+    fail mistake(nodes.line, "`nodes` can be at most {max_listed_nodes} with `--summary`")
   }
 
   var rows = draft.values.map((key, value) => Row { key, value })
@@ -67,14 +74,19 @@ pub fn parse(text: Str) -> Script {
       merge_below: draft.required("merge-below"),
     },
     node_count,
-    page_rows: draft.settings.get("page") else default_page_rows,
+    page_rows: draft.settings.get("page")?.number else default_page_rows,
     rows,
     steps: take draft.steps,
   }
 }
 
+fn mistake(line: Int, message: Str) -> ScriptError {
+  ScriptError { message: "line {line}: {message}" }
+}
+
 fn Draft.required(self, name: Str) -> Int {
-  @settings.get(name) else fail ScriptError { message: "the script has no `{name} BYTES` line" }
+  @settings.get(name)?.number
+    else fail ScriptError { message: "the script has no `{name} BYTES` line" }
 }
 
 fn expected(what: Str, found: [Str]) -> ScriptError {
@@ -103,7 +115,7 @@ fn Draft.set(edit self, name: Str, word: Str, least: Int) {
     fail ScriptError { message: "`{name}` has to be at least {least}" }
   }
 
-  if @settings.put(name, number) is not none {
+  if @settings.put(name, Setting { line: @line, number }) is not none {
     fail ScriptError { message: "`{name}` is set twice" }
   }
 }
@@ -145,7 +157,7 @@ fn parse_operation(words: [Str]) -> Operation {
 
 fn Draft.parse_node(edit self, word: Str) -> NodeId {
   if word.strip_prefix("n")?.to_int() is some(number) and NodeId.of(number) is some(id) {
-    @highest_node = max(@highest_node, id)
+    @mentions.push(Mention { line: @line, node: id })
     return id
   }
 

@@ -44,8 +44,8 @@ test "a script has three nodes and ten rows to a page by default, and a scan may
     == [:operate("ann", :scan(Span { start: "b" })), :operate("ann", :scan(Span { end: "b" }))]
 }
 
-fn complaint(text: Str) -> Text {
-  _ = parse(text) catch e { return e.message }
+fn complaint(text: Str, with_summary: Bool = false) -> Text {
+  _ = parse(text, with_summary) catch e { return e.message }
   "no complaint"
 }
 
@@ -58,12 +58,26 @@ test "each mistake is named" {
   expect complaint("page 1\npage 1") == "line 2: `page` is set twice"
   expect complaint("row a") == "line 1: expected `row KEY VALUE`, but found `row a`"
   expect complaint("row a 1\nrow a 2") == "line 2: there's already a row with the key `a`"
-  expect complaint("at 0 crash n4 for 1") == "a fault names n4, but the last node is n3"
+  expect complaint("at 0 crash n4 for 1") == "line 1: there's no n4, since the last node is n3"
   expect complaint("at 0 crash n0 for 1") == "line 1: expected a node such as n1, but found `n0`"
   expect complaint("at 0 lose 101% for 1") == "line 1: expected 0% to 100%, but found `101%`"
   expect complaint("at 0") == "line 1: expected `CLIENT: OPERATION` or `FAULT for MS`, but found ``"
   expect complaint("at -1 ann: scan")
     == "line 1: expected milliseconds from 0 to 1000000000000000, but found `-1`"
+}
+
+test "of the lines that name a node beyond the last, the first is given" {
+  expect complaint("at 9 cut n1 n2 for 1\nat 9 cut n1 n3 for 1\nat 0 crash n9 for 1\nnodes 2")
+    == "line 2: there's no n3, since the last node is n2"
+}
+
+const limits_lines = "split-at 9\nmerge-below 0"
+
+test "a summary lists at most 200 nodes" {
+  expect complaint("{limits_lines}\nnodes 201") == "no complaint"
+  expect complaint("{limits_lines}\nnodes 200", with_summary: true) == "no complaint"
+  expect complaint("{limits_lines}\nnodes 201\npage 1", with_summary: true)
+    == "line 3: `nodes` can be at most 200 with `--summary`"
 }
 
 test "no word in any position makes the parser panic" (position: Size, word: Text) {
