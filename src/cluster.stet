@@ -6,6 +6,7 @@ import ./client { Client, Outcome }
 import ./fleet { Fleet }
 import ./network { Link, Network }
 import ./node { Event }
+import ./pool { Order }
 import ./protocol { Operation, Reply, Request }
 import ./range { Row, ascending, includes }
 import ./routes { NodeId, first_node }
@@ -57,6 +58,7 @@ pub type Cluster {
   fleet: Fleet,
   past: ProofOnly<List<Fleet>>,  // Each state that the fleet has been in.
   power: Map<NodeId, Power> = Map(),
+  held_orders: Map<NodeId, List<Order>> = Map(),  // These wait for their nodes to restart.
   sessions: Map<Text, Session> = Map(),
   agenda: Heap<Appointment> = Heap(),
   appointments_made: Int = 0,
@@ -97,7 +99,7 @@ spec fn Cluster.follows(self, was: Cluster) -> Bool {
 }
 
 pub fn Cluster.new(take script: Script, seed: u64) -> Cluster {
-  fleet = Fleet(script.node_count, script.limits, replace(edit script.rows, []))
+  fleet = Fleet(script.node_count, script.limits, script.pool, replace(edit script.rows, []))
   steps = replace(edit script.steps, [])
 
   var cluster = Cluster { script, network: Network(seed), past: proof_only([fleet]), fleet }
@@ -130,6 +132,8 @@ pub fn Cluster.step(edit self) -> Bool {
 
 pub fn Cluster.holdings(self) -> List<Holding> { audit.holdings(@fleet.nodes) }
 
+pub fn Cluster.is_in_service(self, id: NodeId) -> Bool { @fleet.is_in_service(id) }
+
 pub fn Cluster.check_ownership(self) {
   if not audit.every_key_has_one_range(@fleet.nodes) { panic("a key is in no range, or in two") }
 }
@@ -157,6 +161,11 @@ fn Cluster.act(edit self, take action: Action) {
 
       @session(name).operations.push_back(operation)
       @begin_operation(name)
+    }
+    :order(id, order) => if @is_up(id) {
+      @run_node(id, :order(order))
+    } else {
+      @held_orders.get_or_insert(id, []).push(order)
     }
     :crash(id, duration) => @crash(id, duration, trap: none)
     :disturb(fault, duration) => @network.disturb(fault, until: @now + duration)
@@ -189,12 +198,15 @@ fn Cluster.restart(edit self, id: NodeId) {
   @power[id] = Power { crashes: @crashes(id) }
   @record(id, :restarted)
   @run_node(id, :start)
+
+  // No trap can crash it again meanwhile, since none of these turns takes a move to a new stage.
+  for order in @held_orders.swap_remove(id) else [] { @run_node(id, :order(order)) }
 }
 
 fn Cluster.run_node(edit self, id: NodeId, take input: node.Input) {
   proved require @may_happen(:node_message(id, input))
 
-  @fleet.join(id)
+  @fleet.add(id)
   effects = @fleet.handle(id, @now, input)
   @past = proof_only(@past + [@fleet])
   spec after_turn = self

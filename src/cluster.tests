@@ -446,3 +446,38 @@ test "repeated crashes cost a waiting crowd time in proportion to their lengths"
   cluster = run_lines("{limits}; at 0 crash n1 for 20000; {traps} {crowd.join("")}")
   expect cluster.now < allowance(1, 20_000) + allowance(100 - cluster.traps.size, 5000)
 }
+
+// Returns each change of a node's service, as in "100 draining".
+fn Cluster.services(self, id: NodeId) -> Text {
+  changes = @history.filter_map(entry => {
+    if entry.node == id and entry.incident is :did(:service(service)) {
+      "{entry.time} {service.name}"
+    } else {
+      none
+    }
+  })
+
+  changes.join(", ")
+}
+
+test "a node that hasn't joined gets no range, and one that has does" {
+  expect run_lines("{four_rows}; at 100 join n2").layout() == "[..c) n1, [c..) n1"
+  expect run_lines("{four_rows}; at 0 join n2").layout() == "[..c) n1, [c..) n2"
+}
+
+test "an order does nothing if it's in force already" {
+  cluster = run_lines("{four_rows}; at 50 join n1; at 100 join n2; at 200 join n2")
+  expect cluster.services(1) == "" and cluster.services(2) == "100 in_service"
+}
+
+test "a node that is down obeys its orders when it restarts, and no crash undoes them" {
+  outages = "at 50 crash n2 for 100; at 120 crash n2 for 180; at 400 crash n2 for 10"
+  cluster = run_lines("{four_rows}; {outages}; at 110 join n2; at 100 drain n2; at 130 drain n2")
+  expect cluster.services(2).starts_with("300 draining, 300 in_service, 300 draining")
+  expect not cluster.is_in_service(2)
+}
+
+test "a join brings on the merges that a node passed over while it was out of service" {
+  orders = "at 90 cut n1 n2 for 20; at 100 drain n2; at 108 join n2"
+  expect run_lines("{four_rows}; {orders}; at 92 bob: delete d").holdings().size == 1
+}

@@ -37,7 +37,7 @@ pub fn Family.new(history: [Entry], survivors: [Holding]) -> Family {
         heading = "{family.name(left.id)} + {family.name(right.id)} = "
         family.merges.push(Root { heading, id: merged.id })
       }
-      :did(:move(_, _)) | :crashed(_, _) | :restarted => {}
+      :did(:move(_, _) | :service(_)) | :crashed(_, _) | :restarted => {}
     }
   }
 

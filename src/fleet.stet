@@ -4,6 +4,7 @@ part ownership, succession
 import ./handoff { Move, Verdict }
 import ./limits { Limits }
 import ./node { Effect, Input, Node }
+import ./pool { Pool, first_service }
 import ./protocol { Answer, PeerMessage, Request }
 import ./range { Range, Row, Write, includes }
 import ./routes { NodeId, first_node }
@@ -11,17 +12,22 @@ import ./routes { NodeId, first_node }
 pub data Fleet {
   node_count: NodeId,
   limits: Limits,
+  pool: Pool?,
   nodes: Map<NodeId, Node>,  // A node is added when it first gets an input.
 }
 
-pub fn Fleet.new(node_count: NodeId, limits: Limits, take rows: List<Row>) -> Fleet {
+pub fn Fleet.new(node_count: NodeId, limits: Limits, pool: Pool?, take rows: List<Row>) -> Fleet {
   claim result.every_key_has_one_range() and result.moves_agree()
   claim every row: Row { result.has_row(row) == (old rows).has(row) }
 
-  var fleet = Fleet { node_count, limits, nodes: Map() }
-  fleet.nodes[first_node] = Node(first_node, node_count, limits, Range.whole_table(rows))
+  var fleet = Fleet { node_count, limits, pool, nodes: Map() }
+  fleet.nodes[first_node] = Node(first_node, node_count, limits, Range.whole_table(rows), pool)
   prove every key: Text { fleet.owns(:node(first_node), key) }
   fleet
+}
+
+pub fn Fleet.is_in_service(self, id: NodeId) -> Bool {
+  (@nodes.get(id)?.service else first_service(@pool, id)) is :in_service
 }
 
 // Its claims need no `require`, since the audit's tests crash a fleet that breaks the rules.
@@ -39,20 +45,20 @@ pub fn Fleet.crash(edit self, id: NodeId) {
 }
 
 // Adds a node with an empty disk, unless it's there already.
-pub fn Fleet.join(edit self, id: NodeId) {
+pub fn Fleet.add(edit self, id: NodeId) {
   proved require @every_key_has_one_range() and @moves_agree()
   claim @every_key_has_one_range() and @moves_agree()
   claim @follows(old self)
   claim every row: Row { @has_row(row) == (old self).has_row(row) }
   claim @remembers_writes(old self)
 
-  if not @nodes.has(id) { @nodes[id] = Node(id, @node_count, @limits) }
+  if not @nodes.has(id) { @nodes[id] = Node(id, @node_count, @limits, pool: @pool) }
   prove every key: Text, owner: Owner {
     identical(@range_of(owner, key), (old self).range_of(owner, key))
   }
 }
 
-// Gives an input to a node that has joined.
+// Gives an input to a node that has been added.
 pub fn Fleet.handle(edit self, id: NodeId, now: Int, take input: Input) -> List<Effect> {
   proved require @every_key_has_one_range() and @moves_agree()
   proved require if input is :peer(_, message) { @is_true(id, message) }
@@ -89,7 +95,7 @@ pub fn Fleet.handle(edit self, id: NodeId, now: Int, take input: Input) -> List<
 
   spec was = self
   spec given = input
-  edit actor = @nodes.get(id) else panic("the node has joined")
+  edit actor = @nodes.get(id) else panic("the node has been added")
   spec before = actor
   prove if actor.receives(input) is some(arriving) and input is :peer(_, :verdict(move, _)) {
     every key: Text {

@@ -81,3 +81,49 @@ test "a summary is just what each node holds, even with a trace" with scenarios 
       == CommandResult { exit_code: 1, stderr: complaint }
   })
 }
+
+test "a script in which a node joins lists the nodes after the ranges" with scenarios {
+  with_tool(() => {
+    given = "nodes 2\nsplit-at 40\nmerge-below 0\n{rows_of_ten("abcd")}at 100 join n2"
+    expect run_command("-", input: given).stdout == """
+      Family tree
+        r1 [..) 40 bytes, split on n1 at 1 ms
+        ├─ r2 [..c) 20 bytes, lives on n1
+        └─ r3 [c..) 20 bytes, lives on n1
+
+      Ranges at the end
+        r2 [..c) 2 rows on n1
+        r3 [c..) 2 rows on n1
+
+      Nodes at the end
+        n1 2 ranges, 4 rows, 40 bytes
+        n2 0 ranges, 0 rows, 0 bytes
+
+      """
+
+    expect run_command("- --trace", input: given).stdout.contains("  100 ms: n2 joined\n")
+  })
+}
+
+// Returns a line for each letter, which gives it a row of ten bytes.
+fn rows_of_ten(keys: Str) -> Text {
+  keys.char_list().map(key => "row {key} 123456789\n").join("")
+}
+
+test "a mistake about the nodes gives its line, and no results" with scenarios {
+  with_tool(() => {
+    (given, complaint) = each(
+      (
+        "nodes 2\nsplit-at 40\nmerge-below 15\nrow a red\nat 100 drain n1\nat 100 join n2\n",
+        "line 5: draining n1 would leave no node in service",
+      ),
+      (
+        "split-at 40\nmerge-below 15\nat 500 crash n4 for 10\nat 100 drain n9\nnodes 3\n",
+        "line 3: there's no n4, since the last node is n3",
+      ),
+    )
+
+    expect run_command("-", input: given)
+      == CommandResult { exit_code: 1, stderr: "ranges: {complaint}\n" }
+  })
+}

@@ -1,6 +1,7 @@
 // How small neighbors find each other. A small range probes its neighbors whenever it's new, has
 // changed or its node has restarted. If two should merge, the smaller moves to the other's node.
 // The merge itself is then one write to one disk, and goes by their sizes at that moment.
+// A node out of service takes no part in that, since its ranges are reviewed wherever they go next.
 part of node
 
 fn neighbors(span: Span) -> List<Place> {
@@ -29,6 +30,7 @@ fn Node.seek_merge(edit self, edit turn: Turn, start: Text) {
     if @try_merge(edit turn, left, right) { return }
   }
 
+  if @service is not :in_service { return }
   for place in remote {
     invariant @has_disk_of(old self)
     invariant if (old turn).is_quiet() { turn.is_quiet() }
@@ -103,6 +105,8 @@ fn Node.on_probe(edit self, edit turn: Turn, from: NodeId, probe: Probe) {
 
   // The prober can stop, since if anything interrupts what follows, this range is reviewed again.
   turn.add(:send(from, :noted(probe)))
+
+  if @service is not :in_service { return }
 
   // On a slow network, acting on every repeat would multiply the retries.
   edit latest = @probes_seen.get_or_insert((from, probe.neighbor), 0)

@@ -23,6 +23,7 @@ fn Node.cancel_move(edit self, edit turn: Turn, move: Move, waited: Int) {
 }
 
 fn Node.on_copy(edit self, edit turn: Turn, move: Move, take sent: Range) {
+  if @service is not :in_service { return }  // The sender will time out, and keep the range.
   if not @receiver.save(move, sent) { return }
   turn.add(:record(:move(move, :copied)))
   @ask_verdict(edit turn, move, turn.now, is_prompt: true)

@@ -1,17 +1,18 @@
 // The rules that a storage node follows. It takes one input at a time, and returns what it wants
 // done. Its changes to the disk in a turn are saved all at once, before any of that happens.
-part duties, moving, merging
+part duties, moving, merging, draining
 
 import random
 import ./handoff { Move, Purpose, Receiver, Sender, Verdict }
 import ./limits { Limits }
+import ./pool { Order, Pool, Service, first_service }
 import ./protocol { Answer, Backoff, PeerMessage, Probe, Reply, Request, first_timeout }
 import ./range { Range, RangeId, Row, Write, total_bytes }
 import ./routes { Hint, NodeId, Place, Route, RouteMap }
 import ./shelf { Shelf }
 import ./span { Span }
 
-pub type Input = request(Request) | peer(NodeId, PeerMessage) | timer(Timer) | start
+pub type Input = request(Request) | peer(NodeId, PeerMessage) | timer(Timer) | order(Order) | start
 
 pub type Timer =
   | review(start: Text)
@@ -38,6 +39,7 @@ pub type Event =
   | split(parent: Summary, left: Summary, right: Summary)
   | merge(left: Summary, right: Summary, merged: Summary)
   | move(Move, Stage)
+  | service(Service)
 
 data Turn { now: Int, effects: List<Effect> = [] }
 
@@ -54,6 +56,7 @@ pub type Node {
   backoff: Backoff,
 
   // These are on the disk.
+  pub readonly service: Service,
   pub readonly ranges: Shelf = Shelf.new(),
   pub readonly sender: Sender = Sender.new(),
   pub readonly receiver: Receiver = Receiver.new(),
@@ -76,8 +79,22 @@ pub type Node {
     }
   }
 
-pub fn Node.new(id: NodeId, node_count: NodeId, limits: Limits, take table: Range? = none) -> Node {
-  var node = Node { id, node_count, limits, dice: random.new(u64(id)), backoff: Backoff(u64(id)) }
+pub fn Node.new(
+  id: NodeId,
+  node_count: NodeId,
+  limits: Limits,
+  take table: Range? = none,
+  pool: Pool? = none,
+) -> Node {
+  var node = Node {
+    id,
+    node_count,
+    limits,
+    dice: random.new(u64(id)),
+    backoff: Backoff(u64(id)),
+    service: first_service(pool, id),
+  }
+
   if take table is some(whole) { node.ranges.add(whole) }
   node
 }
@@ -142,9 +159,10 @@ pub fn Node.handle(edit self, now: Int, take input: Input) -> List<Effect> {
   var turn = Turn { now }
   match take input {
     :start => {
-      for start in @ranges.by_start.keys() { turn.review_soon(start) }
+      @review_all(edit turn)
       for move in @receiver.copies.keys() { @ask_verdict(edit turn, move, now) }
     }
+    :order(order) => @obey(edit turn, order)
     :request(request) => {
       answer = @serve(edit turn, request)
       hint = @best_hint(:at(request.operation.key()))
@@ -190,6 +208,10 @@ fn Node.serve(edit self, edit turn: Turn, request: Request) -> Answer {
       :written
     }
   }
+}
+
+fn Node.review_all(self, edit turn: Turn) {
+  for start in @ranges.by_start.keys() { turn.review_soon(start) }
 }
 
 // Acts on the size of a range that is new here, or has changed.

@@ -16,6 +16,7 @@ pub fn lines(run: Cluster, with_trace: Bool) -> List<Text> {
   })
 
   add_section(edit out, "Ranges at the end", ranges)
+  if run.script.pool is not none { add_nodes(edit out, run, survivors) }
 
   var incidents = List<Text>()
   for entry in run.history {
@@ -70,7 +71,8 @@ fn add_nodes(edit out: List<Text>, run: Cluster, survivors: [Holding]) {
       total.bytes.with_noun("byte", "bytes"),
     ]
 
-    nodes.push("n{index + 1} {counts.join(", ")}")
+    service = if run.is_in_service(index + 1) { "" } else { ", out of service" }
+    nodes.push("n{index + 1} {counts.join(", ")}{service}")
   }
 
   add_section(edit out, "Nodes at the end", nodes)
@@ -88,6 +90,9 @@ fn describe(entry: Entry, tree: Family) -> Text {
     :did(:merge(left, right, merged)) =>
       "merged {tree.name(left.id)} and {tree.name(right.id)} into {tree.name(merged.id)}"
     :did(:move(move, stage)) => "marked {tree.name(move.range)} {stage.name} (n{move.from} to n{move.to}, for a {move.purpose.name})"
+    :did(:service(:in_service)) => "joined"
+    :did(:service(:draining)) => "began to drain"
+    :did(:service(:drained)) => "drained"
     :crashed(until, some(trap)) =>
       "crashed on {trap.purpose.name} {trap.stage.name}, until {until} ms"
     :crashed(until, none) => "crashed, until {until} ms"

@@ -4,9 +4,10 @@ import ./handoff { Purpose }
 import ./limits { Limits }
 import ./network { Fault, Millis, Percent, max_millis }
 import ./node { Stage }
+import ./pool { Order, Pool }
 import ./protocol { Operation }
 import ./range { Row, Write }
-import ./routes { NodeId }
+import ./routes { NodeId, first_node }
 import ./span { Span }
 
 pub type Victim = sender | receiver | both
@@ -16,15 +17,17 @@ pub data Trap { purpose: Purpose, stage: Stage, victim: Victim, duration: Millis
 
 pub type Action =
   | operate(client: Text, Operation)
+  | order(NodeId, Order)
   | crash(NodeId, duration: Millis)
   | disturb(Fault, duration: Millis)
   | set_trap(Trap)
 
-pub data Step { time: Millis, action: Action }
+pub data Step { line: Int, time: Millis, action: Action }
 
 pub data Script {
   limits: Limits,
   node_count: NodeId,
+  pool: Pool?,
   page_rows: Int,
   rows: List<Row>,  // In the order of their keys.
   steps: List<Step>,
@@ -62,9 +65,15 @@ pub fn parse(text: Str, with_summary: Bool = false) -> Script {
     fail mistake(stray.line, "there's no n{stray.node}, since the last node is n{node_count}")
   }
 
-  if with_summary and draft.settings.get("nodes") is some(nodes) and node_count > max_listed_nodes {
-    fail mistake(nodes.line, "`nodes` can be at most {max_listed_nodes} with `--summary`")
+  has_pool = draft.steps.any(step => step.action is :order(_, _))
+  if (has_pool or with_summary)
+      and draft.settings.get("nodes") is some(nodes)
+      and node_count > max_listed_nodes {
+    cause = if has_pool { "`join` or `drain`" } else { "`--summary`" }
+    fail mistake(nodes.line, "`nodes` can be at most {max_listed_nodes} with {cause}")
   }
+
+  pool = if has_pool { some(draft.pool(node_count)) } else { none }
 
   var rows = draft.values.map((key, value) => Row { key, value })
   rows.sort_with((a, b) => a.key < b.key)
@@ -74,10 +83,36 @@ pub fn parse(text: Str, with_summary: Bool = false) -> Script {
       merge_below: draft.required("merge-below"),
     },
     node_count,
+    pool,
     page_rows: draft.settings.get("page")?.number else default_page_rows,
     rows,
     steps: take draft.steps,
   }
+}
+
+// Finds who starts out of service, and checks that somebody is always in it.
+fn Draft.pool(self, node_count: NodeId) -> Pool {
+  var orders = List<(Step, NodeId, Order)>()
+  for step in @steps {
+    if step.action is :order(id, order) { orders.push((step, id, order)) }
+  }
+
+  orders.sort_by(((step, _, _)) => (step.time, step.line))
+
+  var seen = Set.of([first_node]), starts_out = Set<NodeId>()
+  for (_, id, order) in orders {
+    if seen.add(id) and order is :join { starts_out.add(id) }
+  }
+
+  var out = copy starts_out
+  for (step, id, order) in orders {
+    _ = if order is :drain { out.add(id) } else { out.swap_remove(id) }
+    if out.size == node_count {
+      fail mistake(step.line, "draining n{id} would leave no node in service")
+    }
+  }
+
+  Pool { starts_out }
 }
 
 fn mistake(line: Int, message: Str) -> ScriptError {
@@ -100,7 +135,7 @@ fn Draft.add_line(edit self, words: [Str]) {
     }
     ["row", ..] => fail expected("`row KEY VALUE`", words)
     ["at", time, ..] => {
-      step = Step { time: parse_millis(time), action: @parse_action(words[2..]) }
+      step = Step { line: @line, time: parse_millis(time), action: @parse_action(words[2..]) }
       @steps.push(step)
     }
     ["nodes" | "page" | "split-at", number] => @set(words[0], number, least: 1)
@@ -126,6 +161,9 @@ fn Draft.parse_action(edit self, words: [Str]) -> Action {
   }
 
   match words {
+    ["join", name] => :order(@parse_node(name), :join)
+    ["drain", name] => :order(@parse_node(name), :drain)
+    ["join" | "drain", ..] => fail expected("`{words[0]} NODE`", words)
     ["crash", name, "for", time] => :crash(@parse_node(name), parse_millis(time))
     ["cut", a, b, "for", time] => :disturb(:cut(@parse_node(a), @parse_node(b)), parse_millis(time))
     ["lose", share, "for", time] => :disturb(:lose(parse_percent(share)), parse_millis(time))

@@ -16,6 +16,8 @@ const sample = """
   at 0 on merge copied crash both for 15
   nodes 4
   page 2
+  at 9 join n3
+  at 10 drain n2
   """
 
 test "every kind of line is read" {
@@ -23,7 +25,7 @@ test "every kind of line is read" {
   expect script.limits == Limits { split_at: 20, merge_below: 5 }
   expect script.node_count == 4 and script.page_rows == 2
   expect script.rows == [Row { key: "a", value: "1" }, Row { key: "b", value: "2" }]
-  expect script.steps.map(step => step.time) == [1, 2, 3, 4, 5, 6, 7, 8, 0]
+  expect script.steps.map(step => step.time) == [1, 2, 3, 4, 5, 6, 7, 8, 0, 9, 10]
   expect script.steps.map(step => step.action) == [
     :operate("ann", :scan(Span { start: "a", end: "c" })),
     :operate("ann", :write(Write { key: "k", value: "v" })),
@@ -34,6 +36,8 @@ test "every kind of line is read" {
     :disturb(:duplicate(100), 13),
     :disturb(:delay(70), 14),
     :set_trap(Trap { purpose: :merge, stage: :copied, victim: :both, duration: 15 }),
+    :order(3, :join),
+    :order(2, :drain),
   ]
 }
 
@@ -78,6 +82,42 @@ test "a summary lists at most 200 nodes" {
   expect complaint("{limits_lines}\nnodes 200", with_summary: true) == "no complaint"
   expect complaint("{limits_lines}\nnodes 201\npage 1", with_summary: true)
     == "line 3: `nodes` can be at most 200 with `--summary`"
+}
+
+test "a script that joins or drains has at most 200 nodes, and names none beyond the last" {
+  order = "at 0 {each("join", "drain")}"
+  expect complaint("{limits_lines}\nnodes 200\n{order} n200") == "no complaint"
+  expect complaint("{limits_lines}\nnodes 201\n{order} n2")
+    == "line 3: `nodes` can be at most 200 with `join` or `drain`"
+  expect complaint("{order} n4") == "line 1: there's no n4, since the last node is n3"
+}
+
+fn with_orders(lines: Str) -> Text { "{limits_lines};{lines}".replace(";", "\n") }
+
+test "a node besides n1 starts out of service if its earliest order is to join" {
+  (lines, out) = each(
+    ("at 5 join n1", ""),
+    ("at 5 join n3; at 9 join n2", "3 2"),
+    ("at 9 join n2; at 5 drain n2", ""),
+    ("at 9 drain n2; at 5 join n2", "2"),
+    ("at 5 drain n2; at 5 join n2", ""),
+    ("at 5 join n2; at 5 drain n2", "2"),
+  )
+
+  pool = try parse(with_orders(lines)).pool
+  expect pool.starts_out.keys().map(id => "{id}").join(" ") == out
+  expect parse(limits_lines).pool is none
+}
+
+test "a drain has to leave a node in service, going by time and then by line" {
+  expect complaint(with_orders("nodes 1; at 0 drain n1"))
+    == "line 4: draining n1 would leave no node in service"
+  expect complaint(with_orders("nodes 2; at 9 drain n2; at 5 drain n1"))
+    == "line 4: draining n2 would leave no node in service"
+  expect complaint(with_orders("nodes 2; at 5 drain n1; at 5 join n2"))
+    == "line 4: draining n1 would leave no node in service"
+  expect complaint(with_orders("nodes 2; at 5 join n2; at 5 drain n1")) == "no complaint"
+  expect complaint(with_orders("nodes 2; at 5 drain n2; at 6 drain n2")) == "no complaint"
 }
 
 test "no word in any position makes the parser panic" (position: Size, word: Text) {
