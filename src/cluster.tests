@@ -2,7 +2,7 @@ import random
 import runtime
 import sim
 import tasks
-import ./handoff { Purpose }
+import ./handoff { Move, Purpose }
 import ./node { Node, Stage }
 import ./samples { rows_of }
 import ./script { Victim }
@@ -460,9 +460,37 @@ fn Cluster.services(self, id: NodeId) -> Text {
   changes.join(", ")
 }
 
-test "a node that hasn't joined gets no range, and one that has does" {
-  expect run_lines("{four_rows}; at 100 join n2").layout() == "[..c) n1, [c..) n1"
-  expect run_lines("{four_rows}; at 0 join n2").layout() == "[..c) n1, [c..) n2"
+// Returns the moves that have reached a stage, for this purpose.
+fn Cluster.moves(self, purpose: Purpose, stage: Stage) -> List<Move> {
+  @history.filter_map(entry => {
+    :did(:move(move, reached)) = entry.incident else return none
+    if move.purpose == purpose and reached == stage { move } else { none }
+  })
+}
+
+// The last row, and with it the first split, comes at 1,000 ms.
+const late_split =
+  "nodes 2; split-at 8; merge-below 0; row a v; row b v; row c v; at 1000 bob: put d v"
+
+test "a split sends its half to a node that has joined, once the news has got through" {
+  (faults, node) = each(
+    ("at 2000 join n2", "n1"),
+    ("at 0 join n2", "n2"),
+    ("at 0 join n2; at 0 cut n1 n2 for 500", "n2"),
+    ("at 0 cut n1 n2 for 500; at 0 join n2; at 100 crash n2 for 600", "n2"),
+    ("at 0 join n2; at 100 crash n1 for 10; at 100 lose 100% for 890", "n2"),
+    ("at 0 lose 100% for 500; at 0 cut n1 n2 for 2000; at 0 join n2", "n1"),
+  )
+
+  cluster = run_lines("{late_split}; {faults}")
+  expect cluster.layout() == "[..c) n1, [c..) {node}"
+  expect cluster.moves(:split, :canceled).is_empty()
+}
+
+test "a node out of service ignores a copy from one that hasn't heard" {
+  cluster = run_lines("{four_rows}; at 0 drain n2")
+  expect cluster.moves(:split, :canceled).size == 1 and cluster.moves(:split, :copied).is_empty()
+  expect run_lines("{late_split}; at 0 drain n2").moves(:split, :frozen).is_empty()
 }
 
 test "an order does nothing if it's in force already" {

@@ -14,4 +14,5 @@ fn Node.obey(edit self, edit turn: Turn, order: Order) {
 fn Node.set_service(edit self, edit turn: Turn, service: Service) {
   @service = service
   turn.add(:record(:service(service)))
+  @greet_all(edit turn)
 }

@@ -115,7 +115,7 @@ pub spec fn Node.may_send(self, to: NodeId, message: PeerMessage) -> Bool {
       and sent.is_copy_of(held)
     :copied(move, _) => move.from == to and @receiver.copies.has(move)
     :verdict(move, verdict) => move.from == @id and @sender.verdict(move) == verdict
-    :probe(_) | :noted(_) | :elsewhere(_, _) => true
+    :probe(_) | :noted(_) | :elsewhere(_, _) | :poll(_) | :polled(_, _) => true
   }
 }
 

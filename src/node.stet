@@ -1,13 +1,14 @@
 // The rules that a storage node follows. It takes one input at a time, and returns what it wants
 // done. Its changes to the disk in a turn are saved all at once, before any of that happens.
-part duties, moving, merging, draining
+part duties, moving, merging, polling, draining
 
 import random
 import ./handoff { Move, Purpose, Receiver, Sender, Verdict }
 import ./limits { Limits }
 import ./pool { Order, Pool, Service, first_service }
-import ./protocol { Answer, Backoff, PeerMessage, Probe, Reply, Request, first_timeout }
+import ./protocol { Answer, Backoff, PeerMessage, Poll, Probe, Reply, Request, first_timeout }
 import ./range { Range, RangeId, Row, Write, total_bytes }
+import ./roster { Roster }
 import ./routes { Hint, NodeId, Place, Route, RouteMap }
 import ./shelf { Shelf }
 import ./span { Span }
@@ -19,6 +20,8 @@ pub type Timer =
   | cancel_move(Move, waited: Int)
   | ask_verdict(Move, since: Int)
   | repeat_probe(Probe, since: Int)
+  | greet_all
+  | repeat_poll(NodeId, ticket: Int, since: Int)
 
 pub type Effect =
   | reply(client: Text, Reply)
@@ -61,6 +64,7 @@ pub type Node {
   pub readonly sender: Sender = Sender.new(),
   pub readonly receiver: Receiver = Receiver.new(),
   map: RouteMap = RouteMap.new(),  // Where the keys that aren't here have gone.
+  roster: Roster,
   last_serial: Int = 0,
 
   // These are lost in a crash, as are the sender's open moves.
@@ -93,6 +97,7 @@ pub fn Node.new(
     dice: random.new(u64(id)),
     backoff: Backoff(u64(id)),
     service: first_service(pool, id),
+    roster: Roster(id, node_count, pool),
   }
 
   if take table is some(whole) { node.ranges.add(whole) }
@@ -161,6 +166,7 @@ pub fn Node.handle(edit self, now: Int, take input: Input) -> List<Effect> {
     :start => {
       @review_all(edit turn)
       for move in @receiver.copies.keys() { @ask_verdict(edit turn, move, now) }
+      if not @roster.is_empty() { turn.add(:wake(0, :greet_all)) }
     }
     :order(order) => @obey(edit turn, order)
     :request(request) => {
@@ -174,6 +180,10 @@ pub fn Node.handle(edit self, now: Int, take input: Input) -> List<Effect> {
     :peer(from, :probe(probe)) => @on_probe(edit turn, from, probe)
     :peer(_, :noted(probe)) => @close_probe(probe)
     :peer(_, :elsewhere(probe, hint)) => @on_elsewhere(edit turn, probe, hint)
+    :peer(from, :poll(poll)) => @on_poll(edit turn, from, poll)
+    :peer(from, :polled(poll, status)) => @roster.close_poll(from, poll, status)
+    :timer(:greet_all) => @greet_all(edit turn)
+    :timer(:repeat_poll(to, ticket, since)) => @repeat_poll(edit turn, to, ticket, since)
     :timer(:repeat_probe(probe, since)) => @repeat_probe(edit turn, probe, since)
     :timer(:review(start)) => @review(edit turn, start)
     :timer(:cancel_move(move, waited)) => @cancel_move(edit turn, move, waited)
@@ -248,6 +258,7 @@ fn Node.split(edit self, edit turn: Turn, start: Text) {
 }
 
 fn Node.other_node(edit self) -> NodeId? {
+  if not @roster.is_empty() { return @dice.choice(@roster.in_service) }
   if @node_count == 1 { return none }
   choice = 1 + @dice.below(@node_count - 1)
   if choice < @id { choice } else { choice + 1 }

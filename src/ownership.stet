@@ -121,7 +121,7 @@ pub spec fn Fleet.is_true(self, to: NodeId, message: PeerMessage) -> Bool {
     :copy_of(move, sent) => to == move.to and @is_fair_copy(move, sent)
     :copied(move, _) => to == move.from and @is_copied(move)
     :verdict(move, verdict) => @verdict(move) == verdict
-    :probe(_) | :noted(_) | :elsewhere(_, _) => true
+    :probe(_) | :noted(_) | :elsewhere(_, _) | :poll(_) | :polled(_, _) => true
   }
 }
 

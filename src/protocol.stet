@@ -54,6 +54,11 @@ pub data Reply { number: Int, answer: Answer, hint: Hint }
 // Tells whoever holds `neighbor` that the range beside it is small.
 pub data Probe { ticket: Int, neighbor: Place, small: Hint, bytes: Int }
 
+// What a node says of itself. Of two, the one with the higher version is the newer.
+pub data Status { version: Int, is_in_service: Bool }
+
+pub data Poll { ticket: Int, status: Status }
+
 pub type PeerMessage =
   | copy_of(Move, Range)
   | copied(Move, is_prompt: Bool)  // The first is sent as the copy comes, and the rest are retries.
@@ -61,3 +66,5 @@ pub type PeerMessage =
   | probe(Probe)
   | noted(Probe)            // The neighbor's node has seen the probe.
   | elsewhere(Probe, Hint)  // The probe went to the wrong node.
+  | poll(Poll)
+  | polled(Poll, Status)

@@ -1,0 +1,85 @@
+// What one node has heard of the others, and what it still has to tell them. A poll carries the
+// asker's status and its answer the other's, so it serves both to tell and to ask.
+import ./pool { Pool, first_service }
+import ./protocol { Poll, Status, first_timeout }
+import ./routes { NodeId }
+
+// After this long with no answer, a node is taken to be down or cut off.
+const patience = 10 * first_timeout
+
+data OpenPoll { ticket: Int, since: Int }
+
+data Peer {
+  status: Status,
+  poll: OpenPoll? = none,  // There's one at most, so a slow network can't multiply them.
+}
+
+fn Peer.is_silent(self, now: Int) -> Bool { @poll is some(open) and now - open.since > patience }
+
+// It's on the disk. A restart replaces the open polls, whose timers are gone.
+pub type Roster {
+  pub readonly own: Status,
+  peers: Map<NodeId, Peer> = Map(),
+  pub readonly in_service: List<NodeId> = [],  // The others that are believed to be, in order.
+  last_ticket: Int = 0,
+}
+
+fn first_status(pool: Pool?, id: NodeId) -> Status {
+  Status { version: 0, is_in_service: first_service(pool, id) is :in_service }
+}
+
+// With no pool, it lists nobody.
+pub fn Roster.new(id: NodeId, node_count: NodeId, pool: Pool?) -> Roster {
+  var roster = Roster { own: first_status(pool, id) }
+  if pool is none { return roster }
+  for other in 1..=node_count {
+    if other != id {
+      roster.peers[other] = Peer { status: first_status(pool, other) }
+    }
+  }
+
+  roster.list_in_service()
+  roster
+}
+
+pub fn Roster.is_empty(self) -> Bool { @peers.is_empty() }
+
+pub fn Roster.others(self) -> List<NodeId> { @peers.keys() }
+
+fn Roster.peer(self, id: NodeId) -> edit Peer {
+  @peers.get(id) else panic("only the nodes of a pool poll each other")
+}
+
+fn Roster.list_in_service(edit self) {
+  @in_service = @peers.filter_map((id, peer) => if peer.status.is_in_service { id } else { none })
+}
+
+// Gives the node a status that's news to all, after a restart or a change of service.
+pub fn Roster.renew(edit self, is_in_service: Bool) {
+  @own = Status { version: @own.version + 1, is_in_service }
+}
+
+// Returns the ticket of a new poll, which replaces any that's open.
+pub fn Roster.open_poll(edit self, id: NodeId, now: Int) -> Int {
+  @last_ticket += 1
+  @peer(id).poll = OpenPoll { ticket: @last_ticket, since: now }
+  @last_ticket
+}
+
+pub fn Roster.open_ticket(self, id: NodeId) -> Int? { @peer(id).poll?.ticket }
+
+pub fn Roster.is_silent(self, id: NodeId, now: Int) -> Bool { @peer(id).is_silent(now) }
+
+// Takes a status if it's newer than the last, and returns whether it was.
+pub fn Roster.hear(edit self, id: NodeId, status: Status) -> Bool {
+  known = @peer(id).status
+  if status.version <= known.version { return false }
+  @peer(id).status = status
+  if status.is_in_service != known.is_in_service { @list_in_service() }
+  true
+}
+
+pub fn Roster.close_poll(edit self, id: NodeId, poll: Poll, answer: Status) {
+  _ = @hear(id, answer)
+  if @open_ticket(id) == poll.ticket { @peer(id).poll = none }
+}
