@@ -424,7 +424,7 @@ fn allowance(crashes: Int, duration: Int) -> Int { crashes * (4 * duration + 200
 
 test "repeated crashes at any stage cost time in proportion to their lengths" {
   set_time_limit(120s)
-  stage = "{each(Purpose.all).name} {each(Stage.all).name}"
+  stage = "{each("split", "merge")} {each(Stage.all).name}"
   duration = each(0, 10, 300, 5000)
   traps = "at 0 on {stage} crash {each(Victim.all).name} for {duration};".repeat(70)
   lines = "nodes 3; split-at 8; merge-below 5; {tides(10)}"
@@ -435,7 +435,7 @@ test "repeated crashes at any stage cost time in proportion to their lengths" {
 
 test "repeated crashes cost a waiting crowd time in proportion to their lengths" {
   set_time_limit(120s)
-  stage = "{each(Purpose.all).name} {each(Stage.all).name}"
+  stage = "{each("split", "merge")} {each(Stage.all).name}"
   traps = "at 0 on {stage} crash {each(Victim.all).name} for 5000;".repeat(100)
   (gap, nodes) = each((0, 3), (10, 2), (40, 3))
   crowd = List.filled_by(100, i => {
@@ -508,4 +508,63 @@ test "a node that is down obeys its orders when it restarts, and no crash undoes
 test "a join brings on the merges that a node passed over while it was out of service" {
   orders = "at 90 cut n1 n2 for 20; at 100 drain n2; at 108 join n2"
   expect run_lines("{four_rows}; {orders}; at 92 bob: delete d").holdings().size == 1
+}
+
+// Returns the limits and rows of a table that splits into this many ranges of 20 bytes, if that's a
+// power of two.
+fn equal_ranges(count: Int) -> Text {
+  rows = List.filled_by(2 * count, i => "row k{i.zero_pad(4)} vvvvv")
+  "split-at 40; merge-below 15; {rows.join(";")}"
+}
+
+fn Cluster.ranges_on(self, id: NodeId) -> Int { @holdings().count(holding => holding.node == id) }
+
+// Returns when the node was last drained.
+fn Cluster.drained_at(self, id: NodeId) -> Int? {
+  @history.last_where(
+    entry => entry.node == id and entry.incident is :did(:service(:drained))
+  )?.time
+}
+
+test "a drain moves every range to the nodes in service, and then it's over" {
+  cluster = run_lines("nodes 4; {equal_ranges(16)}; at 500 drain n1; at 500 drain n3")
+  expect cluster.ranges_on(2) == 8 and cluster.ranges_on(4) == 8
+  expect cluster.drained_at(each(1, 3)) is some(time) and time < 550
+}
+
+test "a node with nothing is drained at once, and one that starts out of service needs no drain" {
+  cluster = run_lines("nodes 3; split-at 9; merge-below 0; at 5 drain n2; at 9 join n3")
+  expect cluster.services(2) == "5 draining, 5 drained" and cluster.services(3) == "9 in_service"
+}
+
+test "a drain finishes after a crash at any of its stages" {
+  stage = each(Stage.frozen, :copied, :released, :arrived)
+  trap = "at 0 on drain {stage.name} crash {each(Victim.all).name} for {each(0, 3, 500)}"
+  cluster = run_lines("{four_rows}; {trap}; at 100 drain n1; at 110 bob: scan", u64(each(0..4)))
+  expect cluster.traps.is_empty() and cluster.layout() == "[..c) n2, [c..) n2"
+  expect cluster.finished[0].outcome.rows == rows_of("a b c d")
+  expect try cluster.drained_at(1) > try cluster.first_arrival(:drain)
+}
+
+test "a node isn't drained while a range that it has saved or released is on its way" {
+  (trap, node) = each(("released crash sender", 2), ("copied crash receiver", 1))
+  cluster = run_lines("{four_rows}; at 0 on split {trap} for 5000; at 100 drain n{node}")
+  expect cluster.drained_at(node) is some(time) and time > 5000
+}
+
+test "a node that is down or cut off doesn't hold up another's drain" {
+  fault = "at {each(0, 400)} {each("crash n3", "cut n1 n3")} for {network.max_millis}"
+  cluster = run_lines("nodes 3; {equal_ranges(16)}; {fault}; at 500 drain n1")
+  expect cluster.drained_at(1) is some(time) and time < 550
+}
+
+test "a join calls off a drain, with the moves that it has begun" {
+  cluster = run_lines("{four_rows}; at 100 drain n1; at {each(105, 112, 113)} join n1")
+  expect cluster.layout() == "[..c) n1, [c..) n2" and cluster.drained_at(1) is none
+}
+
+test "a draining node serves its ranges while nobody can take them" {
+  lines = "{four_rows}; at 50 crash n2 for 5000; at 100 drain n1"
+  cluster = run_lines("{lines}; at 200 bob: put a w; at 200 bob: scan to c")
+  expect cluster.finished[1].ended < 300 and cluster.ranges_on(1) == 0
 }

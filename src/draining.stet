@@ -5,9 +5,16 @@ fn Node.obey(edit self, edit turn: Turn, order: Order) {
   match order {
     :join => if @service is not :in_service {
       @set_service(edit turn, :in_service)
+      for _, move in @sender.open {
+        if move.purpose is :drain { turn.add(:wake(0, :cancel_move(move, 0))) }
+      }
+
       @review_all(edit turn)  // It has passed over any chances to merge with other nodes' ranges.
     }
-    :drain => if @service is :in_service { @set_service(edit turn, :draining) }
+    :drain => if @service is :in_service {
+      @set_service(edit turn, :draining)
+      @finish_drain(edit turn)
+    }
   }
 }
 
@@ -15,4 +22,21 @@ fn Node.set_service(edit self, edit turn: Turn, service: Service) {
   @service = service
   turn.add(:record(:service(service)))
   @greet_all(edit turn)
+  @plan_soon(edit turn)
+}
+
+// A saved copy may yet become a range of this node's, and a receiver may yet need its verdict.
+fn Node.finish_drain(edit self, edit turn: Turn) {
+  if @service is :draining
+      and @ranges.by_start.is_empty()
+      and @receiver.copies.is_empty()
+      and @sender.unconfirmed.is_empty() {
+    @service = :drained
+    turn.add(:record(:service(:drained)))
+  }
+}
+
+fn Node.resume_in_pool(self, edit turn: Turn) {
+  turn.add(:wake(0, :greet_all))
+  for move in @sender.unconfirmed { turn.add(:wake(0, :repeat_release(move, turn.now))) }
 }

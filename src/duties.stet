@@ -115,6 +115,8 @@ pub spec fn Node.may_send(self, to: NodeId, message: PeerMessage) -> Bool {
       and sent.is_copy_of(held)
     :copied(move, _) => move.from == to and @receiver.copies.has(move)
     :verdict(move, verdict) => move.from == @id and @sender.verdict(move) == verdict
+    :arrived(move) =>
+      move.to == @id and @receiver.has_heard(move) and not @receiver.copies.has(move)
     :probe(_) | :noted(_) | :elsewhere(_, _) | :poll(_) | :polled(_, _) => true
   }
 }
@@ -157,7 +159,8 @@ spec fn Node.keeps_table(self, was: Node) -> Bool {
 // Whether a turn has said nothing yet about a move or a request.
 spec fn Turn.is_quiet(self) -> Bool {
   every effect in @effects {
-    effect is not :reply(_, _) | :send(_, :copy_of(_, _) | :copied(_, _) | :verdict(_, _))
+    effect is not :reply(_, _)
+      | :send(_, :copy_of(_, _) | :copied(_, _) | :verdict(_, _) | :arrived(_))
   }
 }
 

@@ -6,11 +6,14 @@
 // 4. arrived:  The receiver hears of that, and starts to serve it.
 //
 // Before step 3, a timeout or the sender's crash cancels the move. After it, nothing can.
+// Where nodes may drain, the receiver then confirms step 4, so the sender knows that it's not
+// needed.
 import ./range { Range, RangeId }
 import ./routes { NodeId }
 
-// A split sends its right half to another node, and a merge brings one neighbor to the other.
-pub type Purpose = split | merge
+// A split sends its right half to another node, and a merge brings one neighbor to the other. A
+// drain empties a node that's out of service.
+pub type Purpose = split | merge | drain
 
 pub data Move {
   number: Int,
@@ -25,12 +28,18 @@ pub type Verdict = released | canceled
 
 pub type Sender {
   last_number: Int = 0,
-  released: Set<Move> = Set(),
-  open: Map<RangeId, Move> = Map(),  // Unlike the other fields, this isn't on the disk.
+  // Each released move is in one of these two.
+  pub readonly unconfirmed: Set<Move> = Set(),
+  confirmed: Set<Move> = Set(),
+  // Unlike the other fields, this isn't on the disk.
+  pub readonly open: Map<RangeId, Move> = Map(),
 }
   claim every id, move in @open { move.range == id }
-  claim every _, move in @open { move.number <= @last_number and not @released.has(move) }
-  claim every move in @released { move.number <= @last_number }
+  claim every _, move in @open {
+    move.number <= @last_number and not @unconfirmed.has(move) and not @confirmed.has(move)
+  }
+  claim every move in @unconfirmed { move.number <= @last_number }
+  claim every move in @confirmed { move.number <= @last_number }
   // A verdict is final.
   claim every method {
     every move: Move {
@@ -42,7 +51,7 @@ pub fn Sender.new() -> Sender { Sender {} }
 
 // Returns none for a move that is still open, or hasn't begun.
 pub fn Sender.verdict(self, move: Move) -> Verdict? {
-  if @released.has(move) { return :released }
+  if @unconfirmed.has(move) or @confirmed.has(move) { return :released }
   if move.number > @last_number or @is_open(move) { none } else { :canceled }
 }
 
@@ -74,7 +83,11 @@ pub fn Sender.decide(edit self, move: Move, verdict: Verdict) {
   require @is_open(move)
 
   _ = @open.swap_remove(move.range)
-  if verdict is :released { @released.add(move) }
+  if verdict is :released { @unconfirmed.add(move) }
+}
+
+pub fn Sender.confirm(edit self, move: Move) {
+  if @unconfirmed.swap_remove(move) { @confirmed.add(move) }
 }
 
 pub fn Sender.crash(edit self) { @open = Map() }

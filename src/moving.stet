@@ -42,11 +42,27 @@ fn Node.on_copied(edit self, edit turn: Turn, move: Move, is_prompt: Bool) {
     @map.learn(hint_for(gone, move.to))
     @move_timeout = first_timeout
     turn.add(:record(:move(move, :released)))
+    if not @roster.is_empty() {
+      turn.add(:wake(first_timeout, :repeat_release(move, turn.now)))
+    }
   }
 
   @learn_timeout(turn.now, move, is_prompt)
   verdict = @sender.verdict(move) else panic("a move that began here and isn't open has a verdict")
   turn.add(:send(move.to, :verdict(move, verdict)))
+}
+
+// The receiver stops asking once it has the range, so if its confirmation is lost, this gets
+// another.
+fn Node.repeat_release(edit self, edit turn: Turn, move: Move, since: Int) {
+  if not @sender.unconfirmed.has(move) { return }
+  turn.add(:send(move.to, :verdict(move, :released)))
+  turn.add(:wake(@backoff.wait(turn.now - since), :repeat_release(move, since)))
+}
+
+fn Node.on_arrived(edit self, edit turn: Turn, move: Move) {
+  @sender.confirm(move)
+  @finish_drain(edit turn)
 }
 
 // A late answer shows that the timeout was too short. Silence doesn't, since a lost copy would be
@@ -66,8 +82,12 @@ fn Node.on_verdict(edit self, edit turn: Turn, move: Move, verdict: Verdict) {
     }
   }
 
-  arrived = @receiver.settle(move, verdict) else return
-  turn.add(:record(:move(move, :arrived)))
-  turn.review_soon(arrived.span.start)
-  @ranges.add(arrived)
+  if take @receiver.settle(move, verdict) is some(arrived) {
+    turn.add(:record(:move(move, :arrived)))
+    turn.review_soon(arrived.span.start)
+    @ranges.add(arrived)
+  }
+
+  if verdict is :released and not @roster.is_empty() { turn.add(:send(move.from, :arrived(move))) }
+  @finish_drain(edit turn)
 }

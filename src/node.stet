@@ -1,12 +1,15 @@
 // The rules that a storage node follows. It takes one input at a time, and returns what it wants
 // done. Its changes to the disk in a turn are saved all at once, before any of that happens.
-part duties, moving, merging, polling, draining
+part duties, moving, merging, polling, planning, draining
 
 import random
 import ./handoff { Move, Purpose, Receiver, Sender, Verdict }
 import ./limits { Limits }
+import ./placement { Parcel, Shipment }
 import ./pool { Order, Pool, Service, first_service }
-import ./protocol { Answer, Backoff, PeerMessage, Poll, Probe, Reply, Request, first_timeout }
+import ./protocol {
+  Answer, Backoff, PeerMessage, Poll, Probe, Reply, Request, Status, first_timeout,
+}
 import ./range { Range, RangeId, Row, Write, total_bytes }
 import ./roster { Roster }
 import ./routes { Hint, NodeId, Place, Route, RouteMap }
@@ -20,7 +23,10 @@ pub type Timer =
   | cancel_move(Move, waited: Int)
   | ask_verdict(Move, since: Int)
   | repeat_probe(Probe, since: Int)
+  | repeat_release(Move, since: Int)
   | greet_all
+  | plan
+  | ship(Shipment)
   | repeat_poll(NodeId, ticket: Int, since: Int)
 
 pub type Effect =
@@ -72,6 +78,7 @@ pub type Node {
   timed_out: Map<Move, Attempt> = Map(),
   probes: Map<Place, Int> = Map(),  // The ticket of the unanswered probe for each neighbor.
   probes_seen: Map<(NodeId, Place), Int> = Map(),  // The latest tickets of other nodes' probes.
+  is_round_due: Bool = false,
 }
   // A range is here for as long as its move is open.
   claim every move: Move {
@@ -124,6 +131,7 @@ pub fn Node.crash(edit self) {
   @probes_seen = Map()
   @move_timeout = first_timeout
   @timed_out = Map()
+  @is_round_due = false
 }
 
 pub fn Node.handle(edit self, now: Int, take input: Input) -> List<Effect> {
@@ -162,11 +170,12 @@ pub fn Node.handle(edit self, now: Int, take input: Input) -> List<Effect> {
   }
 
   var turn = Turn { now }
+  if input is not :timer(:plan) { @plan_soon(edit turn) }
   match take input {
     :start => {
       @review_all(edit turn)
       for move in @receiver.copies.keys() { @ask_verdict(edit turn, move, now) }
-      if not @roster.is_empty() { turn.add(:wake(0, :greet_all)) }
+      if not @roster.is_empty() { @resume_in_pool(edit turn) }
     }
     :order(order) => @obey(edit turn, order)
     :request(request) => {
@@ -177,11 +186,15 @@ pub fn Node.handle(edit self, now: Int, take input: Input) -> List<Effect> {
     :peer(_, :copy_of(move, sent)) => @on_copy(edit turn, move, sent)
     :peer(_, :copied(move, is_prompt)) => @on_copied(edit turn, move, is_prompt)
     :peer(_, :verdict(move, verdict)) => @on_verdict(edit turn, move, verdict)
+    :peer(_, :arrived(move)) => @on_arrived(edit turn, move)
     :peer(from, :probe(probe)) => @on_probe(edit turn, from, probe)
     :peer(_, :noted(probe)) => @close_probe(probe)
     :peer(_, :elsewhere(probe, hint)) => @on_elsewhere(edit turn, probe, hint)
     :peer(from, :poll(poll)) => @on_poll(edit turn, from, poll)
     :peer(from, :polled(poll, status)) => @roster.close_poll(from, poll, status)
+    :timer(:plan) => @plan(edit turn)
+    :timer(:ship(shipment)) => @ship(edit turn, shipment)
+    :timer(:repeat_release(move, since)) => @repeat_release(edit turn, move, since)
     :timer(:greet_all) => @greet_all(edit turn)
     :timer(:repeat_poll(to, ticket, since)) => @repeat_poll(edit turn, to, ticket, since)
     :timer(:repeat_probe(probe, since)) => @repeat_probe(edit turn, probe, since)

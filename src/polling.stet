@@ -1,6 +1,11 @@
 // The messages and timers by which nodes hear of each other. roster.stet keeps what they've heard.
 part of node
 
+fn Node.status(edit self) -> Status {
+  @roster.set_load(@ranges.bytes)
+  @roster.own
+}
+
 // Tells every other node that this one has restarted, joined or begun to drain.
 fn Node.greet_all(edit self, edit turn: Turn) {
   @roster.renew(@service is :in_service)
@@ -15,16 +20,16 @@ fn Node.poll(edit self, edit turn: Turn, peers: [NodeId]) {
 
 fn Node.repeat_poll(edit self, edit turn: Turn, to: NodeId, ticket: Int, since: Int) {
   if @roster.open_ticket(to) != ticket { return }
-  turn.add(:send(to, :poll(Poll { ticket, status: @roster.own })))
+  turn.add(:send(to, :poll(Poll { ticket, status: @status() })))
   turn.add(:wake(@backoff.wait(turn.now - since), :repeat_poll(to, ticket, since)))
 }
 
 fn Node.on_poll(edit self, edit turn: Turn, from: NodeId, poll: Poll) {
-  turn.add(:send(from, :polled(poll, @roster.own)))
+  turn.add(:send(from, :polled(poll, @status())))
 
   // If a silent node is back, the next retry of this one's own poll may be a long way off.
   is_back = @roster.hear(from, poll.status) and @roster.is_silent(from, turn.now)
   if is_back and @roster.open_ticket(from) is some(ticket) {
-    turn.add(:send(from, :poll(Poll { ticket, status: @roster.own })))
+    turn.add(:send(from, :poll(Poll { ticket, status: @status() })))
   }
 }

@@ -55,7 +55,7 @@ pub data Reply { number: Int, answer: Answer, hint: Hint }
 pub data Probe { ticket: Int, neighbor: Place, small: Hint, bytes: Int }
 
 // What a node says of itself. Of two, the one with the higher version is the newer.
-pub data Status { version: Int, is_in_service: Bool }
+pub data Status { version: Int, is_in_service: Bool, load: Int }
 
 pub data Poll { ticket: Int, status: Status }
 
@@ -63,6 +63,7 @@ pub type PeerMessage =
   | copy_of(Move, Range)
   | copied(Move, is_prompt: Bool)  // The first is sent as the copy comes, and the rest are retries.
   | verdict(Move, Verdict)
+  | arrived(Move)
   | probe(Probe)
   | noted(Probe)            // The neighbor's node has seen the probe.
   | elsewhere(Probe, Hint)  // The probe went to the wrong node.

@@ -1,5 +1,6 @@
 // What one node has heard of the others, and what it still has to tell them. A poll carries the
 // asker's status and its answer the other's, so it serves both to tell and to ask.
+import ./placement { Taker }
 import ./pool { Pool, first_service }
 import ./protocol { Poll, Status, first_timeout }
 import ./routes { NodeId }
@@ -11,7 +12,8 @@ data OpenPoll { ticket: Int, since: Int }
 
 data Peer {
   status: Status,
-  poll: OpenPoll? = none,  // There's one at most, so a slow network can't multiply them.
+  poll: OpenPoll? = none,      // There's one at most, so a slow network can't multiply them.
+  has_answered: Bool = false,  // Since the last round of planning.
 }
 
 fn Peer.is_silent(self, now: Int) -> Bool { @poll is some(open) and now - open.since > patience }
@@ -25,7 +27,7 @@ pub type Roster {
 }
 
 fn first_status(pool: Pool?, id: NodeId) -> Status {
-  Status { version: 0, is_in_service: first_service(pool, id) is :in_service }
+  Status { version: 0, is_in_service: first_service(pool, id) is :in_service, load: 0 }
 }
 
 // With no pool, it lists nobody.
@@ -56,13 +58,18 @@ fn Roster.list_in_service(edit self) {
 
 // Gives the node a status that's news to all, after a restart or a change of service.
 pub fn Roster.renew(edit self, is_in_service: Bool) {
-  @own = Status { version: @own.version + 1, is_in_service }
+  @own = Status { ..@own, version: @own.version + 1, is_in_service }
+}
+
+pub fn Roster.set_load(edit self, load: Int) {
+  if load != @own.load { @own = Status { ..@own, version: @own.version + 1, load } }
 }
 
 // Returns the ticket of a new poll, which replaces any that's open.
 pub fn Roster.open_poll(edit self, id: NodeId, now: Int) -> Int {
   @last_ticket += 1
   @peer(id).poll = OpenPoll { ticket: @last_ticket, since: now }
+  @peer(id).has_answered = false
   @last_ticket
 }
 
@@ -81,5 +88,24 @@ pub fn Roster.hear(edit self, id: NodeId, status: Status) -> Bool {
 
 pub fn Roster.close_poll(edit self, id: NodeId, poll: Poll, answer: Status) {
   _ = @hear(id, answer)
-  if @open_ticket(id) == poll.ticket { @peer(id).poll = none }
+  if @open_ticket(id) != poll.ticket { return }
+  edit peer = @peer(id)
+  peer.poll = none
+  peer.has_answered = true
+}
+
+// Returns the others in service, with their last known loads.
+pub fn Roster.takers(self) -> List<Taker> {
+  @in_service.map(node => Taker { node, load: @peer(node).status.load })
+}
+
+// Returns those of these that have answered. An answer is good for just one round.
+pub fn Roster.use_answers(edit self, takers: [Taker]) -> List<Taker> {
+  ready = takers.filter(taker => @peer(taker.node).has_answered)
+  for _, edit peer in @peers { peer.has_answered = false }
+  ready
+}
+
+pub fn Roster.not_being_polled(self, takers: [Taker]) -> List<NodeId> {
+  takers.filter_map(taker => if @open_ticket(taker.node) is none { taker.node } else { none })
 }

@@ -1,4 +1,6 @@
-fn status(version: Int, is_in_service: Bool) -> Status { Status { version, is_in_service } }
+fn status(version: Int, is_in_service: Bool) -> Status {
+  Status { version, is_in_service, load: 0 }
+}
 
 test "a roster starts from the pool, and a late status doesn't undo a newer one" {
   var roster = Roster(2, 4, Pool { starts_out: Set.of([3]) })

@@ -171,7 +171,7 @@ fn Draft.parse_action(edit self, words: [Str]) -> Action {
       :disturb(:duplicate(parse_percent(share)), parse_millis(time))
     ["delay", most, "for", time] => :disturb(:delay(parse_millis(most)), parse_millis(time))
     ["on", purpose, stage, "crash", victim, "for", time] => :set_trap(Trap {
-      purpose: Purpose.from_name(purpose) else fail expected("split or merge", [purpose]),
+      purpose: Purpose.from_name(purpose) else fail expected("split, merge or drain", [purpose]),
       stage: Stage.from_name(stage)
         else fail expected("frozen, copied, released, arrived or canceled", [stage]),
       victim: Victim.from_name(victim) else fail expected("sender, receiver or both", [victim]),

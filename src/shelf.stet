@@ -4,7 +4,10 @@ import ./range { Range, Row, Write }
 import ./routes { Place, start_for }
 import ./span { is_before }
 
-pub type Shelf { pub readonly by_start: SortedMap<Text, Range> = SortedMap.new() }
+pub type Shelf {
+  pub readonly by_start: SortedMap<Text, Range> = SortedMap.new(),
+  pub readonly bytes: Int = 0,
+}
   claim @by_start.is_valid()
   claim every entry in @by_start.entries() { entry.key == entry.value.span.start }
   claim every a in @by_start.entries() {
@@ -85,6 +88,7 @@ pub fn Shelf.add(edit self, take added: Range) {
   }
 
   start = copy added.span.start
+  @bytes += added.bytes
   _ = @by_start.put(start, added)
 }
 
@@ -98,7 +102,9 @@ pub fn Shelf.remove(edit self, start: Text) -> Range {
     }
   }
 
-  @by_start.remove(start) else panic("only a range that's here is removed")
+  removed = @by_start.remove(start) else panic("only a range that's here is removed")
+  @bytes -= removed.bytes
+  removed
 }
 
 // Applies a write to the range that starts here.
@@ -131,9 +137,11 @@ pub fn Shelf.apply(edit self, start: Text, client: Str, number: Int, write: Writ
 
   edit held = @by_start.get(start) else panic("only a range that's here is written to")
   spec before = held
+  @bytes -= held.bytes
 
   // allow(slow-guard): it only compares the key with the span's ends.
   held.apply(client, number, write)
+  @bytes += held.bytes
 
   // The claims follow from those of `Range.apply`, since the shelf differs by just that range.
   spec after = held
