@@ -53,6 +53,7 @@ pub type Client {
   pub readonly name: Text,
   node_count: NodeId,
   page_rows: Int,
+  has_pool: Bool,
   backoff: Backoff,
   map: RouteMap = RouteMap.new(),
   // Only a reply with this number counts. Others are late or repeated.
@@ -62,8 +63,14 @@ pub type Client {
 }
   claim @outcome.rows.is_empty()
 
-pub fn Client.new(name: Str, node_count: NodeId, page_rows: Int, seed: u64) -> Client {
-  Client { name, node_count, page_rows, backoff: Backoff(seed) }
+pub fn Client.new(
+  name: Str,
+  node_count: NodeId,
+  page_rows: Int,
+  seed: u64,
+  has_pool: Bool = false,
+) -> Client {
+  Client { name, node_count, page_rows, has_pool, backoff: Backoff(seed) }
 }
 
 pub fn Client.is_idle(self) -> Bool { @task is :idle }
@@ -207,7 +214,12 @@ fn Client.on_timeout(edit self, now: Int, retry: Retry) -> List<Effect> {
   var effects: List<Effect> = [:send(node, request)]
 
   // A node that is down can't say that the key has left it, so ask the others in turn as well.
-  if @node_count > 1 {
+  // A pool may have many that are switched off, which would take too many turns to get past.
+  if @has_pool and retry.tries > 1 {
+    for other in 1..=@node_count {
+      if other != node { effects.push(:send(other, request)) }
+    }
+  } else if @node_count > 1 {
     other = 1 + (retry.tries - 1) % (@node_count - 1)
     effects.push(:send(if other < node { other } else { other + 1 }, request))
   }

@@ -42,6 +42,15 @@ test "when a node is silent, each of the others is asked too" {
     == ["n1 k", "n3 k"]
 }
 
+test "in a pool, the second retry asks every node" {
+  var client = Client("ann", 4, 2, seed: 1, has_pool: true)
+  _ = client.handle(0, :begin(:write(Write { key: "k", value: none })))
+  expect requests(client.handle(50, :timer(Retry { number: 1, since: 0, tries: 1 })))
+    == ["n1 k", "n2 k"]
+  expect requests(client.handle(100, :timer(Retry { number: 1, since: 0, tries: 2 })))
+    == ["n1 k", "n2 k", "n3 k", "n4 k"]
+}
+
 test "a scan of no keys finishes at once" {
   var client = Client("ann", 3, 2, seed: 1)
   expect client.handle(0, :begin(:scan(Span { start: "m", end: each("a", "m") })))

@@ -155,7 +155,13 @@ fn Cluster.act(edit self, take action: Action) {
   match take action {
     :operate(name, operation) => {
       if not @sessions.has(name) {
-        newcomer = Client(name, @script.node_count, @script.page_rows, seed: u64(@sessions.size))
+        newcomer = Client(
+          name,
+          @script.node_count,
+          @script.page_rows,
+          seed: u64(@sessions.size),
+          has_pool: @script.pool is not none,
+        )
         @sessions[name] = Session { client: newcomer }
       }
 

@@ -568,3 +568,40 @@ test "a draining node serves its ranges while nobody can take them" {
   cluster = run_lines("{lines}; at 200 bob: put a w; at 200 bob: scan to c")
   expect cluster.finished[1].ended < 300 and cluster.ranges_on(1) == 0
 }
+
+// Returns the lines that drain these nodes, and switch them off a second later.
+fn retire(first: Int, last: Int, time: Int) -> Text {
+  lines = List.filled_by(last - first + 1, i => {
+    "at {time} drain n{first + i}; at {time + 1000} crash n{first + i} for {network.max_millis}"
+  })
+
+  lines.join(";")
+}
+
+test "a client loses at most two retries for each range, however many nodes are switched off" {
+  cluster = run_lines("nodes 30; {equal_ranges(16)}; {retire(1, 28, 500)}; at 2000 ann: scan")
+  outcome = cluster.finished[0].outcome
+  expect outcome.rows.size == 32 and outcome.retries <= 2 * 16
+}
+
+test "no merge waits for a node that is drained and switched off" {
+  deletes = List.filled_by(32, i => "at 2000 bob: delete k{i.zero_pad(4)}").join(";")
+  lines = "nodes 8; {equal_ranges(16)}; {retire(1, 4, 500)}; {deletes}"
+  cluster = run_lines(lines, u64(each(0..10)))
+  expect cluster.holdings().size == 1
+  expect try cluster.history.last_where(entry => entry.incident is :did(_))?.time < 10_000
+}
+
+test "no drain waits for the verdict of a node that is drained and switched off" {
+  // n2 saves a copy from n1, and is down until n1 has sent the range to n3 and been switched off.
+  trap = "at 0 on drain copied crash receiver for 5000"
+  drain = "at {each(3000, 9000, 1_000_000)} drain n2"
+  cluster =
+    run_lines("nodes 3; split-at 9; merge-below 0; row a v; {trap}; {retire(1, 1, 100)}; {drain}")
+  expect cluster.moves(:drain, :copied).map(move => move.to) == [2, 3]
+  expect try cluster.drained_at(1) < 1100
+  began = cluster.history.first_where(
+    entry => entry.node == 2 and entry.incident == :did(:service(:draining))
+  )
+  expect try cluster.drained_at(2) < try began?.time + 100
+}

@@ -13,6 +13,7 @@ fn Node.obey(edit self, edit turn: Turn, order: Order) {
     }
     :drain => if @service is :in_service {
       @set_service(edit turn, :draining)
+      @inquire_soon(edit turn)
       @finish_drain(edit turn)
     }
   }
@@ -38,5 +39,25 @@ fn Node.finish_drain(edit self, edit turn: Turn) {
 
 fn Node.resume_in_pool(self, edit turn: Turn) {
   turn.add(:wake(0, :greet_all))
+  @inquire_soon(edit turn)
   for move in @sender.unconfirmed { turn.add(:wake(0, :repeat_release(move, turn.now))) }
+}
+
+// A sender can't tell who has saved the copy of a move that it canceled, and a copy may even arrive
+// after it's drained. So a draining node that lacks a verdict also looks for the keys elsewhere.
+fn Node.inquire_soon(self, edit turn: Turn) {
+  for move in @receiver.copies.keys() { turn.add(:wake(first_timeout, :inquire(move, turn.now))) }
+}
+
+fn Node.inquire(edit self, edit turn: Turn, move: Move, since: Int) {
+  if @service is not :draining or not @receiver.copies.has(move) { return }
+  @broadcast(edit turn, :inquire(move))
+  turn.add(:wake(@backoff.wait(turn.now - since), :inquire(move, since)))
+}
+
+// If the keys are here, the move is over, and a copy that's still waiting wasn't released.
+fn Node.on_inquire(self, edit turn: Turn, move: Move) {
+  if move.from != @id and @ranges.holding(:at(move.start)) is not none {
+    turn.add(:send(move.to, :verdict(move, :canceled)))
+  }
 }

@@ -117,7 +117,8 @@ pub spec fn Node.may_send(self, to: NodeId, message: PeerMessage) -> Bool {
     :verdict(move, verdict) => move.from == @id and @sender.verdict(move) == verdict
     :arrived(move) =>
       move.to == @id and @receiver.has_heard(move) and not @receiver.copies.has(move)
-    :probe(_) | :noted(_) | :elsewhere(_, _) | :poll(_) | :polled(_, _) => true
+    :probe(_) | :noted(_) | :elsewhere(_, _) | :seek(_) | :inquire(_) | :poll(_) | :polled(_, _) =>
+      true
   }
 }
 

@@ -80,6 +80,9 @@ fn Node.repeat_probe(edit self, edit turn: Turn, probe: Probe, since: Int) {
   if not @is_probing(probe) { return }
 
   @send_probe(edit turn, probe)
+
+  // The map may lead to a node that has been drained and switched off.
+  if turn.now - since > first_timeout { @broadcast(edit turn, :seek(probe)) }
   turn.add(:wake(@backoff.wait(turn.now - since), :repeat_probe(probe, since)))
 }
 
@@ -87,6 +90,12 @@ fn Node.send_probe(self, edit turn: Turn, probe: Probe) {
   // If the map names this node, the neighbor is on its way here.
   to = @map.look_up(probe.neighbor).route.node
   if to != @id { turn.add(:send(to, :probe(probe))) }
+}
+
+fn Node.on_seek(self, edit turn: Turn, from: NodeId, probe: Probe) {
+  if @ranges.holding(probe.neighbor) is some(held) {
+    turn.add(:send(from, :elsewhere(probe, hint_for(held, @id))))
+  }
 }
 
 fn Node.on_elsewhere(edit self, edit turn: Turn, probe: Probe, hint: Hint) {

@@ -24,6 +24,7 @@ pub type Timer =
   | ask_verdict(Move, since: Int)
   | repeat_probe(Probe, since: Int)
   | repeat_release(Move, since: Int)
+  | inquire(Move, since: Int)
   | greet_all
   | plan
   | ship(Shipment)
@@ -190,11 +191,14 @@ pub fn Node.handle(edit self, now: Int, take input: Input) -> List<Effect> {
     :peer(from, :probe(probe)) => @on_probe(edit turn, from, probe)
     :peer(_, :noted(probe)) => @close_probe(probe)
     :peer(_, :elsewhere(probe, hint)) => @on_elsewhere(edit turn, probe, hint)
+    :peer(from, :seek(probe)) => @on_seek(edit turn, from, probe)
+    :peer(_, :inquire(move)) => @on_inquire(edit turn, move)
     :peer(from, :poll(poll)) => @on_poll(edit turn, from, poll)
     :peer(from, :polled(poll, status)) => @roster.close_poll(from, poll, status)
     :timer(:plan) => @plan(edit turn)
     :timer(:ship(shipment)) => @ship(edit turn, shipment)
     :timer(:repeat_release(move, since)) => @repeat_release(edit turn, move, since)
+    :timer(:inquire(move, since)) => @inquire(edit turn, move, since)
     :timer(:greet_all) => @greet_all(edit turn)
     :timer(:repeat_poll(to, ticket, since)) => @repeat_poll(edit turn, to, ticket, since)
     :timer(:repeat_probe(probe, since)) => @repeat_probe(edit turn, probe, since)

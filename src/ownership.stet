@@ -122,7 +122,8 @@ pub spec fn Fleet.is_true(self, to: NodeId, message: PeerMessage) -> Bool {
     :copied(move, _) => to == move.from and @is_copied(move)
     :verdict(move, verdict) => @verdict(move) == verdict
     :arrived(move) => @is_copied(move) and @copy_for(move) is none
-    :probe(_) | :noted(_) | :elsewhere(_, _) | :poll(_) | :polled(_, _) => true
+    :probe(_) | :noted(_) | :elsewhere(_, _) | :seek(_) | :inquire(_) | :poll(_) | :polled(_, _) =>
+      true
   }
 }
 

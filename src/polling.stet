@@ -6,6 +6,11 @@ fn Node.status(edit self) -> Status {
   @roster.own
 }
 
+// With no pool, this sends nothing.
+fn Node.broadcast(self, edit turn: Turn, message: PeerMessage) {
+  for to in @roster.others() { turn.add(:send(to, message)) }
+}
+
 // Tells every other node that this one has restarted, joined or begun to drain.
 fn Node.greet_all(edit self, edit turn: Turn) {
   @roster.renew(@service is :in_service)

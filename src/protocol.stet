@@ -67,5 +67,7 @@ pub type PeerMessage =
   | probe(Probe)
   | noted(Probe)            // The neighbor's node has seen the probe.
   | elsewhere(Probe, Hint)  // The probe went to the wrong node.
+  | seek(Probe)             // Only the neighbor's node answers, by `elsewhere` with its own route.
+  | inquire(Move)           // Only a node that has the move's keys answers.
   | poll(Poll)
   | polled(Poll, Status)
