@@ -67,7 +67,7 @@ pub type Node {
 
   // These are on the disk.
   pub readonly service: Service,
-  pub readonly ranges: Shelf = Shelf.new(),
+  pub readonly ranges: Shelf,
   pub readonly sender: Sender = Sender.new(),
   pub readonly receiver: Receiver = Receiver.new(),
   map: RouteMap = RouteMap.new(),  // Where the keys that aren't here have gone.
@@ -105,6 +105,7 @@ pub fn Node.new(
     dice: random.new(u64(id)),
     backoff: Backoff(u64(id)),
     service: first_service(pool, id),
+    ranges: Shelf.new(keeps_sizes: pool is not none),
     roster: Roster(id, node_count, pool),
   }
 

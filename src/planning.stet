@@ -28,11 +28,12 @@ fn Node.plan(edit self, edit turn: Turn) {
   }
 }
 
-// Returns up to this many of the ranges that aren't moving.
-fn Node.parcels(self, count: Int) -> List<Parcel> {
+// Returns up to this many of the ranges that aren't moving, smallest first.
+fn Node.parcels(self, count: Int, least_bytes: Int = 0) -> List<Parcel> {
   var found = List<Parcel>()
-  for (start, held) in @ranges.by_start.pairs() {
+  for (_, start) in @ranges.sizes.starts.iter().at_least((least_bytes, "")) {
     if found.size == count { break }
+    held = @ranges.get(start) else panic("the sizes list just the ranges that are here")
     if not @sender.is_frozen(held.id) {
       found.push(Parcel { id: held.id, start, bytes: held.bytes })
     }

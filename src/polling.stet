@@ -2,7 +2,7 @@
 part of node
 
 fn Node.status(edit self) -> Status {
-  @roster.set_load(@ranges.bytes)
+  @roster.set_load(@ranges.sizes.total)
   @roster.own
 }
 

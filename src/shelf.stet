@@ -2,11 +2,12 @@
 import sorted { SortedMap }
 import ./range { Range, Row, Write }
 import ./routes { Place, start_for }
+import ./sizes { Sizes }
 import ./span { is_before }
 
 pub type Shelf {
   pub readonly by_start: SortedMap<Text, Range> = SortedMap.new(),
-  pub readonly bytes: Int = 0,
+  pub readonly sizes: Sizes,
 }
   claim @by_start.is_valid()
   claim every entry in @by_start.entries() { entry.key == entry.value.span.start }
@@ -44,10 +45,10 @@ pub proof fn finds_by_any_key(shelf: Shelf, key: Text, other: Text) {
   }
 }
 
-pub fn Shelf.new() -> Shelf {
+pub fn Shelf.new(keeps_sizes: Bool = false) -> Shelf {
   claim every key: Text { result.range_for(key) is none }
 
-  Shelf {}
+  Shelf { sizes: Sizes(keeps_sizes) }
 }
 
 // Returns the range that starts at this key.
@@ -88,7 +89,7 @@ pub fn Shelf.add(edit self, take added: Range) {
   }
 
   start = copy added.span.start
-  @bytes += added.bytes
+  @sizes.add(added)
   _ = @by_start.put(start, added)
 }
 
@@ -103,7 +104,7 @@ pub fn Shelf.remove(edit self, start: Text) -> Range {
   }
 
   removed = @by_start.remove(start) else panic("only a range that's here is removed")
-  @bytes -= removed.bytes
+  @sizes.remove(removed)
   removed
 }
 
@@ -137,11 +138,11 @@ pub fn Shelf.apply(edit self, start: Text, client: Str, number: Int, write: Writ
 
   edit held = @by_start.get(start) else panic("only a range that's here is written to")
   spec before = held
-  @bytes -= held.bytes
+  @sizes.remove(held)
 
   // allow(slow-guard): it only compares the key with the span's ends.
   held.apply(client, number, write)
-  @bytes += held.bytes
+  @sizes.add(held)
 
   // The claims follow from those of `Range.apply`, since the shelf differs by just that range.
   spec after = held
