@@ -605,3 +605,79 @@ test "no drain waits for the verdict of a node that is drained and switched off"
   )
   expect try cluster.drained_at(2) < try began?.time + 100
 }
+
+fn Cluster.loads(self) -> List<Int> {
+  held = @holdings()
+  List.filled_by(@script.node_count, i => held.sum(each => if each.node == i + 1 {
+    each.range.bytes
+  } else {
+    0
+  }))
+}
+
+test "balancing puts a bad start right, and without it nothing moves" {
+  lines = "nodes 4; {equal_ranges(64)}; at 0 lose 100% for 2000"
+  expect run_lines("{lines}; balance-within 0").loads() == [320, 320, 320, 320]
+  expect run_lines("{lines}; at 9000 join n1").loads() == [1280, 0, 0, 0]
+}
+
+test "balancing goes no further than the tolerance asks" {
+  (tolerance, given) = each((160, 0), (159, 20), (120, 20), (119, 40), (Int.max_value(), 0))
+  lines = "nodes 2; {equal_ranges(8)}; balance-within {tolerance}; at 1000 join n2"
+  expect run_lines(lines).loads() == [160 - given, given]
+}
+
+test "balancing follows puts and deletes" {
+  puts = List.filled_by(4, i => "at 1000 bob: put k000{i} {"v".repeat(14)}").join(";")
+  lines = "nodes 2; {equal_ranges(8).replace("below 15", "below 0")}; balance-within 0"
+  grown = run_lines("{lines}; {puts}").loads()
+  expect (grown[0] - grown[1]).abs() <= 20
+
+  // All that's deleted is n2's, so n1 acts only because it's told.
+  theirs = run_lines(lines).holdings().filter(holding => holding.node == 2)
+  deletes = theirs.map(holding => "at 1000 bob: delete {max(holding.range.span.start, "k0000")}")
+  expect run_lines("{lines}; {deletes.join(";")}").loads() == [60, 60]
+}
+
+test "a fifth node gets its share of 512 ranges with few moves to spare" {
+  set_time_limit(120s)
+  fault = each("lose 0%", "lose 30%", "duplicate 50%", "delay 200")
+  lines = "nodes 5; {equal_ranges(512)}; balance-within 0; at 5000 {fault} for 100000"
+  var cluster = start("{lines}; at 5000 join n5", u64(each(0..3)))
+  cluster.run()
+  expect cluster.loads().sorted() == [2040, 2040, 2040, 2060, 2060]
+  moved = cluster.history.count(
+    entry => entry.time >= 5000 and entry.incident is :did(:move(_, :arrived))
+  )
+  expect moved <= if fault == "lose 0%" { 110 } else { 204 }
+}
+
+test "a node that is down or cut off doesn't hold up the balancing of the others" {
+  fault = each(
+    "crash n2",
+    "cut n2 n5",
+    "on balance copied crash sender",
+    "on balance released crash sender",
+  )
+  var cluster = start(
+    "nodes 5; {equal_ranges(512)}; balance-within 0; at 4000 {fault} for 1000000; at 5000 join n5"
+  )
+  while cluster.agenda.peek() is some(next) and next.time < 20_000 { _ = cluster.step() }
+  var served = List<Int>()
+  for id, holder in cluster.fleet.nodes {
+    if cluster.is_up(id) and (id != 2 or not fault.starts_with("cut")) {
+      served.push(holder.ranges.by_start.size)
+    }
+  }
+
+  expect served.size == 4 and try served.max() - try served.min() <= 1
+}
+
+test "a balance finishes after a crash at any of its stages" {
+  stage = each(Stage.frozen, :copied, :released, :arrived)
+  trap = "at 0 on balance {stage.name} crash {each(Victim.all).name} for {each(0, 3, 500)}"
+  lines = "{four_rows}; balance-within 0; {trap}; at 100 join n2; at 120 bob: scan"
+  cluster = run_lines(lines, u64(each(0..4)))
+  expect cluster.traps.is_empty() and cluster.loads() == [4, 4]
+  expect cluster.finished[0].outcome.rows == rows_of("a b c d")
+}

@@ -12,8 +12,14 @@ import ./range { Range, RangeId }
 import ./routes { NodeId }
 
 // A split sends its right half to another node, and a merge brings one neighbor to the other. A
-// drain empties a node that's out of service.
-pub type Purpose = split | merge | drain
+// drain empties a node that's out of service, and a balance evens the loads of two that are in it.
+pub type Purpose = split | merge | drain | balance
+
+// What the receiver of a move for a balance needs, to judge it by its own load at that moment.
+pub data Terms {
+  load_left: Int,  // The sender's load, once all the moves of this round are made.
+  timeout: Int,
+}
 
 pub data Move {
   number: Int,
@@ -22,6 +28,7 @@ pub data Move {
   from: NodeId,
   to: NodeId,
   purpose: Purpose,
+  terms: Terms? = none,
 }
 
 pub type Verdict = released | canceled
@@ -69,12 +76,28 @@ pub fn Sender.is_open(self, move: Move) -> Bool { @open.get(move.range) == move 
 
 pub fn Sender.is_frozen(self, range: RangeId) -> Bool { @open.has(range) }
 
-pub fn Sender.begin(edit self, range: Range, from: NodeId, to: NodeId, purpose: Purpose) -> Move {
+pub fn Sender.begin(
+  edit self,
+  range: Range,
+  from: NodeId,
+  to: NodeId,
+  purpose: Purpose,
+  terms: Terms? = none,
+) -> Move {
   require not @is_frozen(range.id)
   claim @is_open(result) and @is_frozen(range.id)
 
   @last_number += 1
-  move = Move { number: @last_number, range: range.id, start: range.span.start, from, to, purpose }
+  move = Move {
+    number: @last_number,
+    range: range.id,
+    start: range.span.start,
+    from,
+    to,
+    purpose,
+    terms,
+  }
+
   @open[range.id] = move
   move
 }

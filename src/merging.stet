@@ -39,6 +39,15 @@ fn Node.seek_merge(edit self, edit turn: Turn, start: Text) {
   }
 }
 
+// Whether the range has a neighbor here to merge with, as it will at its next review.
+fn Node.is_about_to_merge(self, held: Range) -> Bool {
+  neighbors(held.span).any(place => {
+    @ranges.holding(place) is some(other)
+      and not @sender.is_frozen(other.id)
+      and @limits.should_merge(held.bytes, other.bytes)
+  })
+}
+
 // Merges two neighbors that are both here, if the limits allow it.
 fn Node.try_merge(edit self, edit turn: Turn, left_start: Text, right_start: Text) -> Bool {
   proved require @is_at_rest(left_start) and @is_at_rest(right_start)

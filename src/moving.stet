@@ -3,12 +3,19 @@ part of node
 
 data Attempt { began: Int, waited: Int }
 
-fn Node.begin_move(edit self, edit turn: Turn, start: Text, to: NodeId, purpose: Purpose) {
+fn Node.begin_move(
+  edit self,
+  edit turn: Turn,
+  start: Text,
+  to: NodeId,
+  purpose: Purpose,
+  terms: Terms? = none,
+) {
   claim @keeps_table(old self)
   claim if (old turn).is_quiet() { @stands_by(turn) }
 
   leaving = @ranges.get(start) else panic("only a range that's here moves")
-  move = @sender.begin(leaving, @id, to, purpose)
+  move = @sender.begin(leaving, @id, to, purpose, terms)
   turn.add(:record(:move(move, :frozen)))
   turn.add(:send(to, :copy_of(move, leaving.moved())))
   turn.add(:wake(@move_timeout, :cancel_move(move, @move_timeout)))
@@ -22,15 +29,26 @@ fn Node.cancel_move(edit self, edit turn: Turn, move: Move, waited: Int) {
   @timed_out[move] = Attempt { began: turn.now - waited, waited }
 }
 
+// Several nodes may have picked this one at once, so it checks that a balance is still called for.
+fn Node.admits(self, move: Move, bytes: Int) -> Bool {
+  if @service is not :in_service { return false }
+  terms = move.terms else return true
+  tolerance = @balance_within else return false
+  placement.is_uneven(terms.load_left + bytes - @expected_load(), bytes, tolerance)
+}
+
 fn Node.on_copy(edit self, edit turn: Turn, move: Move, take sent: Range) {
-  if @service is not :in_service { return }  // The sender will time out, and keep the range.
+  bytes = sent.bytes
+  if not @admits(move, bytes) { return }  // The sender will time out, and keep the range.
   if not @receiver.save(move, sent) { return }
+  if move.terms is some(terms) { @arrivals.add(move, bytes, turn.now, terms.timeout) }
   turn.add(:record(:move(move, :copied)))
   @ask_verdict(edit turn, move, turn.now, is_prompt: true)
 }
 
 fn Node.ask_verdict(edit self, edit turn: Turn, move: Move, since: Int, is_prompt: Bool = false) {
   if not @receiver.copies.has(move) { return }
+  @arrivals.remove_if_overdue(move, turn.now)
   turn.add(:send(move.from, :copied(move, is_prompt)))
   turn.add(:wake(@backoff.wait(turn.now - since), :ask_verdict(move, since)))
 }
@@ -82,6 +100,7 @@ fn Node.on_verdict(edit self, edit turn: Turn, move: Move, verdict: Verdict) {
     }
   }
 
+  @arrivals.remove(move)
   if take @receiver.settle(move, verdict) is some(arrived) {
     turn.add(:record(:move(move, :arrived)))
     turn.review_soon(arrived.span.start)

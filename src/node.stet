@@ -3,9 +3,10 @@
 part duties, moving, merging, polling, planning, draining
 
 import random
-import ./handoff { Move, Purpose, Receiver, Sender, Verdict }
+import ./arrivals { Arrivals }
+import ./handoff { Move, Purpose, Receiver, Sender, Terms, Verdict }
 import ./limits { Limits }
-import ./placement { Parcel, Shipment }
+import ./placement { Giver, Parcel, Shipment, Taker }
 import ./pool { Order, Pool, Service, first_service }
 import ./protocol {
   Answer, Backoff, PeerMessage, Poll, Probe, Reply, Request, Status, first_timeout,
@@ -27,7 +28,8 @@ pub type Timer =
   | inquire(Move, since: Int)
   | greet_all
   | plan
-  | ship(Shipment)
+  | announce
+  | ship(Shipment, load_left: Int?)  // Only a balance has a load left.
   | repeat_poll(NodeId, ticket: Int, since: Int)
 
 pub type Effect =
@@ -62,6 +64,7 @@ pub type Node {
   pub readonly id: NodeId,
   node_count: NodeId,
   limits: Limits,
+  balance_within: Int?,
   dice: random.Rng,
   backoff: Backoff,
 
@@ -79,7 +82,9 @@ pub type Node {
   timed_out: Map<Move, Attempt> = Map(),
   probes: Map<Place, Int> = Map(),  // The ticket of the unanswered probe for each neighbor.
   probes_seen: Map<(NodeId, Place), Int> = Map(),  // The latest tickets of other nodes' probes.
+  arrivals: Arrivals = Arrivals.new(),
   is_round_due: Bool = false,
+  is_announcement_due: Bool = false,
 }
   // A range is here for as long as its move is open.
   claim every move: Move {
@@ -102,6 +107,7 @@ pub fn Node.new(
     id,
     node_count,
     limits,
+    balance_within: pool?.balance_within,
     dice: random.new(u64(id)),
     backoff: Backoff(u64(id)),
     service: first_service(pool, id),
@@ -133,7 +139,9 @@ pub fn Node.crash(edit self) {
   @probes_seen = Map()
   @move_timeout = first_timeout
   @timed_out = Map()
+  @arrivals = Arrivals.new()
   @is_round_due = false
+  @is_announcement_due = false
 }
 
 pub fn Node.handle(edit self, now: Int, take input: Input) -> List<Effect> {
@@ -197,7 +205,8 @@ pub fn Node.handle(edit self, now: Int, take input: Input) -> List<Effect> {
     :peer(from, :poll(poll)) => @on_poll(edit turn, from, poll)
     :peer(from, :polled(poll, status)) => @roster.close_poll(from, poll, status)
     :timer(:plan) => @plan(edit turn)
-    :timer(:ship(shipment)) => @ship(edit turn, shipment)
+    :timer(:announce) => @announce(edit turn)
+    :timer(:ship(shipment, load_left)) => @ship(edit turn, shipment, load_left)
     :timer(:repeat_release(move, since)) => @repeat_release(edit turn, move, since)
     :timer(:inquire(move, since)) => @inquire(edit turn, move, since)
     :timer(:greet_all) => @greet_all(edit turn)

@@ -7,25 +7,69 @@ const round_length = 12
 
 // Any input may change what there is to do, so each is followed by a round, unless one is due.
 fn Node.plan_soon(edit self, edit turn: Turn) {
-  if @is_round_due or @service is not :draining { return }
+  is_balancing = @service is :in_service and @balance_within is not none
+  if @is_round_due or not (is_balancing or @service is :draining) { return }
   @is_round_due = true
   turn.add(:wake(round_length, :plan))
 }
 
 fn Node.plan(edit self, edit turn: Turn) {
   @is_round_due = false
-  has_work = @service is :draining and not @parcels(1).is_empty()
-  takers = if has_work { @roster.takers() } else { [] }
-  ready = @roster.use_answers(takers)
-  if ready.is_empty() {
-    @poll(edit turn, @roster.not_being_polled(takers))
+  if @service is :draining { @plan_drain(edit turn) }
+  if @service is :in_service and @balance_within is some(tolerance) {
+    @announce_soon(edit turn)
+    @plan_balance(edit turn, tolerance)
+  }
+}
+
+fn Node.plan_drain(edit self, edit turn: Turn) {
+  takers = if @parcels(1).is_empty() { [] } else { @roster.takers(turn.now) }
+  ready = @call_on(edit turn, takers)
+  turn.ship_soon(
+    placement.spread(@parcels(placement.batch_size * ready.size), ready),
+    load_left: none,
+  )
+}
+
+fn Node.plan_balance(edit self, edit turn: Turn, tolerance: Int) {
+  giver = @as_giver(tolerance) else {
+    _ = @call_on(edit turn, [])
     return
   }
 
-  // Each move begins in a turn of its own, so a crash can come in between.
-  for shipment in placement.spread(@parcels(placement.batch_size * ready.size), ready) {
-    turn.add(:wake(0, :ship(shipment)))
+  var ready = @call_on(edit turn, giver.choose(@roster.takers(turn.now)))
+  if ready.is_empty() { return }
+
+  // Otherwise, all those with just a range or two to give would pick the same taker.
+  @dice.shuffle(edit ready)
+  shipments = giver.share(@parcels(giver.most_parcels(ready), least_bytes: 1), ready)
+  turn.ship_soon(
+    shipments,
+    load_left: giver.load - shipments.sum(shipment => shipment.parcel.bytes),
+  )
+}
+
+// Returns none if the node has nothing to give.
+fn Node.as_giver(self, tolerance: Int) -> Giver? {
+  smallest = try @parcels(1, least_bytes: 1).first()?.bytes
+  var load = @ranges.sizes.total
+  for _, move in @sender.open {
+    load -= @ranges.get(move.start)?.bytes else panic("a range is here while its move is open")
   }
+
+  Giver { load, smallest, tolerance, nodes_in_service: @roster.in_service.size + 1 }
+}
+
+// Returns the takers that have answered since the last round. If none has, it polls them.
+fn Node.call_on(edit self, edit turn: Turn, takers: [Taker]) -> List<Taker> {
+  ready = @roster.use_answers(takers)
+  if ready.is_empty() { @poll(edit turn, @roster.not_being_polled(takers)) }
+  ready
+}
+
+// Each move begins in a turn of its own, so a crash can come in between.
+fn Turn.ship_soon(edit self, shipments: [Shipment], load_left: Int?) {
+  for shipment in shipments { @add(:wake(0, :ship(shipment, load_left))) }
 }
 
 // Returns up to this many of the ranges that aren't moving, smallest first.
@@ -42,14 +86,23 @@ fn Node.parcels(self, count: Int, least_bytes: Int = 0) -> List<Parcel> {
   found
 }
 
-fn Node.ship(edit self, edit turn: Turn, shipment: Shipment) {
+fn Node.ship(edit self, edit turn: Turn, shipment: Shipment, load_left: Int?) {
   claim @keeps_table(old self)
   claim if (old turn).is_quiet() { @stands_by(turn) }
 
   // Another input may have come since the plan was made.
-  held = @ranges.get(shipment.parcel.start) else return
+  start = shipment.parcel.start
+  held = @ranges.get(start) else return
   if held.id != shipment.parcel.id or @sender.is_frozen(held.id) { return }
-  if @service is :draining {
-    @begin_move(edit turn, shipment.parcel.start, shipment.to, :drain)
+
+  match (@service, load_left) {
+    (:draining, none) => @begin_move(edit turn, start, shipment.to, :drain)
+    (:in_service, some(left)) => if not @is_about_to_merge(held) {
+      @begin_move(edit turn, start, shipment.to, :balance, Terms {
+        load_left: left,
+        timeout: @move_timeout,
+      })
+    }
+    else => {}
   }
 }

@@ -1,8 +1,10 @@
 // The messages and timers by which nodes hear of each other. roster.stet keeps what they've heard.
 part of node
 
+fn Node.expected_load(self) -> Int { @ranges.sizes.total + @arrivals.bytes }
+
 fn Node.status(edit self) -> Status {
-  @roster.set_load(@ranges.sizes.total)
+  @roster.set_load(@expected_load())
   @roster.own
 }
 
@@ -15,6 +17,20 @@ fn Node.broadcast(self, edit turn: Turn, message: PeerMessage) {
 fn Node.greet_all(edit self, edit turn: Turn) {
   @roster.renew(@service is :in_service)
   @poll(edit turn, @roster.others())
+}
+
+// The fuller of two nodes is the one that acts, so only a fall in load is news. That news goes out
+// less often in a larger pool, where it costs more messages.
+fn Node.announce_soon(edit self, edit turn: Turn) {
+  @roster.set_load(@expected_load())
+  if @is_announcement_due or @roster.uninformed().is_empty() { return }
+  @is_announcement_due = true
+  turn.add(:wake(round_length * @node_count, :announce))
+}
+
+fn Node.announce(edit self, edit turn: Turn) {
+  @is_announcement_due = false
+  @poll(edit turn, @roster.uninformed())
 }
 
 fn Node.poll(edit self, edit turn: Turn, peers: [NodeId]) {

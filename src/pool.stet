@@ -2,7 +2,7 @@
 // nodes, which never speak of their service or their loads.
 import ./routes { NodeId }
 
-pub data Pool { starts_out: Set<NodeId> = Set() }
+pub data Pool { starts_out: Set<NodeId> = Set(), balance_within: Int? = none }
 
 pub type Order = join | drain
 

@@ -13,6 +13,7 @@ data OpenPoll { ticket: Int, since: Int }
 data Peer {
   status: Status,
   poll: OpenPoll? = none,      // There's one at most, so a slow network can't multiply them.
+  version_seen: Int = 0,       // The latest of this node's statuses that it's known to have.
   has_answered: Bool = false,  // Since the last round of planning.
 }
 
@@ -24,6 +25,7 @@ pub type Roster {
   peers: Map<NodeId, Peer> = Map(),
   pub readonly in_service: List<NodeId> = [],  // The others that are believed to be, in order.
   last_ticket: Int = 0,
+  last_fall: Int = 0,  // The version of the status in which the load last fell.
 }
 
 fn first_status(pool: Pool?, id: NodeId) -> Status {
@@ -62,7 +64,17 @@ pub fn Roster.renew(edit self, is_in_service: Bool) {
 }
 
 pub fn Roster.set_load(edit self, load: Int) {
+  if load < @own.load { @last_fall = @own.version + 1 }
   if load != @own.load { @own = Status { ..@own, version: @own.version + 1, load } }
+}
+
+// Returns those that may take this node to be fuller than it is, and aren't being polled.
+pub fn Roster.uninformed(self) -> List<NodeId> {
+  @peers.filter_map((id, peer) => if peer.version_seen < @last_fall and peer.poll is none {
+    id
+  } else {
+    none
+  })
 }
 
 // Returns the ticket of a new poll, which replaces any that's open.
@@ -91,12 +103,19 @@ pub fn Roster.close_poll(edit self, id: NodeId, poll: Poll, answer: Status) {
   if @open_ticket(id) != poll.ticket { return }
   edit peer = @peer(id)
   peer.poll = none
+  peer.version_seen = poll.status.version
   peer.has_answered = true
 }
 
-// Returns the others in service, with their last known loads.
-pub fn Roster.takers(self) -> List<Taker> {
-  @in_service.map(node => Taker { node, load: @peer(node).status.load })
+// Returns the others in service that aren't silent, with their last known loads.
+pub fn Roster.takers(self, now: Int) -> List<Taker> {
+  @peers.filter_map((node, peer) => {
+    if peer.status.is_in_service and not peer.is_silent(now) {
+      Taker { node, load: peer.status.load }
+    } else {
+      none
+    }
+  })
 }
 
 // Returns those of these that have answered. An answer is good for just one round.

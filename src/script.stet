@@ -65,11 +65,12 @@ pub fn parse(text: Str, with_summary: Bool = false) -> Script {
     fail mistake(stray.line, "there's no n{stray.node}, since the last node is n{node_count}")
   }
 
-  has_pool = draft.steps.any(step => step.action is :order(_, _))
+  has_pool =
+    draft.settings.has("balance-within") or draft.steps.any(step => step.action is :order(_, _))
   if (has_pool or with_summary)
       and draft.settings.get("nodes") is some(nodes)
       and node_count > max_listed_nodes {
-    cause = if has_pool { "`join` or `drain`" } else { "`--summary`" }
+    cause = if has_pool { "`join`, `drain` or `balance-within`" } else { "`--summary`" }
     fail mistake(nodes.line, "`nodes` can be at most {max_listed_nodes} with {cause}")
   }
 
@@ -112,7 +113,7 @@ fn Draft.pool(self, node_count: NodeId) -> Pool {
     }
   }
 
-  Pool { starts_out }
+  Pool { starts_out, balance_within: @settings.get("balance-within")?.number }
 }
 
 fn mistake(line: Int, message: Str) -> ScriptError {
@@ -139,7 +140,7 @@ fn Draft.add_line(edit self, words: [Str]) {
       @steps.push(step)
     }
     ["nodes" | "page" | "split-at", number] => @set(words[0], number, least: 1)
-    ["merge-below", number] => @set(words[0], number, least: 0)
+    ["merge-below" | "balance-within", number] => @set(words[0], number, least: 0)
     else => fail expected("a setting and its number, `row` or `at`", words)
   }
 }
@@ -171,7 +172,8 @@ fn Draft.parse_action(edit self, words: [Str]) -> Action {
       :disturb(:duplicate(parse_percent(share)), parse_millis(time))
     ["delay", most, "for", time] => :disturb(:delay(parse_millis(most)), parse_millis(time))
     ["on", purpose, stage, "crash", victim, "for", time] => :set_trap(Trap {
-      purpose: Purpose.from_name(purpose) else fail expected("split, merge or drain", [purpose]),
+      purpose: Purpose.from_name(purpose)
+        else fail expected("split, merge, drain or balance", [purpose]),
       stage: Stage.from_name(stage)
         else fail expected("frozen, copied, released, arrived or canceled", [stage]),
       victim: Victim.from_name(victim) else fail expected("sender, receiver or both", [victim]),

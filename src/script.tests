@@ -88,8 +88,15 @@ test "a script that joins or drains has at most 200 nodes, and names none beyond
   order = "at 0 {each("join", "drain")}"
   expect complaint("{limits_lines}\nnodes 200\n{order} n200") == "no complaint"
   expect complaint("{limits_lines}\nnodes 201\n{order} n2")
-    == "line 3: `nodes` can be at most 200 with `join` or `drain`"
+    == "line 3: `nodes` can be at most 200 with `join`, `drain` or `balance-within`"
   expect complaint("{order} n4") == "line 1: there's no n4, since the last node is n3"
+}
+
+test "balancing is set once, to 0 or more, for at most 200 nodes" {
+  expect parse("{limits_lines}\nbalance-within 0").pool == Pool { balance_within: 0 }
+  expect complaint("balance-within -1") == "line 1: `balance-within` has to be at least 0"
+  expect complaint("balance-within 1\nbalance-within 1") == "line 2: `balance-within` is set twice"
+  expect complaint("balance-within 1\nnodes 201").starts_with("line 2: `nodes` can be at most 200")
 }
 
 fn with_orders(lines: Str) -> Text { "{limits_lines};{lines}".replace(";", "\n") }
