@@ -681,3 +681,12 @@ test "a balance finishes after a crash at any of its stages" {
   expect cluster.traps.is_empty() and cluster.loads() == [4, 4]
   expect cluster.finished[0].outcome.rows == rows_of("a b c d")
 }
+
+test "no drain waits for the confirmation of a node that is drained and switched off" {
+  // n1 is down when n2 confirms the move, and stays so until n2 has passed the range on.
+  trap = "at 0 on drain arrived crash sender for 5000"
+  lines = "nodes 3; split-at 9; merge-below 0; row a v; {trap}; at 100 drain n1"
+  cluster = run_lines("{lines}; {retire(2, 2, 200)}")
+  expect cluster.moves(:drain, :arrived).map(move => move.to) == [2, 3]
+  expect try cluster.drained_at(2) < 1200 and try cluster.drained_at(1) < 5300
+}

@@ -13,7 +13,6 @@ fn Node.obey(edit self, edit turn: Turn, order: Order) {
     }
     :drain => if @service is :in_service {
       @set_service(edit turn, :draining)
-      @inquire_soon(edit turn)
       @finish_drain(edit turn)
     }
   }
@@ -21,6 +20,7 @@ fn Node.obey(edit self, edit turn: Turn, order: Order) {
 
 fn Node.set_service(edit self, edit turn: Turn, service: Service) {
   @service = service
+  @inquiring_since = none
   turn.add(:record(:service(service)))
   @greet_all(edit turn)
   @plan_soon(edit turn)
@@ -39,25 +39,30 @@ fn Node.finish_drain(edit self, edit turn: Turn) {
 
 fn Node.resume_in_pool(self, edit turn: Turn) {
   turn.add(:wake(0, :greet_all))
-  @inquire_soon(edit turn)
   for move in @sender.unconfirmed { turn.add(:wake(0, :repeat_release(move, turn.now))) }
 }
 
-// A sender can't tell who has saved the copy of a move that it canceled, and a copy may even arrive
-// after it's drained. So a draining node that lacks a verdict also looks for the keys elsewhere.
-fn Node.inquire_soon(self, edit turn: Turn) {
-  for move in @receiver.copies.keys() { turn.add(:wake(first_timeout, :inquire(move, turn.now))) }
+// The other end of a move may have been drained and switched off, before this node heard its
+// verdict or its confirmation. More messages between the two wouldn't help, since the last could
+// always be lost. So a node with nothing else left to do asks who has those keys now.
+fn Node.inquire_soon(edit self, edit turn: Turn) {
+  if @inquiring_since is not none { return }
+  @inquiring_since = turn.now
+  turn.add(:wake(first_timeout, :inquire(turn.now)))
 }
 
-fn Node.inquire(edit self, edit turn: Turn, move: Move, since: Int) {
-  if @service is not :draining or not @receiver.copies.has(move) { return }
-  @broadcast(edit turn, :inquire(move))
-  turn.add(:wake(@backoff.wait(turn.now - since), :inquire(move, since)))
+fn Node.inquire(edit self, edit turn: Turn, since: Int) {
+  if @inquiring_since != since or @service is not :draining { return }
+  for move in @receiver.copies.keys() + @sender.unconfirmed.keys() {
+    @broadcast(edit turn, :inquire(move))
+  }
+
+  turn.add(:wake(@backoff.wait(turn.now - since), :inquire(since)))
 }
 
-// If the keys are here, the move is over, and a copy that's still waiting wasn't released.
-fn Node.on_inquire(self, edit turn: Turn, move: Move) {
+// Until a move is over, its keys are with its sender or on no shelf at all.
+fn Node.on_inquire(self, edit turn: Turn, from: NodeId, move: Move) {
   if move.from != @id and @ranges.holding(:at(move.start)) is not none {
-    turn.add(:send(move.to, :verdict(move, :canceled)))
+    turn.add(:send(from, :over(move)))
   }
 }

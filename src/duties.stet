@@ -115,8 +115,7 @@ pub spec fn Node.may_send(self, to: NodeId, message: PeerMessage) -> Bool {
       and sent.is_copy_of(held)
     :copied(move, _) => move.from == to and @receiver.copies.has(move)
     :verdict(move, verdict) => move.from == @id and @sender.verdict(move) == verdict
-    :arrived(move) =>
-      move.to == @id and @receiver.has_heard(move) and not @receiver.copies.has(move)
+    :over(move) => move.to == @id and @receiver.has_heard(move) and not @receiver.copies.has(move)
     :probe(_) | :noted(_) | :elsewhere(_, _) | :seek(_) | :inquire(_) | :poll(_) | :polled(_, _) =>
       true
   }
@@ -161,7 +160,7 @@ spec fn Node.keeps_table(self, was: Node) -> Bool {
 spec fn Turn.is_quiet(self) -> Bool {
   every effect in @effects {
     effect is not :reply(_, _)
-      | :send(_, :copy_of(_, _) | :copied(_, _) | :verdict(_, _) | :arrived(_))
+      | :send(_, :copy_of(_, _) | :copied(_, _) | :verdict(_, _) | :over(_))
   }
 }
 

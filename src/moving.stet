@@ -78,9 +78,10 @@ fn Node.repeat_release(edit self, edit turn: Turn, move: Move, since: Int) {
   turn.add(:wake(@backoff.wait(turn.now - since), :repeat_release(move, since)))
 }
 
-fn Node.on_arrived(edit self, edit turn: Turn, move: Move) {
+// The sender is no longer needed. If the receiver still has its copy, the move was canceled.
+fn Node.on_over(edit self, edit turn: Turn, move: Move) {
   @sender.confirm(move)
-  @finish_drain(edit turn)
+  @on_verdict(edit turn, move, :canceled)
 }
 
 // A late answer shows that the timeout was too short. Silence doesn't, since a lost copy would be
@@ -107,6 +108,6 @@ fn Node.on_verdict(edit self, edit turn: Turn, move: Move, verdict: Verdict) {
     @ranges.add(arrived)
   }
 
-  if verdict is :released and not @roster.is_empty() { turn.add(:send(move.from, :arrived(move))) }
+  if verdict is :released and not @roster.is_empty() { turn.add(:send(move.from, :over(move))) }
   @finish_drain(edit turn)
 }

@@ -25,7 +25,7 @@ pub type Timer =
   | ask_verdict(Move, since: Int)
   | repeat_probe(Probe, since: Int)
   | repeat_release(Move, since: Int)
-  | inquire(Move, since: Int)
+  | inquire(since: Int)
   | greet_all
   | plan
   | announce
@@ -85,6 +85,7 @@ pub type Node {
   arrivals: Arrivals = Arrivals.new(),
   is_round_due: Bool = false,
   is_announcement_due: Bool = false,
+  inquiring_since: Int? = none,
 }
   // A range is here for as long as its move is open.
   claim every move: Move {
@@ -142,6 +143,7 @@ pub fn Node.crash(edit self) {
   @arrivals = Arrivals.new()
   @is_round_due = false
   @is_announcement_due = false
+  @inquiring_since = none
 }
 
 pub fn Node.handle(edit self, now: Int, take input: Input) -> List<Effect> {
@@ -196,19 +198,19 @@ pub fn Node.handle(edit self, now: Int, take input: Input) -> List<Effect> {
     :peer(_, :copy_of(move, sent)) => @on_copy(edit turn, move, sent)
     :peer(_, :copied(move, is_prompt)) => @on_copied(edit turn, move, is_prompt)
     :peer(_, :verdict(move, verdict)) => @on_verdict(edit turn, move, verdict)
-    :peer(_, :arrived(move)) => @on_arrived(edit turn, move)
+    :peer(_, :over(move)) => @on_over(edit turn, move)
     :peer(from, :probe(probe)) => @on_probe(edit turn, from, probe)
     :peer(_, :noted(probe)) => @close_probe(probe)
     :peer(_, :elsewhere(probe, hint)) => @on_elsewhere(edit turn, probe, hint)
     :peer(from, :seek(probe)) => @on_seek(edit turn, from, probe)
-    :peer(_, :inquire(move)) => @on_inquire(edit turn, move)
+    :peer(from, :inquire(move)) => @on_inquire(edit turn, from, move)
     :peer(from, :poll(poll)) => @on_poll(edit turn, from, poll)
     :peer(from, :polled(poll, status)) => @roster.close_poll(from, poll, status)
     :timer(:plan) => @plan(edit turn)
     :timer(:announce) => @announce(edit turn)
     :timer(:ship(shipment, load_left)) => @ship(edit turn, shipment, load_left)
     :timer(:repeat_release(move, since)) => @repeat_release(edit turn, move, since)
-    :timer(:inquire(move, since)) => @inquire(edit turn, move, since)
+    :timer(:inquire(since)) => @inquire(edit turn, since)
     :timer(:greet_all) => @greet_all(edit turn)
     :timer(:repeat_poll(to, ticket, since)) => @repeat_poll(edit turn, to, ticket, since)
     :timer(:repeat_probe(probe, since)) => @repeat_probe(edit turn, probe, since)

@@ -121,7 +121,7 @@ pub spec fn Fleet.is_true(self, to: NodeId, message: PeerMessage) -> Bool {
     :copy_of(move, sent) => to == move.to and @is_fair_copy(move, sent)
     :copied(move, _) => to == move.from and @is_copied(move)
     :verdict(move, verdict) => @verdict(move) == verdict
-    :arrived(move) => @is_copied(move) and @copy_for(move) is none
+    :over(move) => @is_copied(move) and @copy_for(move) is none
     :probe(_) | :noted(_) | :elsewhere(_, _) | :seek(_) | :inquire(_) | :poll(_) | :polled(_, _) =>
       true
   }

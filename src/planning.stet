@@ -23,6 +23,8 @@ fn Node.plan(edit self, edit turn: Turn) {
 }
 
 fn Node.plan_drain(edit self, edit turn: Turn) {
+  if @ranges.by_start.is_empty() { @inquire_soon(edit turn) } else { @inquiring_since = none }
+
   takers = if @parcels(1).is_empty() { [] } else { @roster.takers(turn.now) }
   ready = @call_on(edit turn, takers)
   turn.ship_soon(

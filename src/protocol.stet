@@ -63,11 +63,11 @@ pub type PeerMessage =
   | copy_of(Move, Range)
   | copied(Move, is_prompt: Bool)  // The first is sent as the copy comes, and the rest are retries.
   | verdict(Move, Verdict)
-  | arrived(Move)
+  | over(Move)  // It was canceled, or its range has arrived.
   | probe(Probe)
   | noted(Probe)            // The neighbor's node has seen the probe.
   | elsewhere(Probe, Hint)  // The probe went to the wrong node.
   | seek(Probe)             // Only the neighbor's node answers, by `elsewhere` with its own route.
-  | inquire(Move)           // Only a node that has the move's keys answers.
+  | inquire(Move)           // Only a node that has the move's keys answers, by `over`.
   | poll(Poll)
   | polled(Poll, Status)
