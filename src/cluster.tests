@@ -4,6 +4,7 @@ import sim
 import tasks
 import ./handoff { Move, Purpose }
 import ./node { Node, Stage }
+import ./pool { Service }
 import ./samples { rows_of }
 import ./script { Victim }
 
@@ -346,8 +347,14 @@ fn check_scan(given: Script, all: [Finished], scan: Finished) {
 
 fn check_storm(seed: u64) -> Cluster {
   text = stormy_script(seed)
-  given = script.parse(text)
   cluster = run_lines(text, seed)
+  check_calm(script.parse(text), cluster)
+  expect cluster.fleet.nodes.all((_, holder) => holder.receiver.copies.is_empty())
+  cluster
+}
+
+// Checks how a storm went, once it's over.
+fn check_calm(given: Script, cluster: Cluster) {
   expect cluster.finished.size == given.steps.count(step => step.action is :operate(_, _))
   for done in cluster.finished { check_scan(given, cluster.finished, done) }
 
@@ -357,16 +364,13 @@ fn check_storm(seed: u64) -> Cluster {
     if entry.incident is :did(:split(parent, _, _)) { expect parent.bytes >= split_at }
   }
 
-  // Nothing is left to split, merge or deliver.
+  // Nothing is left to split or merge.
   ranges = cluster.holdings().map(holding => holding.range)
   expect ranges.all(held => held.bytes < split_at or held.rows == 1)
   for i in 1..ranges.size {
     (left, right) = (ranges[i - 1].bytes, ranges[i].bytes)
     expect max(left, right) >= given.limits.merge_below or left + right >= split_at
   }
-
-  expect cluster.fleet.nodes.all((_, holder) => holder.receiver.copies.is_empty())
-  cluster
 }
 
 test "every rule holds in a storm of writes, scans and faults" (seed: u64) { _ = check_storm(seed) }
@@ -689,4 +693,169 @@ test "no drain waits for the confirmation of a node that is drained and switched
   cluster = run_lines("{lines}; {retire(2, 2, 200)}")
   expect cluster.moves(:drain, :arrived).map(move => move.to) == [2, 3]
   expect try cluster.drained_at(2) < 1200 and try cluster.drained_at(1) < 5300
+}
+
+// Adds joins, drains and crashes of their moves to a storm, and usually balancing.
+fn pool_script(seed: u64) -> Text {
+  storm = stormy_script(seed)
+  nodes = script.parse(storm).node_count
+  var dice = random.stream(seed, 1)
+  var lines: List<Text> = [storm, "at 0 join n1"]
+  if dice.chance(0.7) {
+    lines.push("balance-within {dice.below(3) * dice.below(10)}")
+  }
+
+  for _ in 0..dice.below(10) {
+    order = pick(edit dice, ["join", "drain", "drain"])
+    lines.push("at {dice.below(1200)} {order} n{dice.between(1, nodes)}")
+
+    // It would leave none in service.
+    _ = script.parse(lines.join("\n")) catch _ { _ = lines.pop() }
+  }
+
+  for _ in 0..dice.below(8) {
+    purpose = pick(edit dice, ["drain", "balance"])
+    stage = pick(edit dice, ["frozen", "copied", "released", "arrived", "canceled"])
+    victim = pick(edit dice, ["sender", "receiver", "both"])
+    lines.push("at {dice.below(600)} on {purpose} {stage} crash {victim} for {dice.below(400)}")
+  }
+
+  lines.join("\n")
+}
+
+// Returns the orders that the script gives a node, in the order that they act.
+fn orders_for(given: Script, id: NodeId) -> List<Order> {
+  given.steps.sorted_by(step => step.time).filter_map(step => {
+    if step.action is :order(named, order) and named == id { order } else { none }
+  })
+}
+
+// Goes by the history alone. A node saves no copy while it's out of service. While it's drained, it
+// has no range, and is at neither end of a move that has been released and hasn't arrived.
+fn check_services(given: Script, cluster: Cluster) {
+  var services = Map<NodeId, Service>(), on_the_way = Set<Move>()
+  for id in 2..=given.node_count {
+    if orders_for(given, id).first() == :join { services[id] = :drained }
+  }
+
+  for entry in cluster.history {
+    service = services.get(entry.node) else :in_service
+    :did(event) = entry.incident else continue
+    if service is :drained { expect event == :service(:in_service) }
+    match event {
+      :service(next) => services[entry.node] = next
+      :move(_, :copied) => expect service is :in_service
+      :move(move, :frozen) => if move.purpose is :drain | :balance {
+        expect (move.purpose is :drain) == (service is :draining)
+      }
+      :move(move, :released) => _ = on_the_way.add(move)
+      :move(move, :arrived) => _ = on_the_way.swap_remove(move)
+      else => {}
+    }
+
+    for move in on_the_way {
+      expect services.get(move.from) != :drained and services.get(move.to) != :drained
+    }
+  }
+
+  expect on_the_way.is_empty()
+  for id in 1..=given.node_count {
+    is_out = orders_for(given, id).last() == :drain
+    expect (services.get(id) else :in_service) == if is_out { :drained } else { :in_service }
+    expect cluster.is_in_service(id) == not is_out
+    if is_out { expect cluster.ranges_on(id) == 0 }
+  }
+}
+
+fn check_even(given: Script, cluster: Cluster) {
+  tolerance = given.pool?.balance_within else {
+    expect cluster.moves(:balance, :frozen).is_empty()
+    return
+  }
+
+  loads = cluster.loads()
+  for holding in cluster.holdings() {
+    for other in 1..=given.node_count {
+      if not cluster.is_in_service(other) { continue }
+      difference = loads[holding.node - 1] - loads[other - 1]
+      bytes = holding.range.bytes
+      expect difference <= tolerance or bytes == 0 or bytes >= difference
+    }
+  }
+}
+
+// Switches each node off once it's drained for good, if asked. All has to be done before it's back.
+fn check_pool_storm(seed: u64, switches_off: Bool) -> Cluster {
+  text = pool_script(seed)
+  given = script.parse(text)
+  var cluster = start(text, seed)
+  while cluster.agenda.peek() is some(next) and next.time < 2_000_000 {
+    _ = cluster.step()
+    cluster.check_ownership()
+    if switches_off
+        and cluster.history.last() is some(entry)
+        and entry.incident == :did(:service(:drained)) {
+      id = entry.node
+      will_join =
+        given.steps.any(step => step.time >= cluster.now and step.action == :order(id, :join))
+      if not will_join { cluster.act(:crash(id, network.max_millis)) }
+    }
+  }
+
+  check_calm(given, cluster)
+  check_services(given, cluster)
+  check_even(given, cluster)
+  cluster.run()
+  expect cluster.fleet.nodes.all((_, holder) => holder.receiver.copies.is_empty())
+  expect cluster.history.all(entry => entry.time < 2_000_000 or entry.incident is :restarted)
+  cluster
+}
+
+test "every rule holds in a storm in which nodes join and drain" (seed: u64, switches_off: Bool) {
+  _ = check_pool_storm(seed, switches_off)
+}
+
+test "the rules hold in a fixed set of storms, which crash drains and balances at every stage" {
+  set_time_limit(120s)
+  var crashes = Map<(Purpose, Stage), Int>()
+  for seed in 0..1000 {
+    for entry in check_pool_storm(u64(seed), switches_off: seed % 2 == 0).history {
+      if entry.incident is :crashed(_, some(trap)) { crashes.increment((trap.purpose, trap.stage)) }
+    }
+  }
+
+  for stage in Stage.all {
+    expect (crashes.get((:drain, stage)) else 0) >= 30
+    expect (crashes.get((:balance, stage)) else 0) >= 30
+  }
+}
+
+const reshuffle = "nodes 4; balance-within 0; at 100 join n4; at 100 drain n1"
+
+test "repeated crashes of drains and balances cost time in proportion to their lengths" {
+  set_time_limit(120s)
+  stage = "{each("drain", "balance")} {each(Stage.all).name}"
+  duration = each(0, 10, 300, 5000)
+  traps = "at 100 on {stage} crash {each(Victim.all).name} for {duration};".repeat(70)
+  cluster = run_lines("{traps} {reshuffle}; {equal_ranges(32)}; at 2000 join n1")
+  expect cluster.loads() == [160, 160, 160, 160]
+  expect cluster.now < 4000 + allowance(70 - cluster.traps.size, duration)
+}
+
+test "the longest faults take a pool little work" {
+  set_time_limit(120s)
+  longest = network.max_millis
+  fault = each(
+    "crash n1",
+    "crash n4",
+    "cut n1 n4",
+    "lose 100%",
+    "lose 90%",
+    "delay 900",
+    "delay {longest / 1000}",
+  )
+  lines = "{reshuffle}; {equal_ranges(8)}; at {each(0, 100, 115, 120)} {fault} for {longest}"
+  cluster = run_lines(lines)
+  expect cluster.loads().sorted() == [0, 40, 60, 60] and cluster.drained_at(1) is not none
+  expect cluster.appointments_made < if fault.starts_with("delay") { 200_000 } else { 20_000 }
 }

@@ -127,3 +127,101 @@ test "a mistake about the nodes gives its line, and no results" with scenarios {
       == CommandResult { exit_code: 1, stderr: "ranges: {complaint}\n" }
   })
 }
+
+test "a node that's drained and joins again gets no range that wouldn't even the loads"
+    with scenarios {
+  with_tool(() => {
+    given = "nodes 2; split-at 40; merge-below 0; balance-within 0; row a red; row b go; at 60000 join n1; at 100 drain n1".replace(
+      ";",
+      "\n",
+    )
+    expect run_command("-", input: given).stdout == """
+      Family tree
+        r1 [..) 7 bytes, lives on n2
+
+      Ranges at the end
+        r1 [..) 2 rows on n2
+
+      Nodes at the end
+        n1 0 ranges, 0 rows, 0 bytes
+        n2 1 range, 2 rows, 7 bytes
+
+      """
+
+    timeline = run_command("- --trace", input: given).stdout
+    expect timeline.contains("  100 ms: n1 began to drain\n")
+    expect timeline.contains(" ms: n2 marked r1 arrived (n1 to n2, for a drain)\n")
+    expect timeline.contains(" ms: n1 drained\n  60000 ms: n1 joined\n")
+  })
+}
+
+// Runs these lines on a table of sixteen rows, and returns what's printed.
+fn run_sixteen(options: Str, lines: Str) -> Text {
+  table_lines = "split-at 40\nmerge-below 15\n{rows_of_ten("abcdefghijklmnop")}"
+  run_command("- {options}", input: table_lines + lines.replace(";", "\n")).stdout
+}
+
+test "a node that was cut off at the start shares its ranges afterward" with scenarios {
+  with_tool(() => {
+    cuts = "at 0 cut n1 n2 for 2000; at 0 cut n1 n3 for 2000; at 0 cut n1 n4 for 2000"
+    lines = "nodes 4; balance-within 0; {cuts}"
+    expect run_sixteen("--summary", lines) == """
+      Nodes at the end
+        n1 2 ranges, 4 rows, 40 bytes
+        n2 2 ranges, 4 rows, 40 bytes
+        n3 2 ranges, 4 rows, 40 bytes
+        n4 2 ranges, 4 rows, 40 bytes
+
+      """
+
+    expect run_sixteen("--trace", lines).contains(" released (n1 to n4, for a balance)\n")
+  })
+}
+
+test "one node replaces another amid crashes and losses" with scenarios {
+  with_tool(() => {
+    lines = """
+      nodes 3
+      balance-within 0
+      at 1000 join n3
+      at 1000 on balance copied crash receiver for 300
+      at 1000 lose 30% for 5000
+      at 1000 duplicate 30% for 5000
+      at 1010 drain n1
+      at 1010 on drain released crash both for 400
+      at 1020 ann: scan
+      """
+
+    expect run_sixteen("--summary --trace", lines) == """
+      Nodes at the end
+        n1 0 ranges, 0 rows, 0 bytes, out of service
+        n2 4 ranges, 8 rows, 80 bytes
+        n3 4 ranges, 8 rows, 80 bytes
+
+      """
+  })
+}
+
+test "a node that's told to drain while it's down does so, and the rest merges" with scenarios {
+  with_tool(() => {
+    deletes = "bcdefghijklmno".char_list().map(key => "at 1000 bob: delete {key}").join(";")
+    lines = "nodes 2; at 900 crash n2 for 5000; at 1000 drain n2; at 1100 drain n2; {deletes}"
+    expect run_sixteen("--summary", lines) == """
+      Nodes at the end
+        n1 1 range, 2 rows, 20 bytes
+        n2 0 ranges, 0 rows, 0 bytes, out of service
+
+      """
+  })
+}
+
+test "nothing moves between nodes that are within the tolerance" with scenarios {
+  with_tool(() => {
+    expect run_sixteen("--summary", "nodes 2; balance-within 160; at 1000 join n2") == """
+      Nodes at the end
+        n1 8 ranges, 16 rows, 160 bytes
+        n2 0 ranges, 0 rows, 0 bytes
+
+      """
+  })
+}
