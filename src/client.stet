@@ -217,6 +217,8 @@ fn Client.on_timeout(edit self, now: Int, retry: Retry) -> List<Effect> {
   // A pool may have many that are switched off, which would take too many turns to get past.
   if @has_pool and retry.tries > 1 {
     for other in 1..=@node_count {
+      invariant every effect in effects { effect is :send(_, sent) and sent == request }
+
       if other != node { effects.push(:send(other, request)) }
     }
   } else if @node_count > 1 {

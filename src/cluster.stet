@@ -70,6 +70,8 @@ pub type Cluster {
   claim @past.size > 0 and identical(@past[@past.size - 1], @fleet)
   // Every key has always belonged to exactly one range, whatever was lost, late or crashed.
   claim every fleet in @past { fleet.every_key_has_one_range() }
+  // No key has ever been on a drained node, or on its way to or from one.
+  claim every fleet in @past { fleet.needs_no_drained_node() }
   // That's because the ends of each move agree, and every message that's on its way is true.
   claim every fleet in @past { fleet.moves_agree() }
   claim every appointment in @agenda.items() { @may_happen(appointment.due) }

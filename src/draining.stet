@@ -2,6 +2,10 @@
 part of node
 
 fn Node.obey(edit self, edit turn: Turn, order: Order) {
+  claim (@service is :in_service) == (order is :join)
+  claim if old @service is :drained and order is :drain { @service is :drained }
+  claim if (old turn).is_quiet() { turn.is_quiet() }
+
   match order {
     :join => if @service is not :in_service {
       @set_service(edit turn, :in_service)
@@ -19,6 +23,8 @@ fn Node.obey(edit self, edit turn: Turn, order: Order) {
 }
 
 fn Node.set_service(edit self, edit turn: Turn, service: Service) {
+  proved require service is not :drained
+
   @service = service
   @inquiring_since = none
   turn.add(:record(:service(service)))
@@ -37,11 +43,6 @@ fn Node.finish_drain(edit self, edit turn: Turn) {
   }
 }
 
-fn Node.resume_in_pool(self, edit turn: Turn) {
-  turn.add(:wake(0, :greet_all))
-  for move in @sender.unconfirmed { turn.add(:wake(0, :repeat_release(move, turn.now))) }
-}
-
 // The other end of a move may have been drained and switched off, before this node heard its
 // verdict or its confirmation. More messages between the two wouldn't help, since the last could
 // always be lost. So a node with nothing else left to do asks who has those keys now.
@@ -52,8 +53,13 @@ fn Node.inquire_soon(edit self, edit turn: Turn) {
 }
 
 fn Node.inquire(edit self, edit turn: Turn, since: Int) {
+  claim @has_disk_of(old self)
+  claim if (old turn).is_quiet() { @stands_by(turn) }
+
   if @inquiring_since != since or @service is not :draining { return }
   for move in @receiver.copies.keys() + @sender.unconfirmed.keys() {
+    invariant if (old turn).is_quiet() { @stands_by(turn) }
+
     @broadcast(edit turn, :inquire(move))
   }
 

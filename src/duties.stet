@@ -18,11 +18,13 @@ pub spec fn Node.source(self, input: Input, key: Str) -> Range? {
   if @releases(input)?.start == held.span.start { none } else { held }
 }
 
-// The copy that the node is to have for this move, after the input.
-pub spec fn Node.copy_after(self, input: Input, move: Move) -> Range? {
+// The copy that the node is to have for this move, after the input. `saves` says if it takes a new
+// one.
+pub spec fn Node.copy_after(self, input: Input, move: Move, saves: Bool) -> Range? {
   match input {
-    :peer(_, :copy_of(named, sent)) if named == move and not @receiver.has_heard(move) => sent
-    :peer(_, :verdict(named, _)) if named == move => none
+    :peer(_, :copy_of(named, sent)) if named == move and not @receiver.has_heard(move) and saves =>
+      sent
+    :peer(_, :verdict(named, _) | :over(named)) if named == move => none
     else => @receiver.copies.get(move)
   }
 }
@@ -88,7 +90,7 @@ pub spec fn Node.carries_rows(self, was: Node, input: Input) -> Bool {
 }
 
 // As a sender, it takes no verdict back, and doesn't change a range while its move is open. As a
-// receiver, it saves each move's copy once, and keeps it until it hears a verdict.
+// receiver, it saves each move's copy once, and keeps it until it hears how the move ended.
 pub spec fn Node.keeps_moves_safe(self, was: Node, input: Input) -> Bool {
   every move: Move { @sender.follows(was.sender, move) }
     and every move: Move {
@@ -97,12 +99,27 @@ pub spec fn Node.keeps_moves_safe(self, was: Node, input: Input) -> Bool {
       }
     }
     and every move: Move {
-      identical(@receiver.copies.get(move), was.copy_after(input, move))
+      identical(@receiver.copies.get(move), was.copy_after(input, move, @receiver.has_heard(move)))
     }
     and every move: Move {
-      @receiver.has_heard(move)
-        == (was.receiver.has_heard(move) or (input is :peer(_, :copy_of(sent, _)) and sent == move))
+      is_offered = input is :peer(_, :copy_of(named, _)) and named == move
+      if was.receiver.has_heard(move) {
+        @receiver.has_heard(move)
+      } else if is_offered and was.service is :in_service {
+        @receiver.has_heard(move) or move.terms is not none  // It may turn a balance down.
+      } else {
+        not @receiver.has_heard(move)
+      }
     }
+}
+
+// A release stays unconfirmed until the node hears that its move is over.
+pub spec fn Node.tracks_releases(self, was: Node, input: Input) -> Bool {
+  every move: Move {
+    is_over = input is :peer(_, :over(named)) and named == move
+    @sender.unconfirmed.has(move)
+      == (was.releases(input) == move or (was.sender.unconfirmed.has(move) and not is_over))
+  }
 }
 
 // Whether a message says what's true of this node's disk.
@@ -114,11 +131,35 @@ pub spec fn Node.may_send(self, to: NodeId, message: PeerMessage) -> Bool {
       and @ranges.range_for(move.start) is some(held)
       and sent.is_copy_of(held)
     :copied(move, _) => move.from == to and @receiver.copies.has(move)
-    :verdict(move, verdict) => move.from == @id and @sender.verdict(move) == verdict
-    :over(move) => move.to == @id and @receiver.has_heard(move) and not @receiver.copies.has(move)
-    :probe(_) | :noted(_) | :elsewhere(_, _) | :seek(_) | :inquire(_) | :poll(_) | :polled(_, _) =>
-      true
+    :verdict(move, verdict) =>
+      move.from == @id and move.to == to and @sender.verdict(move) == verdict
+    :inquire(move) => @receiver.copies.has(move) or @sender.unconfirmed.has(move)
+    :over(_) => false  // That depends on the input too, so see `may_end`.
+    :probe(_) | :noted(_) | :elsewhere(_, _) | :seek(_) | :poll(_) | :polled(_, _) => true
   }
+}
+
+// Whether the node may say that a move is over: it has just settled it, or was asked and has the
+// keys.
+pub spec fn Node.may_end(self, input: Input, move: Move) -> Bool {
+  match input {
+    :peer(_, :verdict(named, :released)) => named == move and not @receiver.copies.has(move)
+    :peer(_, :inquire(named)) => named == move and move.from != @id and @ranges.holds(move.start)
+    else => false
+  }
+}
+
+// Whether any message that this effect sends is true.
+pub spec fn Node.may_cause(self, input: Input, effect: Effect) -> Bool {
+  :send(to, message) = effect else return true
+  @may_send(to, message) or (message is :over(move) and @may_end(input, move))
+}
+
+// Whether the node is the same one, and its service has changed only if a drain has finished.
+spec fn Node.keeps_service(self, was: Node) -> Bool {
+  @id == was.id
+    and @limits == was.limits
+    and (@service == was.service or (was.service is :draining and @service is :drained))
 }
 
 // Whether the range with this key is here, and isn't moving.
@@ -130,6 +171,7 @@ spec fn Node.is_at_rest(self, key: Str) -> Bool {
 spec fn Node.has_disk_of(self, was: Node) -> Bool {
   @id == was.id
     and @limits == was.limits
+    and @service == was.service
     and identical(@ranges, was.ranges)
     and identical(@sender, was.sender)
     and identical(@receiver, was.receiver)
@@ -140,7 +182,9 @@ spec fn Node.has_disk_of(self, was: Node) -> Bool {
 spec fn Node.keeps_table(self, was: Node) -> Bool {
   @id == was.id
     and @limits == was.limits
+    and @service == was.service
     and identical(@receiver, was.receiver)
+    and identical(@sender.unconfirmed, was.sender.unconfirmed)
     and every key: Text { @ranges.holds(key) == was.ranges.holds(key) }
     and every row: Row { @ranges.has_row(row) == was.ranges.has_row(row) }
     and every key: Text, client: Text, number: Int {
@@ -160,7 +204,7 @@ spec fn Node.keeps_table(self, was: Node) -> Bool {
 spec fn Turn.is_quiet(self) -> Bool {
   every effect in @effects {
     effect is not :reply(_, _)
-      | :send(_, :copy_of(_, _) | :copied(_, _) | :verdict(_, _) | :over(_))
+      | :send(_, :copy_of(_, _) | :copied(_, _) | :verdict(_, _) | :inquire(_) | :over(_))
   }
 }
 

@@ -18,6 +18,7 @@ pub data Fleet {
 
 pub fn Fleet.new(node_count: NodeId, limits: Limits, pool: Pool?, take rows: List<Row>) -> Fleet {
   claim result.every_key_has_one_range() and result.moves_agree()
+  claim result.needs_no_drained_node()
   claim every row: Row { result.has_row(row) == (old rows).has(row) }
 
   var fleet = Fleet { node_count, limits, pool, nodes: Map() }
@@ -33,7 +34,7 @@ pub fn Fleet.is_in_service(self, id: NodeId) -> Bool {
 // Its claims need no `require`, since the audit's tests crash a fleet that breaks the rules.
 pub fn Fleet.crash(edit self, id: NodeId) {
   claim if (old self).every_key_has_one_range() { @every_key_has_one_range() }
-  claim if (old self).moves_agree() { @moves_agree() }
+  claim if (old self).moves_agree() { @moves_agree() and @needs_no_drained_node() }
   claim @follows(old self)
   claim every row: Row { @has_row(row) == (old self).has_row(row) }
   claim @remembers_writes(old self)
@@ -64,6 +65,7 @@ pub fn Fleet.handle(edit self, id: NodeId, now: Int, take input: Input) -> List<
   proved require if input is :peer(_, message) { @is_true(id, message) }
   claim @every_key_has_one_range()
   claim @moves_agree()
+  claim @needs_no_drained_node()
   claim @follows(old self)
   claim every effect in result {
     if effect is :send(to, message) { @is_true(to, message) }
@@ -110,6 +112,8 @@ pub fn Fleet.handle(edit self, id: NodeId, now: Int, take input: Input) -> List<
   proof {
     moves_still_agree(was, self, before, after, given)
     keys_pass_on(was, self, before, after, given)
+    drained_nodes_are_spare(self)
+    node_speaks_truly(self, after, given)
     rows_pass_on(was, self, before, after, given)
     node_speaks_for_table(was, before)
     node_speaks_for_table(self, after)

@@ -84,6 +84,9 @@ fn Node.close_probe(edit self, probe: Probe) {
 }
 
 fn Node.repeat_probe(edit self, edit turn: Turn, probe: Probe, since: Int) {
+  claim @has_disk_of(old self)
+  claim if (old turn).is_quiet() { turn.is_quiet() }
+
   is_still_here = @ranges.get(probe.small.span.start)?.id == probe.small.route.range
   if not is_still_here or @ranges.holding(probe.neighbor) is not none { @close_probe(probe) }
   if not @is_probing(probe) { return }
@@ -102,12 +105,17 @@ fn Node.send_probe(self, edit turn: Turn, probe: Probe) {
 }
 
 fn Node.on_seek(self, edit turn: Turn, from: NodeId, probe: Probe) {
+  claim if (old turn).is_quiet() { turn.is_quiet() }
+
   if @ranges.holding(probe.neighbor) is some(held) {
     turn.add(:send(from, :elsewhere(probe, hint_for(held, @id))))
   }
 }
 
 fn Node.on_elsewhere(edit self, edit turn: Turn, probe: Probe, hint: Hint) {
+  claim @has_disk_of(old self)
+  claim if (old turn).is_quiet() { turn.is_quiet() }
+
   if @map.reroutes(probe.neighbor, hint) and @is_probing(probe) { @send_probe(edit turn, probe) }
 }
 

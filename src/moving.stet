@@ -22,6 +22,8 @@ fn Node.begin_move(
 }
 
 fn Node.cancel_move(edit self, edit turn: Turn, move: Move, waited: Int) {
+  claim if (old turn).is_quiet() { turn.is_quiet() }
+
   if not @sender.is_open(move) { return }
   @sender.decide(move, :canceled)
   turn.add(:record(:move(move, :canceled)))
@@ -38,6 +40,8 @@ fn Node.admits(self, move: Move, bytes: Int) -> Bool {
 }
 
 fn Node.on_copy(edit self, edit turn: Turn, move: Move, take sent: Range) {
+  claim if (old turn).is_quiet() { @stands_by(turn) }
+
   bytes = sent.bytes
   if not @admits(move, bytes) { return }  // The sender will time out, and keep the range.
   if not @receiver.save(move, sent) { return }
@@ -47,6 +51,8 @@ fn Node.on_copy(edit self, edit turn: Turn, move: Move, take sent: Range) {
 }
 
 fn Node.ask_verdict(edit self, edit turn: Turn, move: Move, since: Int, is_prompt: Bool = false) {
+  claim if (old self).stands_by(old turn) { @stands_by(turn) }
+
   if not @receiver.copies.has(move) { return }
   @arrivals.remove_if_overdue(move, turn.now)
   turn.add(:send(move.from, :copied(move, is_prompt)))
@@ -54,6 +60,9 @@ fn Node.ask_verdict(edit self, edit turn: Turn, move: Move, since: Int, is_promp
 }
 
 fn Node.on_copied(edit self, edit turn: Turn, move: Move, is_prompt: Bool) {
+  proved require move.from == @id
+  claim if (old turn).is_quiet() { @stands_by(turn) }
+
   if @sender.is_open(move) {
     @sender.decide(move, :released)
     gone = @ranges.remove(move.start).moved()
@@ -73,6 +82,8 @@ fn Node.on_copied(edit self, edit turn: Turn, move: Move, is_prompt: Bool) {
 // The receiver stops asking once it has the range, so if its confirmation is lost, this gets
 // another.
 fn Node.repeat_release(edit self, edit turn: Turn, move: Move, since: Int) {
+  claim if (old turn).is_quiet() { @stands_by(turn) }
+
   if not @sender.unconfirmed.has(move) { return }
   turn.add(:send(move.to, :verdict(move, :released)))
   turn.add(:wake(@backoff.wait(turn.now - since), :repeat_release(move, since)))
@@ -80,6 +91,8 @@ fn Node.repeat_release(edit self, edit turn: Turn, move: Move, since: Int) {
 
 // The sender is no longer needed. If the receiver still has its copy, the move was canceled.
 fn Node.on_over(edit self, edit turn: Turn, move: Move) {
+  claim if (old turn).is_quiet() { turn.is_quiet() }
+
   @sender.confirm(move)
   @on_verdict(edit turn, move, :canceled)
 }

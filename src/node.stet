@@ -96,6 +96,13 @@ pub type Node {
         and held.span.start == move.start
     }
   }
+  claim every move in @sender.unconfirmed { move.from == @id }
+  // A drained node has no range, no copy that could become one, and no release that may be unheard.
+  claim if @service is :drained {
+    every key: Text { not @ranges.holds(key) }
+      and @receiver.copies.is_empty()
+      and @sender.unconfirmed.is_empty()
+  }
 
 pub fn Node.new(
   id: NodeId,
@@ -104,6 +111,8 @@ pub fn Node.new(
   take table: Range? = none,
   pool: Pool? = none,
 ) -> Node {
+  require table is none or first_service(pool, id) is :in_service
+
   var node = Node {
     id,
     node_count,
@@ -124,6 +133,7 @@ pub fn Node.new(
 pub fn Node.crash(edit self) {
   // It keeps its ranges, its copies and its verdicts, and each open move is canceled.
   claim @id == old @id and identical(@ranges, old @ranges) and identical(@receiver, old @receiver)
+  claim @service == old @service and identical(@sender.unconfirmed, old @sender.unconfirmed)
   claim every move: Move {
     @sender.verdict(move)
       == if (old @sender).is_open(move) {
@@ -160,8 +170,20 @@ pub fn Node.handle(edit self, now: Int, take input: Input) -> List<Effect> {
   claim @obeys_verdicts(was, given)
   claim @carries_rows(was, given)
   claim @keeps_moves_safe(was, given)
-  claim every effect in result {
-    if effect is :send(to, message) { @may_send(to, message) }
+  claim @tracks_releases(was, given)
+  claim every effect in result { @may_cause(given, effect) }
+
+  // Only an order puts it in or out of service, and a drained node stays so until it's told to
+  // join.
+  claim (@service is :in_service)
+    == if given is :order(order) { order is :join } else { was.service is :in_service }
+  claim if was.service is :drained and given is not :order(:join) { @service is :drained }
+
+  // Out of service, it accepts no new move.
+  claim every move: Move {
+    if was.service is not :in_service and @receiver.copies.has(move) {
+      was.receiver.copies.has(move)
+    }
   }
 
   // It answers each request, and nothing else.
@@ -182,44 +204,100 @@ pub fn Node.handle(edit self, now: Int, take input: Input) -> List<Effect> {
   }
 
   var turn = Turn { now }
-  if input is not :timer(:plan) { @plan_soon(edit turn) }
+  @plan_soon(edit turn)
   match take input {
-    :start => {
-      @review_all(edit turn)
-      for move in @receiver.copies.keys() { @ask_verdict(edit turn, move, now) }
-      if not @roster.is_empty() { @resume_in_pool(edit turn) }
-    }
+    :start => @resume(edit turn)
     :order(order) => @obey(edit turn, order)
     :request(request) => {
       answer = @serve(edit turn, request)
       hint = @best_hint(:at(request.operation.key()))
       turn.add(:reply(request.client, Reply { number: request.number, answer, hint }))
     }
-    :peer(_, :copy_of(move, sent)) => @on_copy(edit turn, move, sent)
-    :peer(_, :copied(move, is_prompt)) => @on_copied(edit turn, move, is_prompt)
-    :peer(_, :verdict(move, verdict)) => @on_verdict(edit turn, move, verdict)
-    :peer(_, :over(move)) => @on_over(edit turn, move)
-    :peer(from, :probe(probe)) => @on_probe(edit turn, from, probe)
-    :peer(_, :noted(probe)) => @close_probe(probe)
-    :peer(_, :elsewhere(probe, hint)) => @on_elsewhere(edit turn, probe, hint)
-    :peer(from, :seek(probe)) => @on_seek(edit turn, from, probe)
-    :peer(from, :inquire(move)) => @on_inquire(edit turn, from, move)
-    :peer(from, :poll(poll)) => @on_poll(edit turn, from, poll)
-    :peer(from, :polled(poll, status)) => @roster.close_poll(from, poll, status)
-    :timer(:plan) => @plan(edit turn)
-    :timer(:announce) => @announce(edit turn)
-    :timer(:ship(shipment, load_left)) => @ship(edit turn, shipment, load_left)
-    :timer(:repeat_release(move, since)) => @repeat_release(edit turn, move, since)
-    :timer(:inquire(since)) => @inquire(edit turn, since)
-    :timer(:greet_all) => @greet_all(edit turn)
-    :timer(:repeat_poll(to, ticket, since)) => @repeat_poll(edit turn, to, ticket, since)
-    :timer(:repeat_probe(probe, since)) => @repeat_probe(edit turn, probe, since)
-    :timer(:review(start)) => @review(edit turn, start)
-    :timer(:cancel_move(move, waited)) => @cancel_move(edit turn, move, waited)
-    :timer(:ask_verdict(move, since)) => @ask_verdict(edit turn, move, since)
+    :peer(from, message) => @on_message(edit turn, from, message)
+    :timer(timer) => @on_timer(edit turn, timer)
   }
 
   turn.effects
+}
+
+fn Node.on_message(edit self, edit turn: Turn, from: NodeId, take message: PeerMessage) {
+  proved require turn.is_quiet()
+  proved require if message is :copied(move, _) { move.from == @id }
+  proved require if @receives(:peer(from, message)) is some(arriving) {
+    every key: Text {
+      if arriving.span.has(key) { not @ranges.holds(key) }
+    }
+  }
+
+  spec was = old self
+  spec given = Input.peer(from, old message)
+  claim @obeys_verdicts(was, given)
+  claim @carries_rows(was, given)
+  claim @keeps_moves_safe(was, given)
+  claim @tracks_releases(was, given)
+  claim @keeps_service(was)
+  claim every effect in turn.effects { effect is not :reply(_, _) and @may_cause(given, effect) }
+
+  match take message {
+    :copy_of(move, sent) => @on_copy(edit turn, move, sent)
+    :copied(move, is_prompt) => @on_copied(edit turn, move, is_prompt)
+    :verdict(move, verdict) => @on_verdict(edit turn, move, verdict)
+    :over(move) => @on_over(edit turn, move)
+    :probe(probe) => @on_probe(edit turn, from, probe)
+    :noted(probe) => @close_probe(probe)
+    :elsewhere(probe, hint) => @on_elsewhere(edit turn, probe, hint)
+    :seek(probe) => @on_seek(edit turn, from, probe)
+    :inquire(move) => @on_inquire(edit turn, from, move)
+    :poll(poll) => @on_poll(edit turn, from, poll)
+    :polled(poll, status) => @roster.close_poll(from, poll, status)
+  }
+}
+
+fn Node.on_timer(edit self, edit turn: Turn, timer: Timer) {
+  proved require turn.is_quiet()
+  spec was = old self
+  spec given = Input.timer(timer)
+  claim @obeys_verdicts(was, given)
+  claim @carries_rows(was, given)
+  claim @keeps_moves_safe(was, given)
+  claim @tracks_releases(was, given)
+  claim @keeps_service(was)
+  claim @stands_by(turn)
+
+  match timer {
+    :review(start) => @review(edit turn, start)
+    :cancel_move(move, waited) => @cancel_move(edit turn, move, waited)
+    :ask_verdict(move, since) => @ask_verdict(edit turn, move, since)
+    :repeat_release(move, since) => @repeat_release(edit turn, move, since)
+    :repeat_probe(probe, since) => @repeat_probe(edit turn, probe, since)
+    :greet_all => @greet_all(edit turn)
+    :repeat_poll(to, ticket, since) => @repeat_poll(edit turn, to, ticket, since)
+    :announce => @announce(edit turn)
+    :plan => @plan(edit turn)
+    :ship(shipment, load_left) => @ship(edit turn, shipment, load_left)
+    :inquire(since) => @inquire(edit turn, since)
+  }
+}
+
+fn Node.resume(edit self, edit turn: Turn) {
+  claim @has_disk_of(old self)
+  claim if (old turn).is_quiet() { @stands_by(turn) }
+
+  @review_all(edit turn)
+  for move in @receiver.copies.keys() {
+    invariant @has_disk_of(old self)
+    invariant if (old turn).is_quiet() { @stands_by(turn) }
+
+    @ask_verdict(edit turn, move, turn.now)
+  }
+
+  if @roster.is_empty() { return }
+  turn.add(:wake(0, :greet_all))
+  for move in @sender.unconfirmed {
+    invariant if (old turn).is_quiet() { @stands_by(turn) }
+
+    turn.add(:wake(0, :repeat_release(move, turn.now)))
+  }
 }
 
 fn hint_for(held: Range, node: NodeId) -> Hint {
@@ -250,6 +328,8 @@ fn Node.serve(edit self, edit turn: Turn, request: Request) -> Answer {
 }
 
 fn Node.review_all(self, edit turn: Turn) {
+  claim if (old turn).is_quiet() { turn.is_quiet() }
+
   for start in @ranges.by_start.keys() { turn.review_soon(start) }
 }
 

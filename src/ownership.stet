@@ -8,6 +8,11 @@ pub spec fn Fleet.verdict(self, move: Move) -> Verdict? {
   if @nodes.get(move.from) is some(node) { node.sender.verdict(move) } else { none }
 }
 
+pub spec fn Fleet.has_begun(self, move: Move) -> Bool {
+  @nodes.get(move.from) is some(node)
+    and (node.sender.is_open(move) or node.sender.verdict(move) is not none)
+}
+
 pub spec fn Fleet.copy_for(self, move: Move) -> Range? {
   if @nodes.get(move.to) is some(node) { node.receiver.copies.get(move) } else { none }
 }
@@ -37,6 +42,27 @@ pub spec fn Fleet.every_key_has_one_range(self) -> Bool {
   every key: Text { @has_owner(key) } and every key: Text, a: Owner, b: Owner {
     if @owns(a, key) and @owns(b, key) { a == b }
   }
+}
+
+// Whether the owner can't serve its keys without this node. A receiver needs its sender's verdict.
+spec fn needs(owner: Owner, id: NodeId) -> Bool {
+  match owner {
+    :node(holder) => holder == id
+    :receiver(move) => move.to == id or move.from == id
+  }
+}
+
+// Whether every drained node could be switched off, and no key would be lost or stuck on its way.
+pub spec fn Fleet.needs_no_drained_node(self) -> Bool {
+  opaque
+  every id: NodeId, owner: Owner, key: Text {
+    if @nodes.get(id)?.service == :drained and @owns(owner, key) { not needs(owner, id) }
+  }
+}
+
+pub proof fn drained_nodes_are_spare(fleet: Fleet) {
+  require fleet.moves_agree()
+  claim fleet.needs_no_drained_node()
 }
 
 // Whether the table has this row, in whichever range its key is.
@@ -102,7 +128,7 @@ pub spec fn Fleet.moves_agree(self) -> Bool {
   }
     and every id: NodeId, move: Move {
       if @nodes.get(id) is some(node) and node.receiver.copies.get(move) is some(sent) {
-        move.to == id and @is_fair_copy(move, sent)
+        move.to == id and sent.span.start == move.start and @is_fair_copy(move, sent)
       }
     }
     and every move: Move {
@@ -111,6 +137,11 @@ pub spec fn Fleet.moves_agree(self) -> Bool {
     and every move: Move {
       if @is_copied(move) and @copy_for(move) is none { @verdict(move) is not none }
     }
+    and every move: Move {
+      if @verdict(move) == :released and @copy_for(move) is not none {
+        @nodes.get(move.from) is some(node) and node.sender.unconfirmed.has(move)
+      }
+    }
 }
 
 // Whether a message is true. Once true it stays so, and so it does no harm when it's late or
@@ -118,12 +149,14 @@ pub spec fn Fleet.moves_agree(self) -> Bool {
 pub spec fn Fleet.is_true(self, to: NodeId, message: PeerMessage) -> Bool {
   opaque
   match message {
-    :copy_of(move, sent) => to == move.to and @is_fair_copy(move, sent)
+    :copy_of(move, sent) =>
+      to == move.to and sent.span.start == move.start and @is_fair_copy(move, sent)
     :copied(move, _) => to == move.from and @is_copied(move)
-    :verdict(move, verdict) => @verdict(move) == verdict
-    :over(move) => @is_copied(move) and @copy_for(move) is none
-    :probe(_) | :noted(_) | :elsewhere(_, _) | :seek(_) | :inquire(_) | :poll(_) | :polled(_, _) =>
-      true
+    :verdict(move, verdict) => to == move.to and @verdict(move) == verdict
+    :inquire(move) => @has_begun(move)
+    :over(move) => @verdict(move) == :canceled
+      or (@verdict(move) == :released and @is_copied(move) and @copy_for(move) is none)
+    :probe(_) | :noted(_) | :elsewhere(_, _) | :seek(_) | :poll(_) | :polled(_, _) => true
   }
 }
 

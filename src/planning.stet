@@ -6,7 +6,10 @@ part of node
 const round_length = 12
 
 // Any input may change what there is to do, so each is followed by a round, unless one is due.
+// That includes a round's own timer, so the rounds stop when nothing else happens.
 fn Node.plan_soon(edit self, edit turn: Turn) {
+  claim if (old turn).is_quiet() { turn.is_quiet() }
+
   is_balancing = @service is :in_service and @balance_within is not none
   if @is_round_due or not (is_balancing or @service is :draining) { return }
   @is_round_due = true
@@ -14,6 +17,9 @@ fn Node.plan_soon(edit self, edit turn: Turn) {
 }
 
 fn Node.plan(edit self, edit turn: Turn) {
+  claim @has_disk_of(old self)
+  claim if (old turn).is_quiet() { turn.is_quiet() }
+
   @is_round_due = false
   if @service is :draining { @plan_drain(edit turn) }
   if @service is :in_service and @balance_within is some(tolerance) {
@@ -23,6 +29,9 @@ fn Node.plan(edit self, edit turn: Turn) {
 }
 
 fn Node.plan_drain(edit self, edit turn: Turn) {
+  claim @has_disk_of(old self)
+  claim if (old turn).is_quiet() { turn.is_quiet() }
+
   if @ranges.by_start.is_empty() { @inquire_soon(edit turn) } else { @inquiring_since = none }
 
   takers = if @parcels(1).is_empty() { [] } else { @roster.takers(turn.now) }
@@ -34,6 +43,9 @@ fn Node.plan_drain(edit self, edit turn: Turn) {
 }
 
 fn Node.plan_balance(edit self, edit turn: Turn, tolerance: Int) {
+  claim @has_disk_of(old self)
+  claim if (old turn).is_quiet() { turn.is_quiet() }
+
   giver = @as_giver(tolerance) else {
     _ = @call_on(edit turn, [])
     return
@@ -71,6 +83,8 @@ fn Node.call_on(edit self, edit turn: Turn, takers: [Taker]) -> List<Taker> {
 
 // Each move begins in a turn of its own, so a crash can come in between.
 fn Turn.ship_soon(edit self, shipments: [Shipment], load_left: Int?) {
+  claim if (old self).is_quiet() { @is_quiet() }
+
   for shipment in shipments { @add(:wake(0, :ship(shipment, load_left))) }
 }
 

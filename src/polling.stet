@@ -10,11 +10,18 @@ fn Node.status(edit self) -> Status {
 
 // With no pool, this sends nothing.
 fn Node.broadcast(self, edit turn: Turn, message: PeerMessage) {
+  claim every effect in turn.effects {
+    (old turn.effects).has(effect) or (effect is :send(_, sent) and identical(sent, message))
+  }
+
   for to in @roster.others() { turn.add(:send(to, message)) }
 }
 
 // Tells every other node that this one has restarted, joined or begun to drain.
 fn Node.greet_all(edit self, edit turn: Turn) {
+  claim @has_disk_of(old self)
+  claim if (old turn).is_quiet() { turn.is_quiet() }
+
   @roster.renew(@service is :in_service)
   @poll(edit turn, @roster.others())
 }
@@ -29,23 +36,35 @@ fn Node.announce_soon(edit self, edit turn: Turn) {
 }
 
 fn Node.announce(edit self, edit turn: Turn) {
+  claim @has_disk_of(old self)
+  claim if (old turn).is_quiet() { turn.is_quiet() }
+
   @is_announcement_due = false
   @poll(edit turn, @roster.uninformed())
 }
 
 fn Node.poll(edit self, edit turn: Turn, peers: [NodeId]) {
+  claim @has_disk_of(old self)
+  claim if (old turn).is_quiet() { turn.is_quiet() }
+
   for to in peers {
     @repeat_poll(edit turn, to, @roster.open_poll(to, turn.now), turn.now)
   }
 }
 
 fn Node.repeat_poll(edit self, edit turn: Turn, to: NodeId, ticket: Int, since: Int) {
+  claim @has_disk_of(old self)
+  claim if (old turn).is_quiet() { turn.is_quiet() }
+
   if @roster.open_ticket(to) != ticket { return }
   turn.add(:send(to, :poll(Poll { ticket, status: @status() })))
   turn.add(:wake(@backoff.wait(turn.now - since), :repeat_poll(to, ticket, since)))
 }
 
 fn Node.on_poll(edit self, edit turn: Turn, from: NodeId, poll: Poll) {
+  claim @has_disk_of(old self)
+  claim if (old turn).is_quiet() { turn.is_quiet() }
+
   turn.add(:send(from, :polled(poll, @status())))
 
   // If a silent node is back, the next retry of this one's own poll may be a long way off.

@@ -15,6 +15,7 @@ spec fn Fleet.took_turn(self, was: Fleet, before: Node, after: Node, input: Inpu
     }
     and after.obeys_verdicts(before, input)
     and after.keeps_moves_safe(before, input)
+    and after.tracks_releases(before, input)
 }
 
 // Who has the key after a node's input, if this owner had it before.
@@ -58,7 +59,9 @@ proof fn moves_still_agree(was: Fleet, now: Fleet, before: Node, after: Node, in
 
   claim every move: Move {
     if now.verdict(move) == :released
-        and not (input is :peer(_, :verdict(named, _)) and named == move and move.to == before.id) {
+        and not (input is :peer(_, :verdict(named, _) | :over(named))
+          and named == move
+          and move.to == before.id) {
       identical(now.copy_for(move), was.copy_for(move))
     }
   }
@@ -84,6 +87,21 @@ proof fn moves_still_agree(was: Fleet, now: Fleet, before: Node, after: Node, in
 
   prove every move: Move, sent: Range {
     if was.is_fair_copy(move, sent) { now.is_fair_copy(move, sent) }
+  }
+
+  // A copy is saved only as it's sent, and dropped only once its move has a verdict.
+  prove every move: Move {
+    if after.receiver.copies.get(move) is some(sent) {
+      move.to == before.id and sent.span.start == move.start and was.is_fair_copy(move, sent)
+    }
+  }
+
+  prove every move: Move {
+    if now.is_copied(move) and now.copy_for(move) is none { was.verdict(move) is not none }
+  }
+
+  prove every move: Move {
+    if was.has_begun(move) { now.has_begun(move) }
   }
 }
 
@@ -217,5 +235,30 @@ proof fn node_speaks_for_table(fleet: Fleet, node: Node) {
     }
   } by {
     owner_decides(fleet, :node(node.id), key)
+  }
+}
+
+// What a node may say, going by its own disk, is true of the fleet.
+proof fn node_speaks_truly(fleet: Fleet, node: Node, input: Input) {
+  require fleet.every_key_has_one_range() and fleet.moves_agree()
+  require identical(fleet.nodes.get(node.id), some(node))
+  require if input is :peer(_, message) { fleet.is_true(node.id, message) }
+  claim every to: NodeId, message: PeerMessage {
+    if node.may_send(to, message) { fleet.is_true(to, message) }
+  } by {
+    cases message
+  }
+
+  claim every to: NodeId, move: Move {
+    if node.may_end(input, move) { fleet.is_true(to, :over(move)) }
+  }
+
+  // If the move were open, or its copy released and waiting, the key would have a second owner.
+  prove every move: Move {
+    if node.ranges.holds(move.start) and move.from != node.id {
+      fleet.owns(:node(node.id), move.start)
+        and not fleet.owns(:node(move.from), move.start)
+        and not fleet.owns(:receiver(move), move.start)
+    }
   }
 }
