@@ -284,20 +284,11 @@ fn Node.resume(edit self, edit turn: Turn) {
   claim if (old turn).is_quiet() { @stands_by(turn) }
 
   @review_all(edit turn)
-  for move in @receiver.copies.keys() {
-    invariant @has_disk_of(old self)
-    invariant if (old turn).is_quiet() { @stands_by(turn) }
-
-    @ask_verdict(edit turn, move, turn.now)
-  }
+  for move in @receiver.copies.keys() { @ask_verdict(edit turn, move, turn.now) }
 
   if @roster.is_empty() { return }
   turn.add(:wake(0, :greet_all))
-  for move in @sender.unconfirmed {
-    invariant if (old turn).is_quiet() { @stands_by(turn) }
-
-    turn.add(:wake(0, :repeat_release(move, turn.now)))
-  }
+  for move in @sender.unconfirmed { turn.add(:wake(0, :repeat_release(move, turn.now))) }
 }
 
 fn hint_for(held: Range, node: NodeId) -> Hint {
