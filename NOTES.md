@@ -50,7 +50,8 @@ Rules 1 to 7 hold during the moves of a drain or a balance too, whatever crashes
   it saved has a verdict. One that starts out of service is drained already, with no line in the trace.
 - Balancing moves a node's smallest nonempty ranges first. A receiver ignores a copy if the two nodes
   are no longer uneven enough for it, so that move is canceled.
-- A node that's down or cut off holds up only the moves that involve it.
+- A node that's down or cut off holds up only the moves that involve it. Balancing gives it half a
+  second to answer, and then goes on without it.
 - When a fifth node joins four even ones that hold 512 equal ranges, at most 204 move.
 - In a script with `join`, `drain` or `balance-within`, a client asks every node from its second retry
   on, so its count of refusals can be high.

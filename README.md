@@ -1,15 +1,17 @@
 # Splitting and merging ranges
 
 Simulated storage nodes split an ordered table's large ranges and merge its small neighbors, while
-clients with outdated maps scan across them. The command runs a script of rows, limits and faults,
-and prints the family tree of ranges and each scan's results.
+clients with outdated maps scan across them. Nodes can join, drain and keep their loads even. The
+command runs a script of rows, limits and faults, and prints the family tree of ranges and each
+scan's results.
 
     stet build
     tmp/main examples/orchard.txt
     tmp/main examples/orchard.txt --trace --seed 2
 
-`--trace` lists each split, merge and stage of a move. The same script and seed always give the same
-run. The first example prints this tree, and the rest of [orchard.out](examples/orchard.out):
+`--trace` lists each split, merge, stage of a move and change of a node's service. `--summary` prints
+only what each node holds at the end, for at most 200 nodes. The same script and seed always give the
+same run. The first example prints this tree, and the rest of [orchard.out](examples/orchard.out):
 
     r1 [..) 81 bytes, split on n1 at 1 ms
     ├─ r2 [..fig) 41 bytes, split on n1 at 2 ms
@@ -34,18 +36,35 @@ words, and a row's size is the bytes of both. Times are simulated milliseconds.
 | `merge-below BYTES` | Neighbors merge if each is below this, and their sum is below `split-at`. Required. |
 | `nodes N` | The nodes are n1 to nN. The default is 3. |
 | `page N` | A scan gets up to N rows for each request. The default is 10. |
+| `balance-within BYTES` | Turns balancing on. Ranges move until every two nodes in service are even. |
 | `row KEY VALUE` | A row of the first range, which is on n1. |
 | `at T NAME: scan [from KEY] [to KEY]` | The client NAME scans, up to but not including `to`. |
 | `at T NAME: put KEY VALUE`, `at T NAME: delete KEY` | It writes. |
+| `at T join n4` | The node goes into service, and any unfinished drain is called off. |
+| `at T drain n2` | The node goes out of service, and moves its ranges to nodes that are in it. |
 | `at T crash n2 for MS` | The node loses its memory, and comes back with its disk. |
 | `at T cut n1 n2 for MS` | The two nodes can't reach each other. |
 | `at T lose 30% for MS`, `at T duplicate 30% for MS` | Messages are lost, or arrive twice. |
 | `at T delay 200 for MS` | Each message is up to 200 ms late. |
-| `at T on merge STAGE crash WHO for MS` | Crashes the `sender`, `receiver` or `both`, when a merge's move next reaches the stage. `on split` does that for a split's. |
+| `at T on merge STAGE crash WHO for MS` | Crashes the `sender`, `receiver` or `both`, when a merge's move next reaches the stage. `on split`, `on drain` and `on balance` do that for their moves. |
+
+A node starts in service, unless it isn't n1 and its earliest `join` or `drain` is a `join`. One that's
+down obeys those lines when it restarts. A drain can't leave no node in service. A node is *drained*
+once it has no range and nobody needs it, and can then be switched off.
+
+A node's load is the bytes of its rows. Two nodes are *even* if their loads differ by at most
+`balance-within`, or if the fuller has no nonempty range that's smaller than the difference.
+
+A script with `join`, `drain` or `balance-within` has a *pool* of at most 200 nodes, and also prints:
+
+    Nodes at the end
+      n1 0 ranges, 0 rows, 0 bytes, out of service
+      n2 1 range, 2 rows, 7 bytes
 
 ## How it works
 A split or a merge is one write to one node's disk. Ranges get between nodes by a *move*: a split
-sends its right half away, and the smaller of two small neighbors goes to the other's node.
+sends its right half away, and the smaller of two small neighbors goes to the other's node. Drains
+and balancing use the same moves.
 
 | Stage | What has happened |
 |-|-|
@@ -60,7 +79,14 @@ A sender's crash also cancels its open moves, but `--trace` and `on` lines don't
 There's no central map. A request names the range that the client expects, and a refusal carries the
 node's newest route for that key. A scan resumes from a key, so it survives any change of boundaries.
 
-The nodes' rules are in src/node.stet, with moving.stet and merging.stet, and the clients' are in
+In a pool, nodes poll each other for their service and loads, and send ranges only to those that answer.
+A draining node fills the emptiest first. To balance N nodes, each gives an emptier one an Nth of their
+difference, so together they don't overfill it, and the receiver checks each copy against its own load.
+
+A drained node may be switched off while maps still name it, or while the other end of a move has yet
+to hear from it. So a client, a merge or a drain that gets no answer asks every node who has the keys.
+
+The nodes' rules are in src/node.stet and its parts, and the clients' are in
 src/client.stet. Both take one input and return effects, which src/cluster.stet carries out.
 A node keeps its ranges on a shelf (src/shelf.stet), and src/fleet.stet is all the nodes together.
 
@@ -77,12 +103,14 @@ A node keeps its ranges on a shelf (src/shelf.stet), and src/fleet.stet is all t
 | A new write sets or deletes its own row, and the others stay. Once it's applied, a repeat of it changes nothing, wherever its key has gone. | `Range.apply`, `Fleet.handle` |
 | A node gives up keys only by releasing their move, and gains keys only from a released one. A verdict never changes, and a range doesn't change while its move is open. | `Node.handle`, with terms in duties.stet |
 | A node serves a request if it has the key in the range that's named, unless it's a write to a frozen range. It refuses all others. | `Node.handle` |
+| No key is ever on a drained node, or on its way to or from one by a released move. | `Cluster`, with terms in ownership.stet |
+| A node out of service saves no new copy. Only an order puts it in or out of service, and a drained node stays so until it's told to join, even if it crashes. | `Node.handle`, `Node.crash` |
 
 Where the proofs stop:
 - They say what never goes wrong, and not that anything gets done. A run that panicked or never
-  ended, or nodes that never split or merged, would break none of them.
+  ended, or nodes that never split, merged, drained or balanced, would break none of them.
 - They start from the script as it was read, and end before printing. That the nodes get the script's
-  rows and limits, and the clients its operations, is only tested.
+  rows, limits, joins and drains, and the clients its operations, is only tested.
 - They assume that a node saves each step's changes all at once, so a crash comes between two steps.
   That a script's faults really happen is only tested.
 - A scan's "throughout" is the states of the nodes from its first request to its last page. The times
@@ -94,8 +122,10 @@ Where the proofs stop:
 from the proof, finds each key in exactly one range. The program panics if not. Tests give it disks
 with a key in two ranges and in none.
 
-**Only tested**, in over a thousand random scripts with concurrent clients and every kind of fault:
+**Only tested**, in over two thousand random scripts with concurrent clients and every kind of fault:
 - After the faults, every operation finishes, and nothing is left to split or merge.
+- After the faults, every node out of service is drained and, with balancing, every two in service are
+  even. All that still gets done if each node is switched off as soon as it's drained.
 - Only a range that's big enough splits.
 - A write that has finished is seen by later scans, until another replaces it. The proofs don't rule
   out that a new write is taken for a repeat.
@@ -105,6 +135,12 @@ Those scripts also run the audit after every step, and judge each scan by what t
 Examples test that each fault does what its line says, and the timeouts, reading scripts and
 printing. The map of routes is tested against a plain list. Other tests check that repeated crashes
 delay a run only in proportion to their lengths, and that 150,000 clients or 5,000 nodes take seconds.
+For a pool, they check that a fifth node gets its share of 512 ranges in at most 204 moves, that a
+silent node doesn't hold up the others, and that drained nodes cost a client two retries a range at most.
 
 Two million rows split and scan in about 6 seconds. A write takes time in proportion to the rows in its
 range, and a crash in proportion to the number of ranges.
+
+Half a million rows in 16,384 ranges settle on 50 nodes in about 2 seconds, and in 131,072 ranges in
+about 10. Every node of a pool talks to every other, so long faults cost more there: 200 nodes take 20
+to 30 seconds to settle through a lasting `delay 300`, or a `lose 100%` of 10^12 ms.
