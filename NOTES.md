@@ -1,9 +1,9 @@
 # Notes
 
 ## Open questions
-- **Do nodes know who starts in service?** They learn of each other's service "only by messages". I took
-  that to be about changes, so each is set up with the starting list, as it is with the first map.
-  Otherwise the first splits would try machines that haven't joined yet.
+- **Should an empty range merge with a single row of `split-at` bytes or more?** Such a row never splits,
+  but the merged range would be big enough to, which rule 3 forbids. I kept the rule. So even with
+  `merge-empty`, an empty range stays for as long as it has only such neighbors.
 
 ## Rules that must always hold
 1. Every key belongs to exactly one range, even after a crash halfway through a merge.
@@ -17,6 +17,9 @@
    and stalls nothing.
 9. Once the faults and writes are over, the run ends with every node out of service drained and, if
    balancing is on, every two in service even.
+10. With `merge-empty`, once the faults and writes are over, no empty range is left that could merge
+    with a neighbor, which is any neighbor below `split-at`.
+11. A script without `merge-empty` prints exactly what it did before there was such a line.
 
 Rules 1 to 7 hold during the moves of a drain or a balance too, whatever crashes.
 
@@ -25,7 +28,8 @@ Rules 1 to 7 hold during the moves of a drain or a balance too, whatever crashes
 - A range of one row never splits, however large. Of two equally good cuts, a split takes the earlier.
 - A split sends its right half to another node that it believes to be in service, chosen at random but
   not by `--seed`. If there's none, or that move is canceled, the half stays where it is.
-- Both neighbors have to be small to merge, so an empty range between two middling ones stays.
+- Without `merge-empty`, an empty range between two middling ones stays. With it, the empty range is
+  the one that moves, and it prefers a neighbor on its own node.
 - A merge is called off if either range has grown too much by the time that they're together.
 - No node is lost for good: every fault has a duration, and a crashed node comes back with its disk.
 - Very large ranges, and thousands of crashes, needn't be fast.
@@ -44,6 +48,7 @@ Rules 1 to 7 hold during the moves of a drain or a balance too, whatever crashes
   the script, and prints no results.
 - The tree shows each range's size when it ended. Below 12 levels, a branch is continued separately.
 - Control characters in keys, values and names are printed as U+FFFD.
+- Every node knows from the start who starts in service. It hears of changes only by messages.
 - A node out of service still splits and merges its own ranges, but none moves to or from it for a merge.
 - A drain sends each range to the emptiest node in service that answers. A `join` cancels its open moves.
 - A node isn't drained until each range that it released is known to have arrived, and each copy that
