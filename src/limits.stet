@@ -2,15 +2,21 @@
 pub data Limits {
   split_at: Int,     // A range of this size or more is big enough to split.
   merge_below: Int,  // A range below this size is small.
+  merge_empty: Bool = false,
 }
 
 pub fn Limits.is_large(self, bytes: Int) -> Bool { bytes >= @split_at }
 
 pub fn Limits.is_small(self, bytes: Int) -> Bool { bytes < @merge_below }
 
+// Whether a range should merge even with a neighbor that isn't small. No row's key is empty, so a
+// range with no bytes has no rows.
+pub fn Limits.is_unwanted(self, bytes: Int) -> Bool { @merge_empty and bytes == 0 }
+
 // Whether neighbors of these sizes should merge.
 pub fn Limits.should_merge(self, left: Int, right: Int) -> Bool {
-  @is_small(left) and @is_small(right) and not @is_large(left + right)
+  are_small = @is_small(left) and @is_small(right)
+  (are_small or @is_unwanted(left) or @is_unwanted(right)) and not @is_large(left + right)
 }
 
 test "neighbors merge if both are small, and together aren't large" {
@@ -18,4 +24,11 @@ test "neighbors merge if both are small, and together aren't large" {
   expect limits.should_merge(5, 4) and limits.should_merge(0, 0)
   expect not limits.should_merge(5, 5)
   expect not limits.should_merge(6, 0) and not limits.should_merge(0, 6)
+}
+
+test "if asked, an empty range merges with any neighbor that isn't large" {
+  limits = Limits { split_at: 10, merge_below: each(0, 6), merge_empty: true }
+  expect limits.should_merge(0, 9) and limits.should_merge(9, 0) and limits.should_merge(0, 0)
+  expect not limits.should_merge(0, 10) and not limits.should_merge(10, 0)
+  expect not limits.should_merge(1, 6) and not limits.should_merge(6, 1)
 }

@@ -225,3 +225,92 @@ test "nothing moves between nodes that are within the tolerance" with scenarios 
       """
   })
 }
+
+// Returns a script whose eight rows split into four ranges, and then lose these keys.
+fn eight_rows(lines: Str, deleted: Str) -> Text {
+  deletes = deleted.char_list().map(key => "at 1000 bob: delete {key}\n").join("")
+  "split-at 40\n{rows_of_ten("abcdefgh")}{deletes}{lines.replace(";", "\n")}"
+}
+
+test "empty ranges merge away if the script asks, whatever counts as small" with scenarios {
+  with_tool(() => {
+    (lines, deleted, held) = each(
+      ("merge-below 15; merge-empty", "cd", "3 ranges, 6 rows, 60 bytes"),
+      ("merge-below 15", "cd", "4 ranges, 6 rows, 60 bytes"),
+      ("merge-below 0; merge-empty", "abdegh", "2 ranges, 2 rows, 20 bytes"),
+      (
+        "merge-below 15; merge-empty; at 5000 bob: put c 123456789",
+        "cdh",
+        "3 ranges, 6 rows, 60 bytes",
+      ),
+    )
+
+    expect run_command("- --summary", input: eight_rows("nodes 1; {lines}", deleted))
+      == CommandResult { stdout: "Nodes at the end\n  n1 {held}\n" }
+  })
+}
+
+test "an empty range merges away amid balancing, crashes and losses" with scenarios {
+  with_tool(() => {
+    lines = """
+      nodes 3
+      merge-below 15
+      merge-empty
+      balance-within 0
+      at 1000 on merge released crash both for 400
+      at 1000 lose 30% for 5000
+      at 1000 duplicate 30% for 5000
+      at 1010 ann: scan
+      """
+
+    expect run_command("- --summary", input: eight_rows(lines, deleted: "cd")).stdout == """
+      Nodes at the end
+        n1 1 range, 2 rows, 20 bytes
+        n2 1 range, 2 rows, 20 bytes
+        n3 1 range, 2 rows, 20 bytes
+
+      """
+  })
+}
+
+test "a table that loses all its rows during a drain ends as one range" with scenarios {
+  with_tool(() => {
+    given = eight_rows("nodes 2; merge-below 0; merge-empty; at 1010 drain n1", deleted: "abcdefgh")
+    expect run_command("- --summary", input: given).stdout == """
+      Nodes at the end
+        n1 0 ranges, 0 rows, 0 bytes, out of service
+        n2 1 range, 0 rows, 0 bytes
+
+      """
+  })
+}
+
+test "an empty range's merge is printed like any other, with no list of nodes" with scenarios {
+  with_tool(() => {
+    given = "nodes 2\nsplit-at 20\nmerge-below 0\n{rows_of_ten("ab")}at 100 bob: delete b"
+    printed = run_command("- --trace", input: "{given}\nmerge-empty").stdout
+    expect printed.contains("└─ r3 [b..) 0 bytes, merged into r4 on n1 at ")
+    expect printed.contains("  r2 + r3 = r4 [..) 10 bytes, lives on n1\n")
+    expect printed.contains("n2 marked r3 released (n2 to n1, for a merge)\n")
+    expect printed.ends_with("n1 merged r2 and r3 into r4\n")
+    expect not printed.contains("Nodes at the end")
+  })
+}
+
+test "a mistake in `merge-empty` gives its line, and no results" with scenarios {
+  with_tool(() => {
+    (given, complaint) = each(
+      (
+        "split-at 40\nmerge-empty\nmerge-below 15\nmerge-empty\n",
+        "line 4: `merge-empty` is set twice",
+      ),
+      (
+        "split-at 40\nmerge-below 15\nmerge-empty 1\n",
+        "line 3: expected `merge-empty` with nothing after it, but found `merge-empty 1`",
+      ),
+    )
+
+    expect run_command("-", input: given)
+      == CommandResult { exit_code: 1, stderr: "ranges: {complaint}\n" }
+  })
+}

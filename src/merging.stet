@@ -1,6 +1,7 @@
 // How small neighbors find each other. A small range probes its neighbors whenever it's new, has
 // changed or its node has restarted. If two should merge, the smaller moves to the other's node.
 // The merge itself is then one write to one disk, and goes by their sizes at that moment.
+// With `merge-empty`, all ranges but the large ones probe, since an empty neighbor may be waiting.
 // A node out of service takes no part in that, since its ranges are reviewed wherever they go next.
 part of node
 

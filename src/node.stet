@@ -334,7 +334,7 @@ fn Node.review(edit self, edit turn: Turn, start: Text) {
 
   if @limits.is_large(held.bytes) and held.rows.size >= 2 {
     @split(edit turn, start)
-  } else if @limits.is_small(held.bytes) {
+  } else if @limits.is_small(held.bytes) or @limits.should_merge(held.bytes, 0) {
     @seek_merge(edit turn, start)
   }
 }

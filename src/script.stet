@@ -47,6 +47,7 @@ data Mention { line: Int, node: NodeId }
 data Draft {
   line: Int = 0,
   settings: Map<Text, Setting> = Map(),
+  merge_empty: Bool = false,
   values: Map<Text, Text> = Map(),
   steps: List<Step> = [],
   mentions: List<Mention> = [],
@@ -82,6 +83,7 @@ pub fn parse(text: Str, with_summary: Bool = false) -> Script {
     limits: Limits {
       split_at: draft.required("split-at"),
       merge_below: draft.required("merge-below"),
+      merge_empty: draft.merge_empty,
     },
     node_count,
     pool,
@@ -141,6 +143,11 @@ fn Draft.add_line(edit self, words: [Str]) {
     }
     ["nodes" | "page" | "split-at", number] => @set(words[0], number, least: 1)
     ["merge-below" | "balance-within", number] => @set(words[0], number, least: 0)
+    ["merge-empty"] => {
+      if @merge_empty { fail ScriptError { message: "`merge-empty` is set twice" } }
+      @merge_empty = true
+    }
+    ["merge-empty", ..] => fail expected("`merge-empty` with nothing after it", words)
     else => fail expected("a setting and its number, `row` or `at`", words)
   }
 }

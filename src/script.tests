@@ -18,11 +18,12 @@ const sample = """
   page 2
   at 9 join n3
   at 10 drain n2
+  merge-empty
   """
 
 test "every kind of line is read" {
   script = parse(sample)
-  expect script.limits == Limits { split_at: 20, merge_below: 5 }
+  expect script.limits == Limits { split_at: 20, merge_below: 5, merge_empty: true }
   expect script.node_count == 4 and script.page_rows == 2
   expect script.rows == [Row { key: "a", value: "1" }, Row { key: "b", value: "2" }]
   expect script.steps.map(step => step.time) == [1, 2, 3, 4, 5, 6, 7, 8, 0, 9, 10]
@@ -97,6 +98,11 @@ test "balancing is set once, to 0 or more, for at most 200 nodes" {
   expect complaint("balance-within -1") == "line 1: `balance-within` has to be at least 0"
   expect complaint("balance-within 1\nbalance-within 1") == "line 2: `balance-within` is set twice"
   expect complaint("balance-within 1\nnodes 201").starts_with("line 2: `nodes` can be at most 200")
+}
+
+test "merging empty ranges is off by default, and neither makes a pool nor limits the nodes" {
+  expect not parse(limits_lines).limits.merge_empty
+  expect parse("merge-empty\n{limits_lines}\nnodes 201").pool is none
 }
 
 fn with_orders(lines: Str) -> Text { "{limits_lines};{lines}".replace(";", "\n") }
