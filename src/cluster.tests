@@ -345,8 +345,8 @@ fn check_scan(given: Script, all: [Finished], scan: Finished) {
   }
 }
 
-fn check_storm(seed: u64) -> Cluster {
-  text = stormy_script(seed)
+fn check_storm(seed: u64, more_lines: Str = "") -> Cluster {
+  text = "{stormy_script(seed)}\n{more_lines}"
   cluster = run_lines(text, seed)
   check_calm(script.parse(text), cluster)
   expect cluster.fleet.nodes.all((_, holder) => holder.receiver.copies.is_empty())
@@ -362,6 +362,10 @@ fn check_calm(given: Script, cluster: Cluster) {
   for entry in cluster.history {
     if entry.incident is :did(:merge(_, _, merged)) { expect merged.bytes < split_at }
     if entry.incident is :did(:split(parent, _, _)) { expect parent.bytes >= split_at }
+    if entry.incident is :did(:merge(left, right, _))
+        and max(left.bytes, right.bytes) >= given.limits.merge_below {
+      expect given.limits.merge_empty and min(left.rows, right.rows) == 0
+    }
   }
 
   // Nothing is left to split or merge.
@@ -370,6 +374,9 @@ fn check_calm(given: Script, cluster: Cluster) {
   for i in 1..ranges.size {
     (left, right) = (ranges[i - 1].bytes, ranges[i].bytes)
     expect max(left, right) >= given.limits.merge_below or left + right >= split_at
+    if given.limits.merge_empty and min(ranges[i - 1].rows, ranges[i].rows) == 0 {
+      expect left + right >= split_at
+    }
   }
 }
 
@@ -785,8 +792,8 @@ fn check_even(given: Script, cluster: Cluster) {
 }
 
 // Switches each node off once it's drained for good, if asked. All has to be done before it's back.
-fn check_pool_storm(seed: u64, switches_off: Bool) -> Cluster {
-  text = pool_script(seed)
+fn check_pool_storm(seed: u64, switches_off: Bool, more_lines: Str = "") -> Cluster {
+  text = "{pool_script(seed)}\n{more_lines}"
   given = script.parse(text)
   var cluster = start(text, seed)
   while cluster.agenda.peek() is some(next) and next.time < 2_000_000 {
@@ -858,4 +865,78 @@ test "the longest faults take a pool little work" {
   cluster = run_lines(lines)
   expect cluster.loads().sorted() == [0, 40, 60, 60] and cluster.drained_at(1) is not none
   expect cluster.appointments_made < if fault.starts_with("delay") { 200_000 } else { 20_000 }
+}
+
+// The ranges of `four_rows`, though neither is ever small.
+const never_small = "{four_rows.replace("below 5", "below 0")}; merge-empty"
+const empty_right = "at 100 bob: delete c; at 100 bob: delete d"
+
+test "an empty range merges away after a crash at any stage of its move" {
+  stage = each(Stage.frozen, :copied, :released, :arrived)
+  trap = "at 0 on merge {stage.name} crash {each(Victim.all).name} for {each(0, 3, 500)}"
+  cluster = run_lines("{never_small}; {trap}; {empty_right}; at 110 bob: scan", u64(each(0..4)))
+  expect cluster.traps.is_empty() and cluster.layout() == "[..) n1"
+  expect cluster.finished[2].outcome.rows == rows_of("a b")
+}
+
+test "an empty range merges away, whenever its neighbor's node crashes or leaves service" {
+  time = each(100..150)
+  trouble = each("crash n1 for 10", "drain n1", "drain n1; at {time + 10} join n1")
+  expect run_lines("{never_small}; {empty_right}; at {time} {trouble}").holdings().size == 1
+}
+
+test "an empty range stays beside a row that's big enough to split, until that changes" {
+  lines = "{never_small}; at 20 bob: delete b; at 20 bob: put a 1234567; {empty_right}"
+  (change, spans) =
+    each(("put a 7654321", "[..c) [c..)"), ("put a 123456", "[..)"), ("put b v", "[..b) [b..)"))
+
+  nodes = "nodes {each(1..5)}"
+  meanwhile = each("", "at 500 crash n1 for 10")
+  cluster = run_lines("{lines.replace("nodes 2", nodes)}; {meanwhile}; at 1000 bob: {change}")
+  expect cluster.holdings().map(holding => "{holding.range.span}").join(" ") == spans
+}
+
+test "an empty range merges with a large row that shrinks after it has moved" {
+  // With the loss, the two ranges begin on the same node.
+  start_of_run = each("", "at 0 lose 100% for 15")
+  setup = "{never_small.replace("nodes 2", "nodes 4")}; {start_of_run}"
+  writes = "at 20 bob: delete b; at 20 bob: put a 1234567; {empty_right}; at 5000 bob: put a v"
+  cluster = run_lines("{setup}; {writes}; {retire(1, each(1, 2), 1000)}", u64(each(0..4)))
+  expect cluster.holdings().size == 1
+  expect try cluster.history.last_where(entry => entry.incident is :did(_))?.time < 10_000
+}
+
+test "repeated crashes of empty ranges' merges cost time in proportion to their lengths" {
+  set_time_limit(120s)
+  duration = each(0, 300, 5000)
+  trap = "at 0 on merge {each(Stage.all).name} crash {each(Victim.all).name} for {duration};"
+  lines = "nodes 3; split-at 8; merge-below 0; merge-empty; {tides(10)}"
+  cluster = run_lines(trap.repeat(70) + lines)
+  expect cluster.holdings().size == 1
+  expect cluster.now < 2 * run_lines(lines).now + allowance(70 - cluster.traps.size, duration)
+}
+
+test "every rule holds in a storm in which empty ranges merge" (seed: u64, switches_off: Bool) {
+  _ = check_storm(seed, "merge-empty")
+  _ = check_pool_storm(seed, switches_off, "merge-empty")
+}
+
+test "the rules hold in a fixed set of storms, where empty ranges merge with middling ones" {
+  set_time_limit(120s)
+  has_pool = each(false, true)
+  var merges = 0
+  for seed in 0..500 {
+    cluster = if has_pool {
+      check_pool_storm(u64(seed), seed % 2 == 0, "merge-empty")
+    } else {
+      check_storm(u64(seed), "merge-empty")
+    }
+
+    merges += cluster.history.count(entry => {
+      entry.incident is :did(:merge(left, right, _))
+        and max(left.bytes, right.bytes) > cluster.script.limits.merge_below
+    })
+  }
+
+  expect merges >= 500
 }
