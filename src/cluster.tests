@@ -906,6 +906,11 @@ test "an empty range merges with a large row that shrinks after it has moved" {
   expect try cluster.history.last_where(entry => entry.incident is :did(_))?.time < 10_000
 }
 
+test "asking for empty ranges to merge costs no message if there are none" {
+  lines = "{reshuffle}; {equal_ranges(32)}; at 0 delay 100 for 5000; at 900 bob: put k0007 w"
+  expect run_lines("{lines}; merge-empty").appointments_made == run_lines(lines).appointments_made
+}
+
 test "repeated crashes of empty ranges' merges cost time in proportion to their lengths" {
   set_time_limit(120s)
   duration = each(0, 300, 5000)

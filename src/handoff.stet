@@ -9,7 +9,7 @@
 // Where nodes may drain, the receiver then confirms step 4, so the sender knows that it's not
 // needed.
 import ./range { Range, RangeId }
-import ./routes { NodeId }
+import ./routes { NodeId, Place }
 
 // A split sends its right half to another node, and a merge brings one neighbor to the other. A
 // drain empties a node that's out of service, and a balance evens the loads of two that are in it.
@@ -29,6 +29,7 @@ pub data Move {
   to: NodeId,
   purpose: Purpose,
   terms: Terms? = none,
+  empty_neighbors: List<Place> = [],  // Where an empty range may be waiting to merge with this one.
 }
 
 pub type Verdict = released | canceled
@@ -83,6 +84,7 @@ pub fn Sender.begin(
   to: NodeId,
   purpose: Purpose,
   terms: Terms? = none,
+  take empty_neighbors: List<Place> = [],
 ) -> Move {
   require not @is_frozen(range.id)
   claim @is_open(result) and @is_frozen(range.id)
@@ -96,6 +98,7 @@ pub fn Sender.begin(
     to,
     purpose,
     terms,
+    empty_neighbors,
   }
 
   @open[range.id] = move

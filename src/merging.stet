@@ -1,8 +1,11 @@
 // How small neighbors find each other. A small range probes its neighbors whenever it's new, has
 // changed or its node has restarted. If two should merge, the smaller moves to the other's node.
 // The merge itself is then one write to one disk, and goes by their sizes at that moment.
-// With `merge-empty`, all ranges but the large ones probe, since an empty neighbor may be waiting.
 // A node out of service takes no part in that, since its ranges are reviewed wherever they go next.
+//
+// With `merge-empty`, an empty range probes too. Its neighbor may not be ready, and wouldn't probe
+// later unless it's small. So that one's node saves the place in `empty_neighbors`, which a move
+// passes on, and from then on it probes there as a small range would.
 part of node
 
 fn neighbors(span: Span) -> List<Place> {
@@ -17,9 +20,9 @@ fn Node.seek_merge(edit self, edit turn: Turn, start: Text) {
   claim @keeps_table(old self)
   claim if (old turn).is_quiet() { @stands_by(turn) }
 
-  small = summarize(@ranges.get(start) else panic("only a range that's here is reviewed"))
+  mine = summarize(@ranges.get(start) else panic("only a range that's here is reviewed"))
   var remote = List<Place>()
-  for place in neighbors(small.span) {
+  for place in neighbors(mine.span) {
     neighbor = @ranges.holding(place) else {
       remote.push(place)
       continue
@@ -32,11 +35,26 @@ fn Node.seek_merge(edit self, edit turn: Turn, start: Text) {
   }
 
   if @service is not :in_service { return }
+  always_probes = @limits.is_small(mine.bytes) or @limits.is_unwanted(mine.bytes)
   for place in remote {
     invariant @has_disk_of(old self)
     invariant if (old turn).is_quiet() { turn.is_quiet() }
 
-    @open_probe(edit turn, place, @best_hint(:at(start)), small.bytes)
+    if always_probes or @empty_neighbors.has(place) {
+      @open_probe(edit turn, place, @best_hint(:at(start)), mine.bytes)
+    }
+  }
+}
+
+// An empty range had no need to probe while its neighbor was here, so it has to once that has gone.
+fn Node.review_left_behind(self, edit turn: Turn, gone: Span) {
+  claim if (old turn).is_quiet() { turn.is_quiet() }
+
+  if not @limits.merge_empty { return }
+  for place in neighbors(gone) {
+    if @ranges.holding(place) is some(held) and held.rows.is_empty() {
+      turn.review_soon(held.span.start)
+    }
   }
 }
 
@@ -125,9 +143,15 @@ fn Node.on_probe(edit self, edit turn: Turn, from: NodeId, probe: Probe) {
   claim if (old turn).is_quiet() { @stands_by(turn) }
 
   @map.learn(probe.small)
-  if @ranges.holding(probe.neighbor) is none {
+  mine = @ranges.holding(probe.neighbor) else {
     turn.add(:send(from, :elsewhere(probe, @map.look_up(probe.neighbor))))
     return
+  }
+
+  if @limits.is_unwanted(probe.bytes) {
+    // It's too late for an open move to pass this on, so the prober has to try again.
+    if @sender.is_frozen(mine.id) { return }
+    @empty_neighbors.add(probe.neighbor.other_side())
   }
 
   // The prober can stop, since if anything interrupts what follows, this range is reviewed again.
@@ -140,7 +164,6 @@ fn Node.on_probe(edit self, edit turn: Turn, from: NodeId, probe: Probe) {
   if probe.ticket <= latest { return }
   latest = probe.ticket
 
-  mine = @ranges.holding(probe.neighbor) else panic("the range was just found")
   if @sender.is_frozen(mine.id) or not @limits.should_merge(mine.bytes, probe.bytes) { return }
 
   if rank(mine.bytes, mine.id) < rank(probe.bytes, probe.small.route.range) {

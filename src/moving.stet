@@ -15,7 +15,8 @@ fn Node.begin_move(
   claim if (old turn).is_quiet() { @stands_by(turn) }
 
   leaving = @ranges.get(start) else panic("only a range that's here moves")
-  move = @sender.begin(leaving, @id, to, purpose, terms)
+  empty_neighbors = neighbors(leaving.span).filter(place => @empty_neighbors.has(place))
+  move = @sender.begin(leaving, @id, to, purpose, terms, empty_neighbors)
   turn.add(:record(:move(move, :frozen)))
   turn.add(:send(to, :copy_of(move, leaving.moved())))
   turn.add(:wake(@move_timeout, :cancel_move(move, @move_timeout)))
@@ -69,6 +70,7 @@ fn Node.on_copied(edit self, edit turn: Turn, move: Move, is_prompt: Bool) {
     @map.learn(hint_for(gone, move.to))
     @move_timeout = first_timeout
     turn.add(:record(:move(move, :released)))
+    @review_left_behind(edit turn, gone.span)
     if not @roster.is_empty() {
       turn.add(:wake(first_timeout, :repeat_release(move, turn.now)))
     }
@@ -119,6 +121,7 @@ fn Node.on_verdict(edit self, edit turn: Turn, move: Move, verdict: Verdict) {
     turn.add(:record(:move(move, :arrived)))
     turn.review_soon(arrived.span.start)
     @ranges.add(arrived)
+    @empty_neighbors.extend(move.empty_neighbors)
   }
 
   if verdict is :released and not @roster.is_empty() { turn.add(:send(move.from, :over(move))) }

@@ -73,7 +73,8 @@ pub type Node {
   pub readonly ranges: Shelf,
   pub readonly sender: Sender = Sender.new(),
   pub readonly receiver: Receiver = Receiver.new(),
-  map: RouteMap = RouteMap.new(),  // Where the keys that aren't here have gone.
+  map: RouteMap = RouteMap.new(),       // Where the keys that aren't here have gone.
+  empty_neighbors: Set<Place> = Set(),  // Where empty ranges have been heard of. Some are gone.
   roster: Roster,
   last_serial: Int = 0,
 

@@ -163,3 +163,30 @@ test "a crash makes both neighbors forget a probe" {
   second.crash()
   expect first.probes.is_empty() and second.probes_seen.is_empty()
 }
+
+// Returns a node with a middling range, and the probe of its empty neighbor on another.
+fn beside_empty() -> (Node, PeerMessage) {
+  limits = Limits { split_at: 8, merge_below: 0, merge_empty: true }
+  var first = Node(1, 2, limits, table_of("a b c d")), second = Node(2, 2, limits)
+  sent = only_message(first.handle(0, :timer(:review(""))))
+  _ = second.handle(0, :peer(1, first.answer_to(2, second.answer_to(1, sent))))
+  _ = second.ask(right_id, :write(Write { key: "c", value: none }))
+  _ = second.ask(right_id, :write(Write { key: "d", value: none }), number: 2)
+  probe = only_message(second.handle(0, :timer(:review("c"))))
+  (first, probe)
+}
+
+test "a middling range probes only once it has heard of an empty one, which no crash undoes" {
+  var (first, probe) = beside_empty()
+  expect first.handle(0, :timer(:review(""))).is_empty()
+  _ = first.handle(0, :peer(2, probe))
+  first.crash()
+  expect only_message(first.handle(0, :timer(:review("")))) is :probe(_)
+}
+
+test "an empty range's probe isn't noted while its neighbor is moving" {
+  var (first, probe) = beside_empty()
+  var turn = Turn { now: 0 }
+  first.begin_move(edit turn, "", 2, :drain)
+  expect first.handle(0, :peer(2, probe)).is_empty()
+}
