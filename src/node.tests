@@ -190,3 +190,15 @@ test "an empty range's probe isn't noted while its neighbor is moving" {
   first.begin_move(edit turn, "", 2, :drain)
   expect first.handle(0, :peer(2, probe)).is_empty()
 }
+
+test "an empty range probes for a neighbor that has left its node" {
+  limits = Limits { split_at: 4, merge_below: 0, merge_empty: true }
+  var first = Node(1, 2, limits, table_of("a b")), second = Node(2, 2, limits)
+  sent = only_message(first.handle(0, :timer(:review(""))))
+  _ = first.ask(left_id, :write(Write { key: "a", value: none }))
+  expect first.handle(0, :timer(:review(""))).is_empty()  // Its neighbor is here, but frozen.
+
+  release = first.handle(0, :peer(2, second.answer_to(1, sent)))
+  expect release.any(effect => effect is :wake(_, :review("")))
+  expect only_message(first.handle(0, :timer(:review("")))) is :probe(_)
+}
