@@ -15,6 +15,11 @@ pub fn Limits.is_unwanted(self, bytes: Int) -> Bool { @merge_empty and bytes == 
 
 // Whether neighbors of these sizes should merge.
 pub fn Limits.should_merge(self, left: Int, right: Int) -> Bool {
+  // A range that isn't small merges only with an empty one, and only if the script asks.
+  claim if result and max(left, right) >= @merge_below {
+    @merge_empty and (left == 0 or right == 0)
+  }
+
   are_small = @is_small(left) and @is_small(right)
   (are_small or @is_unwanted(left) or @is_unwanted(right)) and not @is_large(left + right)
 }
