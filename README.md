@@ -34,6 +34,7 @@ words, and a row's size is the bytes of both. Times are simulated milliseconds.
 |-|-|
 | `split-at BYTES` | A range of this size or more splits. Required. |
 | `merge-below BYTES` | Neighbors merge if each is below this, and their sum is below `split-at`. Required. |
+| `merge-empty` | A range with no rows merges with any neighbor that's below `split-at`, whatever `merge-below` is. |
 | `nodes N` | The nodes are n1 to nN. The default is 3. |
 | `page N` | A scan gets up to N rows for each request. The default is 10. |
 | `balance-within BYTES` | Turns balancing on. Ranges move until every two nodes in service are even. |
@@ -79,6 +80,9 @@ A sender's crash also cancels its open moves, but `--trace` and `on` lines don't
 There's no central map. A request names the range that the client expects, and a refusal carries the
 node's newest route for that key. A scan resumes from a key, so it survives any change of boundaries.
 
+With `merge-empty`, an empty range tells its neighbors' nodes that it's there. They save that, and pass
+it on with a move, so a neighbor that's too large or out of service takes it in once it can.
+
 In a pool, nodes poll each other for their service and loads, and send ranges only to those that answer.
 A draining node fills the emptiest first. To balance N nodes, each gives an emptier one an Nth of their
 difference, so together they don't overfill it, and the receiver checks each copy against its own load.
@@ -98,6 +102,7 @@ A node keeps its ranges on a shelf (src/shelf.stet), and src/fleet.stet is all t
 | After every step, each key belongs to exactly one range, across all the nodes. A receiver's copy counts from the moment that it's released. | `Cluster`, with terms in ownership.stet |
 | A finished scan has every row of its span that existed throughout it, once and in order, even one whose value changed. Each row that it has was in the table at some moment of the scan. | `Finished`, with terms in session.stet |
 | No merge creates a range already big enough to split. | `range.merge`, `Node.try_merge` |
+| Both ranges of a merge are below `merge-below`, unless the script has `merge-empty` and one has no bytes. | `Limits.should_merge`, which `range.merge` requires |
 | No cut between rows is nearer to the middle byte than a split's. | `Range.split` |
 | No split, move, merge or crash changes a row, or loses the record of a client's latest write. | `Fleet.handle`, `Fleet.crash` |
 | A new write sets or deletes its own row, and the others stay. Once it's applied, a repeat of it changes nothing, wherever its key has gone. | `Range.apply`, `Fleet.handle` |
@@ -122,8 +127,9 @@ Where the proofs stop:
 from the proof, finds each key in exactly one range. The program panics if not. Tests give it disks
 with a key in two ranges and in none.
 
-**Only tested**, in over two thousand random scripts with concurrent clients and every kind of fault:
-- After the faults, every operation finishes, and nothing is left to split or merge.
+**Only tested**, in over three thousand random scripts with concurrent clients and every kind of fault:
+- After the faults, every operation finishes, and nothing is left to split or merge. With
+  `merge-empty`, no empty range is left beside one that's below `split-at`.
 - After the faults, every node out of service is drained and, with balancing, every two in service are
   even. All that still gets done if each node is switched off as soon as it's drained.
 - Only a range that's big enough splits.
@@ -137,6 +143,8 @@ printing. The map of routes is tested against a plain list. Other tests check th
 delay a run only in proportion to their lengths, and that 150,000 clients or 5,000 nodes take seconds.
 For a pool, they check that a fifth node gets its share of 512 ranges in at most 204 moves, that a
 silent node doesn't hold up the others, and that drained nodes cost a client two retries a range at most.
+For `merge-empty`, they empty 100,000 rows by blocks, and check that the line costs no message while no
+range is empty.
 
 Two million rows split and scan in about 6 seconds. A write takes time in proportion to the rows in its
 range, and a crash in proportion to the number of ranges.
