@@ -104,24 +104,28 @@ A node keeps its ranges on a shelf (src/shelf.stet), and src/fleet.stet is all t
 | No merge creates a range already big enough to split. | `range.merge`, `Node.try_merge` |
 | Both ranges of a merge are below `merge-below`, unless the script has `merge-empty` and one has no bytes. | `Limits.should_merge`, which `range.merge` requires |
 | No cut between rows is nearer to the middle byte than a split's. | `Range.split` |
-| No split, move, merge or crash changes a row, or loses the record of a client's latest write. | `Fleet.handle`, `Fleet.crash` |
-| A new write sets or deletes its own row, and the others stay. Once it's applied, a repeat of it changes nothing, wherever its key has gone. | `Range.apply`, `Fleet.handle` |
-| A node gives up keys only by releasing their move, and gains keys only from a released one. A verdict never changes, and a range doesn't change while its move is open. | `Node.handle`, with terms in duties.stet |
-| A node serves a request if it has the key in the range that's named, unless it's a write to a frozen range. It refuses all others. | `Node.handle` |
+| No split, move, merge or crash changes a row, or forgets that a write has been applied. | `Fleet.handle`, `Fleet.crash` |
+| A write sets or deletes its own row, unless it's taken for a repeat, and the other rows stay. Once it's applied, a repeat of it changes nothing, wherever its key has gone. | `Range.apply`, `Fleet.handle` |
+| A node gives up keys only by releasing their move, and gains keys only from a released one. A move that's released or canceled stays so, and a frozen range doesn't change. | `Node.handle`, with terms in duties.stet |
+| A node serves a request if it has the key in the range that the client expects, unless it's a write to a frozen range. It refuses all others. | `Node.handle` |
 | No key is ever on a drained node, or on its way to or from one by a released move. | `Cluster`, with terms in ownership.stet |
-| A node out of service saves no new copy. Only an order puts it in or out of service, and a drained node stays so until it's told to join, even if it crashes. | `Node.handle`, `Node.crash` |
+| A node out of service saves no new copy of a range. Only a `join` or a `drain` puts it in or out of service, and a drained node stays so until it's told to join, even if it crashes. | `Node.handle`, `Node.crash` |
 
 Where the proofs stop:
 - They say what never goes wrong, and not that anything gets done. A run that panicked or never
   ended, or nodes that never split, merged, drained or balanced, would break none of them.
 - They start from the script as it was read, and end before printing. That the nodes get the script's
   rows, limits, joins and drains, and the clients its operations, is only tested.
+- That the output shows what really happened is only tested. That goes for the family tree, the
+  scans and their times, and the line of `--trace` that says that a node is drained.
+- They don't rule out that a node takes a new write for a repeat, and so tells the client that it's
+  done without applying it. That no write is lost that way is only tested.
 - They assume that a node saves each step's changes all at once, so a crash comes between two steps.
   That a script's faults really happen is only tested.
-- A scan's "throughout" is the states of the nodes from its first request to its last page. The times
-  that are printed for it are only tested.
-- The code and the claims share `Span.has` and `is_before`, which say what keys a span has, and
-  `Sender.verdict`, which says when a move is released. Tests check those against examples.
+- A scan's "throughout" runs from its first request to its last page.
+- The code and the claims share a few small definitions, so a mistake in one could get past the proofs.
+  The main ones say what keys a span has (`Span.has`, `is_before`), when a range is frozen
+  (`Sender.is_frozen`) and when a move is released (`Sender.verdict`). Tests check those against examples.
 
 **Checked on every run**, after each crash and at the end: an audit of all the disks, written apart
 from the proof, finds each key in exactly one range. The program panics if not. Tests give it disks
@@ -133,8 +137,7 @@ with a key in two ranges and in none.
 - After the faults, every node out of service is drained and, with balancing, every two in service are
   even. All that still gets done if each node is switched off as soon as it's drained.
 - Only a range that's big enough splits.
-- A write that has finished is seen by later scans, until another replaces it. The proofs don't rule
-  out that a new write is taken for a repeat.
+- A write that has finished is seen by later scans, until another replaces it.
 
 Those scripts also run the audit after every step, and judge each scan by what the clients saw.
 
