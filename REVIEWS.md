@@ -80,3 +80,68 @@ different ranges. Of 200 seeds, 23 pass 204. None does at a loss of 30%, 50% or 
   put's split came at 105 ms that way, and at 112,258 ms with the two lines swapped.
 - **An empty range between single rows of `split-at` bytes stays,** even with `merge-empty`. That's the
   open question in NOTES.md, and it behaves as described there.
+
+## 2027-01-07, at 0b21f26
+Three more bugs. None lost a row. The code hasn't changed since the review above, so its five still stand.
+
+### What I tried
+- 63,400 random scripts on up to 20 nodes, judged by a checker of my own. Nothing in them was wrong.
+  - In 20,600, faults lasted up to 10^15 ms. I replayed `--trace` against the family tree and the final
+    ranges. Four, all with `delay 10000` on 20 nodes, passed my limit of 8 seconds, weren't judged, and
+    ended within 15 on a rerun.
+  - In 12,800, judged the same way, each node was switched off once it was drained. Nothing stalled.
+  - In 30,000, one or two nodes of a pool were down for years. The others still merged, drained and evened out.
+- The 204 moves under delays, duplicates, cuts and crashes, and the two retries a range past drained nodes.
+- The example cut short at every byte, given twice, read through a link and fed its own output. Also odd
+  spaces, lone CRs, control characters and wrong options.
+- Some 40 large scripts: bursts of clients, skewed sizes, long keys, mass drains and clients in large pools.
+  The times below are from single runs.
+
+### Bugs, worst first
+**1. Clients that have to wait in a pool of 200 nodes make a run take minutes.**
+
+    awk 'BEGIN { print "split-at 400\nmerge-below 100\nnodes 200\nat 0 join n1\nat 0 crash n1 for 3600000"
+      for (i = 0; i < 10000; i++) printf "at %d c%d: put k%06d v\n", i*20, i, i }' | tmp/main -
+
+    awk 'BEGIN { print "split-at 400\nmerge-below 100\nnodes 200\nat 0 join n1"
+      print "at 4000 delay 2000 for 1000000000\nat 5000 ann: scan"
+      for (i = 0; i < 500000; i++) printf "row k%06d v\n", i }' | tmp/main -
+
+The first is 10,000 puts and one crash, and the second is one scan. They should take about 2 and 4 seconds,
+as they do without `at 0 join n1`, which changes no service. They took 121 and 219. NOTES.md warns only of
+a high count of refusals, and README.md of 20 to 30 seconds. Unlike bug 4 above, neither balances.
+It needs no fault, either: the first script with 150,000 clients, and `balance-within 1000` in place of
+its join and its crash, took 68 seconds, against 9 with none of the three.
+
+**2. After a few long crashes, each crash of 10 ms delays a drain by 102 seconds.**
+
+    awk 'BEGIN { print "nodes 2\nsplit-at 40\nmerge-below 0\nrow a v\nat 100 drain n1"
+      for (i = 0; i < 11; i++) print "at 0 on drain copied crash receiver for 60000"
+      for (i = 0; i < 100; i++) print "at 660000 on drain frozen crash receiver for 10" }' | tmp/main - --trace
+
+Rule 7 in NOTES.md says that repeated crashes delay a run only in proportion to their lengths. The long ones
+alone delay this drain by 11 minutes, and the short ones alone by 8 seconds, so n1 should be drained at
+about 670,000 ms. It was drained at 10,903,303 ms, after three hours. With 200 short crashes, which last 2
+seconds in all, it's 21,146,310 ms. This is like the slow network in the list above, but has only crashes.
+
+**3. With `balance-within`, a drain can give everything to a full node, and nothing to an empty one.**
+
+    awk 'BEGIN { print "nodes 4\nsplit-at 16\nmerge-below 0\nbalance-within 5000"
+      print "at 1000 join n4\nat 4500 ann: scan\nat 5000 drain n2"
+      for (i = 0; i < 256; i++) printf "row k%06d v\n", i }' | tmp/main - --summary --seed 11
+
+NOTES.md says that a drain sends each range to the emptiest node in service that answers. There's no fault,
+and n4 has been in service and empty for 4 seconds. So n1, n3 and n4 should end with 85, 86 and 85 ranges, as
+they do without the `balance-within` line. All 86 of n2's went to n1, and they ended with 170, 86 and 0.
+Of 200 seeds, 10 leave n4 empty. None does without the line.
+
+### For the owner to decide
+- **With no pool, a client can wait out a crash of a node that has none of its keys.** Take `nodes 200`,
+  `split-at 16`, `merge-below 0`, rows `k000000` to `k000003` with the value `v`, `at 900 crash n1 for 86400000`
+  and `at 1000 ann: scan from k000003`. That row is on n92, which is up, but the scan ends at 86,664,652 ms.
+  With `at 0 join n1` added, it ends at 1,110 ms. No rule promises better.
+- **Two `on` lines for one stage take two moves.** README.md says that each crashes when a move "next reaches
+  the stage". With `on split frozen crash sender for 100`, `on split frozen crash receiver for 5000` and one
+  split, the second "never happened". So a script can't crash both ends of a move for different times by `on`.
+- **A `join` can miss a drain's move by an instant.** NOTES.md says that it cancels the open ones, but one may
+  still be released in the same millisecond, after `joined` in the trace. I saw no harm come of it.
