@@ -127,3 +127,17 @@ test "a client who has written one key has one record, in that key's range" (ste
     expect ranges.all(range => range.last_writes.has(client) == range.span.has(key))
   }
 }
+
+test "ranges don't pile up records of the clients who also wrote to one shared key" {
+  var last = table_of("a"), records = 0
+  for number in 0..1000 {
+    last.apply("c{number}", 1, Write { key: "k{number.zero_pad(3)}", value: "v" })
+    last.apply("c{number}", 2, Write { key: "total", value: "v" })
+    if last.rows.size < 4 { continue }
+    (left, right) = last.split(id(2 * number + 1), id(2 * number + 2))
+    records += left.last_writes.size
+    last = right
+  }
+
+  expect records + last.last_writes.size <= 2000
+}
