@@ -945,3 +945,52 @@ test "the rules hold in a fixed set of storms, where empty ranges merge with mid
 
   expect merges >= 500
 }
+
+// Returns how many steps of code it takes to run the lines. Unlike a time, that's always the same.
+fn work_for(lines: Str) -> Int {
+  var cluster = start(lines)
+  before = runtime.read(:test_steps) else panic("a test counts its steps")
+  cluster.run()
+  (runtime.read(:test_steps) else panic("a test counts its steps")) - before
+}
+
+// The key that a client of a crowd writes: one of its own, or one that they all share.
+type Target = rising | falling | scattered | lowest | highest
+
+data Habit { target: Target, deletes: Bool }
+
+// Returns the lines of a crowd whose clients start one after another, and all have these habits.
+fn crowd_of(count: Int, habits: [Habit]) -> Text {
+  var lines = List<Text>()
+  for i in 0..count {
+    for index, habit in habits {
+      key = match habit.target {
+        :rising => "k{i.zero_pad(6)}"
+        :falling => "k{(count - 1 - i).zero_pad(6)}"
+        :scattered => "k{(i * 7919 % count).zero_pad(6)}"
+        :lowest => "count"
+        :highest => "total"
+      }
+
+      write = if habit.deletes { "delete {key}" } else { "put {key} v" }
+      lines.push("at {100 * i + 450 * index} c{i}: {write}")
+    }
+  }
+
+  lines.join(";")
+}
+
+test "a run's work grows about in proportion to its clients, whichever keys they write" {
+  set_time_limit(120s)
+  own = Habit { target: each(Target.rising, :falling, :scattered), deletes: false }
+  other = Habit { target: each(Target.all), deletes: each(false, true) }
+  habits: List<Habit> = if each(false, true) {
+    [own, other, Habit { ..own, deletes: true }]
+  } else {
+    [own, other]
+  }
+
+  limits = "split-at 40; merge-below 15; merge-empty"
+  few = work_for("{limits}; {crowd_of(300, habits)}")
+  expect work_for("{limits}; {crowd_of(1200, habits)}") < 6 * few
+}
