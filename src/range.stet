@@ -1,4 +1,5 @@
 // A range: one span of the table, with its rows.
+import ./ledger { Ledger }
 import ./limits { Limits }
 import ./span { Span, is_before }
 
@@ -46,23 +47,6 @@ pub spec fn includes(rows: [Row], key: Text) -> Bool {
 
 pub spec fn total_bytes(rows: [Row]) -> Int { rows.sum(row => row.key.size + row.value.size) }
 
-// What a range keeps of one client's writes: the latest number, and the lowest and highest keys.
-data Writes { number: Int, lowest: Text, highest: Text }
-
-fn Writes.covers(self, key: Str) -> Bool { @lowest <= key <= @highest }
-
-fn Writes.touches(self, span: Span) -> Bool {
-  span.start <= @highest and is_before(@lowest, span.end)
-}
-
-fn Writes.joined(self, other: Writes) -> Writes {
-  Writes {
-    number: max(@number, other.number),
-    lowest: if other.lowest < @lowest { other.lowest } else { @lowest },
-    highest: if other.highest > @highest { other.highest } else { @highest },
-  }
-}
-
 pub type Range {
   pub readonly id: RangeId,
   pub readonly span: Span,
@@ -70,25 +54,27 @@ pub type Range {
   pub readonly version: Int,
   pub readonly rows: List<Row>,
   pub readonly bytes: Int,
-  // Each client's record goes wherever its keys go, so a repeated write is recognized even by a
-  // later range on another node. Records outlive their rows, so even an empty range may have many.
-  last_writes: Frozen<Map<Text, Writes>>,
+  // The record of a write goes wherever its key goes, so a repeat is recognized even by a later
+  // range on another node.
+  last_writes: Ledger,
 }
   claim not @span.is_empty()
   claim ascending(@rows)
   claim every row in @rows { @span.has(row.key) }
   claim @bytes == total_bytes(@rows)
+  // No range carries the records of another's keys.
+  claim every key: Text, client: Text {
+    if not @span.has(key) { @last_writes.entry(key, client) is none }
+  }
 
 pub fn Range.whole_table(take rows: List<Row>) -> Range {
   require in_order(rows)
   claim result.rows == old rows
   claim every key: Text { result.span.has(key) }
-  claim every client: Text {
-    every number: Int { not result.has_reached(client, number) }
-  }
+  claim every key: Text, client: Text, number: Int { not result.has_seen(key, client, number) }
 
   bytes = rows.sum(row => row.bytes())
-  Range { id: first_id, span: Span {}, version: 0, rows, bytes, last_writes: Frozen.of(Map()) }
+  Range { id: first_id, span: Span {}, version: 0, rows, bytes, last_writes: Ledger.new() }
 }
 
 // Returns how many rows come before the key.
@@ -99,14 +85,9 @@ fn Range.position(self, key: Str) -> Int {
   @rows.partition_point(row => row.key < key)
 }
 
-// Whether the range has a record of this write of the client's, or of a later one.
-pub spec fn Range.has_reached(self, client: Str, number: Int) -> Bool {
-  @last_writes.get(client) is some(writes) and number <= writes.number
-}
-
 // Whether this write of the client's would be taken as a repeat, if it were to this key.
 pub spec fn Range.has_seen(self, key: Str, client: Str, number: Int) -> Bool {
-  @last_writes.get(client) is some(writes) and number <= writes.number and writes.covers(key)
+  @last_writes.entry(key, client) is some(latest) and number <= latest
 }
 
 // Whether the two would take the same writes to this range's keys as repeats.
@@ -140,25 +121,17 @@ pub fn Range.apply(edit self, client: Str, number: Int, write: Write) {
     every row: Row { @rows.has(row) == write.leaves(row, (old @rows).has(row)) }
   }
 
-  // From now on it's a repeat, and so is all that was before. No later write becomes one.
+  // From now on it's a repeat, and so is all that was before. No later write becomes one, and nor
+  // does another client's, or one to another key.
   claim @has_seen(write.key, client, number)
   claim every key: Text, name: Text, n: Int {
-    if (old self).has_seen(key, name, n) { @has_seen(key, name, n) }
+    @has_seen(key, name, n)
+      == ((old self).has_seen(key, name, n)
+        or (key == write.key and name == client and n <= number))
   }
 
-  claim every name: Text {
-    every n: Int {
-      @has_reached(name, n) == ((old self).has_reached(name, n) or (name == client and n <= number))
-    }
-  }
-
-  var writes = Writes { number, lowest: write.key, highest: write.key }
-  if @last_writes.get(client) is some(earlier) {
-    if number <= earlier.number and earlier.covers(write.key) { return }
-    writes = earlier.joined(writes)
-  }
-
-  @last_writes.edit_value(records => { records[client] = writes })
+  if @last_writes.get(write.key, client) is some(latest) and number <= latest { return }
+  @last_writes.put(write.key, client, number)
 
   at = @position(write.key)
   if at < @rows.size and @rows[at].key == write.key {
@@ -251,43 +224,22 @@ pub fn Range.split(take self, left_id: RangeId, right_id: RangeId) -> (Range, Ra
   cut = @middle_cut()
   left_span = Span { start: @span.start, end: @rows[cut].key }
   right_span = Span { start: @rows[cut].key, end: @span.end }
-  (@part(left_id, left_span, @rows[..cut]), @part(right_id, right_span, @rows[cut..]))
+  (left_writes, right_writes) = @last_writes.split(right_span.start)
+  (
+    @part(left_id, left_span, @rows[..cut], left_writes),
+    @part(right_id, right_span, @rows[cut..], right_writes),
+  )
 }
 
-fn Range.part(self, id: RangeId, take span: Span, rows: [Row]) -> Range {
+fn Range.part(self, id: RangeId, take span: Span, rows: [Row], take last_writes: Ledger) -> Range {
   proved require not span.is_empty()
   proved require ascending(rows) and every row in rows { span.has(row.key) }
+  proved require every key: Text, client: Text {
+    if not span.has(key) { last_writes.entry(key, client) is none }
+  }
 
   bytes = rows.sum(row => row.bytes())
-  last_writes = Frozen.of(@last_writes.filter((_, writes) => writes.touches(span)))
   Range { id, span, version: @version + 1, rows: copy rows, bytes, last_writes }
-}
-
-spec fn both(a: Writes?, b: Writes?) -> Writes? {
-  if a is some(x) and b is some(y) { x.joined(y) } else { a else b }
-}
-
-// Takes time in proportion to just `few`.
-fn join_records(take many: Map<Text, Writes>, few: Map<Text, Writes>) -> Map<Text, Writes> {
-  claim every name: Text {
-    result.get(name) == both((old many).get(name), few.get(name))
-  }
-
-  for client, writes in few {
-    invariant every name: Text {
-      many.get(name)
-        == if _rest.has(name) {
-          (old many).get(name)
-        } else {
-          both((old many).get(name), few.get(name))
-        }
-    }
-
-    edit kept = many.get_or_insert(client, writes)
-    kept = kept.joined(writes)
-  }
-
-  many
 }
 
 // The only way to join two ranges, so every caller has to prove that the limits allow it.
@@ -297,28 +249,18 @@ pub fn merge(take left: Range, take right: Range, id: RangeId, limits: Limits) -
   claim total_bytes(result.rows) < limits.split_at
   claim divides(result.span, old left.span, old right.span)
   claim result.rows == old left.rows + old right.rows
-  claim every client: Text {
-    every number: Int {
-      result.has_reached(client, number)
-        == ((old left).has_reached(client, number) or (old right).has_reached(client, number))
-    }
-  }
-
   claim every key: Text, client: Text, number: Int {
-    if (old left).has_seen(key, client, number) or (old right).has_seen(key, client, number) {
-      result.has_seen(key, client, number)
-    }
+    result.has_seen(key, client, number)
+      == ((old left).has_seen(key, client, number) or (old right).has_seen(key, client, number))
   }
 
-  var many = take left.last_writes, few = take right.last_writes
-  if many.size < few.size { swap(edit many, edit few) }
   Range {
     id,
     span: Span { start: left.span.start, end: right.span.end },
     version: max(left.version, right.version) + 1,
     rows: left.rows + right.rows,
     bytes: left.bytes + right.bytes,
-    last_writes: Frozen.of(join_records(many.into_owned(), few)),
+    last_writes: ledger.join(take left.last_writes, take right.last_writes, right.span.start),
   }
 }
 

@@ -79,16 +79,22 @@ test "both halves recognize a client's writes to their own keys" {
   expect left.rows + right.rows == rows_of("a b c d")
 }
 
+// Counts a range's records of these writes, each of which is a client and a key.
+fn Range.records_of(self, writes: [(Text, Text)]) -> Int {
+  writes.count(((client, key)) => @last_writes.get(key, client) is not none)
+}
+
 test "ranges don't pile up records of the clients who wrote to their ancestors" {
+  writes = List.filled_by(1000, i => ("c{i}", "k{i.zero_pad(3)}"))
   var last = table_of("a"), records = 0
-  for number in 0..1000 {
-    last.apply("c{number}", 1, Write { key: "k{number.zero_pad(3)}", value: "v" })
+  for number, (client, key) in writes {
+    last.apply(client, 1, Write { key, value: "v" })
     (left, right) = last.split(id(2 * number + 1), id(2 * number + 2))
-    records += left.last_writes.size
+    records += left.records_of(writes)
     last = right
   }
 
-  expect records + last.last_writes.size == 1000
+  expect records + last.records_of(writes) == 1000
 }
 
 type Step = put(Letter) | delete(Letter) | split(u8) | merge(u8) | move(u8)
@@ -124,20 +130,24 @@ test "a client who has written one key has one record, in that key's range" (ste
   }
 
   for (client, key) in writers {
-    expect ranges.all(range => range.last_writes.has(client) == range.span.has(key))
+    expect ranges.all(
+      range => (range.last_writes.get(key, client) is not none) == range.span.has(key)
+    )
   }
 }
 
 test "ranges don't pile up records of the clients who also wrote to one shared key" {
+  own = List.filled_by(1000, i => ("c{i}", "k{i.zero_pad(3)}"))
+  writes = own + List.filled_by(1000, i => ("c{i}", "total"))
   var last = table_of("a"), records = 0
-  for number in 0..1000 {
-    last.apply("c{number}", 1, Write { key: "k{number.zero_pad(3)}", value: "v" })
-    last.apply("c{number}", 2, Write { key: "total", value: "v" })
+  for number, (client, key) in own {
+    last.apply(client, 1, Write { key, value: "v" })
+    last.apply(client, 2, Write { key: "total", value: "v" })
     if last.rows.size < 4 { continue }
     (left, right) = last.split(id(2 * number + 1), id(2 * number + 2))
-    records += left.last_writes.size
+    records += left.records_of(writes)
     last = right
   }
 
-  expect records + last.last_writes.size <= 2000
+  expect records + last.records_of(writes) == 2000
 }
