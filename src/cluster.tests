@@ -994,3 +994,11 @@ test "a run's work grows about in proportion to its clients, whichever keys they
   few = work_for("{limits}; {crowd_of(300, habits)}")
   expect work_for("{limits}; {crowd_of(1200, habits)}") < 6 * few
 }
+
+test "short crashes after long ones don't delay a drain for long" {
+  long = "at 0 on drain copied crash receiver for 60000;".repeat(11)
+  short = "at 660000 on drain frozen crash receiver for 10;".repeat(100)
+  lines = "nodes 2; split-at 40; merge-below 0; row a v; at 100 drain n1"
+  cluster = run_lines(long + short + lines)
+  expect cluster.traps.is_empty() and try cluster.drained_at(1) < 720_000
+}
