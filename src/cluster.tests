@@ -1002,3 +1002,53 @@ test "short crashes after long ones don't delay a drain for long" {
   cluster = run_lines(long + short + lines)
   expect cluster.traps.is_empty() and try cluster.drained_at(1) < 720_000
 }
+
+// Returns the longest time from a move's freeze to its release or its timeout.
+fn Cluster.longest_freeze(self) -> Int {
+  var began = Map<Move, Int>(), longest = 0
+  for entry in @history {
+    :did(:move(move, stage)) = entry.incident else continue
+    since = began.get_or_insert(move, entry.time)
+    if stage is :released | :canceled { longest = max(longest, entry.time - since) }
+  }
+
+  longest
+}
+
+// Returns a script that makes many moves for this purpose.
+fn busy_with(purpose: Purpose) -> Text {
+  match purpose {
+    :split | :merge => "nodes 3; split-at 8; merge-below 5; merge-empty; {tides(5)}"
+    :drain => "nodes 3; {equal_ranges(2)}; at 100 drain n1; at 100 drain n2"
+    :balance => "{reshuffle}; {equal_ranges(8)}; at 2000 join n1"
+  }
+}
+
+test "crashes cost time in proportion to their lengths, in any mix of long and short" {
+  set_time_limit(120s)
+  seed = u64(each(0..1000))
+  var dice = random.new(seed)
+  purpose = try dice.choice(Purpose.all)
+
+  // Each batch of traps is set when the one before it could be over.
+  var traps = "", time = 0
+  for _ in 0..dice.between(2, 5) {
+    (count, duration) =
+      try dice.choice([(12, 60_000), (3, 3_600_000), (10, 300), (60, 10), (60, 0)])
+    stage = try dice.choice(Stage.all)
+    victim = try dice.choice(Victim.all)
+    trap = "at {time} on {purpose.name} {stage.name} crash {victim.name} for {duration};"
+    traps.add(trap.repeat(count))
+    if dice.chance(0.5) { time += count * duration }
+  }
+
+  cluster = run_lines(traps + busy_with(purpose), seed)
+  var allowed = 2 * run_lines(busy_with(purpose)).now, ended = 0
+  for entry in cluster.history {
+    ended = entry.time
+    if entry.incident is :crashed(until, _) { allowed += allowance(1, until - entry.time) }
+  }
+
+  expect ended < allowed
+  expect cluster.longest_freeze() <= 50  // The network is never slow, so no timeout grows.
+}
