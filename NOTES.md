@@ -12,7 +12,7 @@
 4. A range splits as near to its middle byte as its rows allow.
 5. No split, move or merge loses a row, and no late or repeated message undoes a write.
 6. Once the faults are over, every scan and write finishes, and nothing is left to split or merge.
-7. Repeated crashes delay a run only in proportion to their lengths.
+7. Crashes delay a run only in proportion to their lengths, in any mix of long and short.
 8. A drained node holds no range, and gets none until it joins again. Switching it off loses nothing
    and stalls nothing.
 9. Once the faults and writes are over, the run ends with every node out of service drained and, if
@@ -41,7 +41,8 @@ Rules 1 to 7 hold during the moves of a drain or a balance too, whatever crashes
 - A retry comes after a sixth to a third of the time already waited, and at least 50 ms. That's chosen
   at random, but not by `--seed`.
 - A move is canceled if its copy isn't answered in 50 ms. A late answer makes the sender wait
-  longer for its next moves, until a release or a crash. A copy that's never answered doesn't.
+  longer for its next moves, until a release or a crash. A copy that's never answered doesn't, and nor
+  does one whose receiver has crashed since it came.
 - An `on` line crashes once, after the stage's write to disk and before its messages are sent. If its
   stage never comes, the output says so.
 - Times and durations in a script are at most 10^15 ms. A run that would pass 10^18 ms is a mistake in

@@ -48,19 +48,20 @@ fn Node.on_copy(edit self, edit turn: Turn, move: Move, take sent: Range) {
   if not @receiver.save(move, sent) { return }
   if move.terms is some(terms) { @arrivals.add(move, bytes, turn.now, terms.timeout) }
   turn.add(:record(:move(move, :copied)))
-  @ask_verdict(edit turn, move, turn.now, is_prompt: true)
+  @ask_verdict(edit turn, move, turn.now, :prompt)
 }
 
-fn Node.ask_verdict(edit self, edit turn: Turn, move: Move, since: Int, is_prompt: Bool = false) {
+fn Node.ask_verdict(edit self, edit turn: Turn, move: Move, since: Int, occasion: Occasion) {
   claim if (old self).stands_by(old turn) { @stands_by(turn) }
 
   if not @receiver.copies.has(move) { return }
   @arrivals.remove_if_overdue(move, turn.now)
-  turn.add(:send(move.from, :copied(move, is_prompt)))
-  turn.add(:wake(@backoff.wait(turn.now - since), :ask_verdict(move, since)))
+  turn.add(:send(move.from, :copied(move, occasion)))
+  next = if occasion is :prompt { Occasion.retry } else { occasion }
+  turn.add(:wake(@backoff.wait(turn.now - since), :ask_verdict(move, since, next)))
 }
 
-fn Node.on_copied(edit self, edit turn: Turn, move: Move, is_prompt: Bool) {
+fn Node.on_copied(edit self, edit turn: Turn, move: Move, occasion: Occasion) {
   proved require move.from == @id
   claim if (old turn).is_quiet() { @stands_by(turn) }
 
@@ -76,7 +77,7 @@ fn Node.on_copied(edit self, edit turn: Turn, move: Move, is_prompt: Bool) {
     }
   }
 
-  @learn_timeout(turn.now, move, is_prompt)
+  @learn_timeout(turn.now, move, occasion)
   verdict = @sender.verdict(move) else panic("a move that began here and isn't open has a verdict")
   turn.add(:send(move.to, :verdict(move, verdict)))
 }
@@ -101,11 +102,15 @@ fn Node.on_over(edit self, edit turn: Turn, move: Move) {
 
 // A late answer shows that the timeout was too short. Silence doesn't, since a lost copy would be
 // lost however long the range stayed frozen.
-fn Node.learn_timeout(edit self, now: Int, move: Move, is_prompt: Bool) {
+fn Node.learn_timeout(edit self, now: Int, move: Move, occasion: Occasion) {
   attempt = @timed_out.get(move) else return
 
-  // Only a prompt answer times the network. A retry may have had to wait for an outage to end.
-  too_short = if is_prompt { now - attempt.began } else { attempt.waited }
+  too_short = match occasion {
+    :prompt => now - attempt.began
+    :retry => attempt.waited  // It doesn't time the network, as it may have waited out a cut.
+    :after_restart => return  // It's late because of a crash, so it says nothing of the network.
+  }
+
   @move_timeout = max(@move_timeout, 2 * too_short)
 }
 

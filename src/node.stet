@@ -9,7 +9,7 @@ import ./limits { Limits }
 import ./placement { Giver, Parcel, Shipment, Taker }
 import ./pool { Order, Pool, Service, first_service }
 import ./protocol {
-  Answer, Backoff, PeerMessage, Poll, Probe, Reply, Request, Status, first_timeout,
+  Answer, Backoff, Occasion, PeerMessage, Poll, Probe, Reply, Request, Status, first_timeout,
 }
 import ./range { Range, RangeId, Row, Write, total_bytes }
 import ./roster { Roster }
@@ -22,7 +22,7 @@ pub type Input = request(Request) | peer(NodeId, PeerMessage) | timer(Timer) | o
 pub type Timer =
   | review(start: Text)
   | cancel_move(Move, waited: Int)
-  | ask_verdict(Move, since: Int)
+  | ask_verdict(Move, since: Int, Occasion)
   | repeat_probe(Probe, since: Int)
   | repeat_release(Move, since: Int)
   | inquire(since: Int)
@@ -241,7 +241,7 @@ fn Node.on_message(edit self, edit turn: Turn, from: NodeId, take message: PeerM
 
   match take message {
     :copy_of(move, sent) => @on_copy(edit turn, move, sent)
-    :copied(move, is_prompt) => @on_copied(edit turn, move, is_prompt)
+    :copied(move, occasion) => @on_copied(edit turn, move, occasion)
     :verdict(move, verdict) => @on_verdict(edit turn, move, verdict)
     :over(move) => @on_over(edit turn, move)
     :probe(probe) => @on_probe(edit turn, from, probe)
@@ -268,7 +268,7 @@ fn Node.on_timer(edit self, edit turn: Turn, timer: Timer) {
   match timer {
     :review(start) => @review(edit turn, start)
     :cancel_move(move, waited) => @cancel_move(edit turn, move, waited)
-    :ask_verdict(move, since) => @ask_verdict(edit turn, move, since)
+    :ask_verdict(move, since, occasion) => @ask_verdict(edit turn, move, since, occasion)
     :repeat_release(move, since) => @repeat_release(edit turn, move, since)
     :repeat_probe(probe, since) => @repeat_probe(edit turn, probe, since)
     :greet_all => @greet_all(edit turn)
@@ -285,7 +285,7 @@ fn Node.resume(edit self, edit turn: Turn) {
   claim if (old turn).is_quiet() { @stands_by(turn) }
 
   @review_all(edit turn)
-  for move in @receiver.copies.keys() { @ask_verdict(edit turn, move, turn.now) }
+  for move in @receiver.copies.keys() { @ask_verdict(edit turn, move, turn.now, :after_restart) }
 
   if @roster.is_empty() { return }
   turn.add(:wake(0, :greet_all))

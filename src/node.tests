@@ -127,11 +127,17 @@ fn after_timeout() -> (Node, Node, PeerMessage) {
   (first, Node(2, 2, test_limits), only_message(effects))
 }
 
+// Returns what a receiver says of its copy on this input, and when its timer next goes off.
+fn Node.first_two_answers(edit self, input: Input) -> (PeerMessage, PeerMessage) {
+  effects = @handle(0, input)
+  some(:wake(wait, timer)) = effects.last() else panic("expected a timer")
+  (only_message(effects), only_message(@handle(wait, :timer(timer))))
+}
+
 test "a late answer lengthens the timeout, until a release or a crash" {
   var (first, second, sent) = after_timeout()
-  prompt = second.answer_to(1, sent)
-  after_restart = only_message(second.handle(0, :start))
-  (answer, timeout) = each((prompt, 1800), (after_restart, 100))
+  (prompt, repeated) = second.first_two_answers(:peer(1, sent))
+  (answer, timeout) = each((prompt, 1800), (repeated, 100))
   for _ in 0..each(1, 2) { _ = first.handle(900, :peer(2, answer)) }
   retry = first.handle(900, :timer(:review("")))
   expect move_timer(retry).0 == timeout
@@ -153,6 +159,15 @@ test "the timeout stays if a copy is lost, or the sender crashes before the answ
   }
 
   expect move_timer(first.handle(50, :timer(:review("")))).0 == 50
+}
+
+test "the timeout stays if the answer is late because the receiver crashed" {
+  var (first, second, sent) = after_timeout()
+  _ = second.answer_to(1, sent)
+  second.crash()
+  (at_start, repeated) = second.first_two_answers(:start)
+  _ = first.handle(900, :peer(2, each(at_start, repeated)))
+  expect move_timer(first.handle(900, :timer(:review("")))).0 == 50
 }
 
 test "a crash makes both neighbors forget a probe" {

@@ -60,9 +60,12 @@ pub data Status { version: Int, is_in_service: Bool, load: Int }
 
 pub data Poll { ticket: Int, status: Status }
 
+// A receiver says that it has a copy as soon as that comes, and then again until it has a verdict.
+pub type Occasion = prompt | retry | after_restart
+
 pub type PeerMessage =
   | copy_of(Move, Range)
-  | copied(Move, is_prompt: Bool)  // The first is sent as the copy comes, and the rest are retries.
+  | copied(Move, Occasion)
   | verdict(Move, Verdict)
   | over(Move)  // It was canceled, or its range has arrived.
   | probe(Probe)
