@@ -1052,3 +1052,20 @@ test "crashes cost time in proportion to their lengths, in any mix of long and s
   expect ended < allowed
   expect cluster.longest_freeze() <= 50  // The network is never slow, so no timeout grows.
 }
+
+fn Cluster.run_until(edit self, time: Int) {
+  while @agenda.peek() is some(next) and next.time < time { _ = @step() }
+}
+
+test "a node that is down or cut off doesn't hold up a merge between two others" {
+  rows = "row a v; row b v; row c v; row d v; row e v"
+  lines = "nodes 3; split-at 4; merge-below 0; merge-empty; {rows}; at 1000 bob: delete e"
+  outage = each(
+    "at 900 crash n3 for 86400000",
+    "at 900 cut n1 n3 for 86400000; at 900 cut n2 n3 for 86400000",
+  )
+
+  var cluster = start("{lines}; {outage}; {each("", "at 0 join n1")}")
+  cluster.run_until(2000)
+  expect cluster.layout().ends_with("[d..) n2")
+}
