@@ -3,6 +3,7 @@ import runtime
 import sim
 import tasks
 import ./handoff { Move, Purpose }
+import ./limits { Limits }
 import ./node { Node, Stage }
 import ./pool { Service }
 import ./samples { rows_of }
@@ -1068,4 +1069,47 @@ test "a node that is down or cut off doesn't hold up a merge between two others"
   var cluster = start("{lines}; {outage}; {each("", "at 0 join n1")}")
   cluster.run_until(2000)
   expect cluster.layout().ends_with("[d..) n2")
+}
+
+test "nodes that are down or cut off hold up only the merges that involve them" {
+  set_time_limit(120s)
+  seed = u64(each(0..300))
+  var dice = random.new(seed)
+  nodes = try dice.choice([3, 4, 5, 8, 200])
+  limits = Limits { split_at: 24, merge_below: 10 * dice.below(2), merge_empty: dice.chance(0.7) }
+  var lines: List<Text> = ["nodes {nodes}", "split-at 24", "merge-below {limits.merge_below}"]
+  if limits.merge_empty { lines.push("merge-empty") }
+  if nodes < 200 and dice.chance(0.3) { lines.push("at 0 join n1") }
+  for i in 10..74 {
+    lines.push("row k{i} v")
+    if dice.chance(0.7) { lines.push("at 1000 c{i}: delete k{i}") }
+  }
+
+  // The outages begin while the deletes and their merges are under way.
+  var silent = Set<NodeId>()
+  for _ in 0..nodes.ceil_div(4) {
+    id = dice.between(1, nodes)
+    silent.add(id)
+    from = dice.between(950, 1100)
+    if nodes == 200 or dice.chance(0.5) {
+      lines.push("at {from} crash n{id} for 86400000")
+    } else {
+      for other in 1..=nodes { lines.push("at {from} cut n{id} n{other} for 86400000") }
+    }
+  }
+
+  var cluster = start(lines.join(";"), seed)
+  cluster.run_until(10_000)
+
+  // A range may also be stuck on its way from a silent node.
+  served = cluster.holdings().filter(holding => {
+    not silent.has(holding.node)
+      and cluster.fleet.nodes.get(holding.node)?.ranges.by_start.has(holding.range.span.start)
+        == true
+  })
+
+  for i in 1..served.size {
+    (left, right) = (served[i - 1].range, served[i].range)
+    if left.span.end == right.span.start { expect not limits.should_merge(left.bytes, right.bytes) }
+  }
 }
