@@ -4,12 +4,13 @@ part session
 import ./audit { Holding }
 import ./client { Client, Outcome }
 import ./fleet { Fleet }
+import ./locator { Locator }
 import ./network { Link, Network }
 import ./node { Event }
 import ./pool { Order }
 import ./protocol { Operation, Reply, Request }
 import ./range { Row, ascending, includes }
-import ./routes { NodeId, first_node }
+import ./routes { NodeId, Place, first_node }
 import ./script { Action, Script, Trap }
 import ./span { Span }
 
@@ -40,6 +41,7 @@ pub type Finished {
 type Due =
   | step(Action)
   | node_message(NodeId, node.Input)
+  | broadcast(Place, missed: List<NodeId>, node.Input)
   | node_timer(NodeId, crashes: Int, node.Timer)
   | restart(NodeId, crashes: Int)
   | client_input(Text, client.Input)
@@ -56,6 +58,7 @@ pub type Cluster {
   pub readonly script: Script,
   network: Network,
   fleet: Fleet,
+  locator: Locator = Locator.new(),
   past: ProofOnly<List<Fleet>>,  // Each state that the fleet has been in.
   power: Map<NodeId, Power> = Map(),
   held_orders: Map<NodeId, List<Order>> = Map(),  // These wait for their nodes to restart.
@@ -83,12 +86,20 @@ pub type Cluster {
 // Whether this could be on the agenda. Once it could, it always can, so it may be late or repeated.
 spec fn Cluster.may_happen(self, due: Due) -> Bool {
   match due {
-    :node_message(to, :peer(_, message)) => @fleet.is_true(to, message)
-    :node_message(_, :request(request)) =>
-      @sessions.get(request.client) is some(session) and session.has_asked(request)
+    :node_message(to, input) => @may_reach(to, input)
+    :broadcast(_, _, input) => every to: NodeId { @may_reach(to, input) }
     :client_input(name, input) => input is not :begin(_)
       and @sessions.get(name) is some(session)
       and session.may_take(input, @past)
+    else => true
+  }
+}
+
+spec fn Cluster.may_reach(self, to: NodeId, input: node.Input) -> Bool {
+  match input {
+    :peer(_, message) => @fleet.is_true(to, message)
+    :request(request) =>
+      @sessions.get(request.client) is some(session) and session.has_asked(request)
     else => true
   }
 }
@@ -123,6 +134,9 @@ pub fn Cluster.step(edit self) -> Bool {
   match take next.due {
     :step(action) => @act(action)
     :node_message(id, input) => if @is_up(id) { @run_node(id, input) }
+    :broadcast(place, missed, input) => if @heeder(place) is some(id) and not missed.has(id) {
+      @run_node(id, input)
+    }
     :node_timer(id, crashes, timer) => if crashes == @crashes(id) { @run_node(id, :timer(timer)) }
     :restart(id, crashes) => if crashes == @crashes(id) { @restart(id) }
     :client_input(name, input) => @run_client(name, input)
@@ -183,6 +197,13 @@ fn Cluster.act(edit self, take action: Action) {
 
 fn Cluster.is_up(self, id: NodeId) -> Bool { @power.get(id)?.down_until is none }
 
+// Returns the node that would heed a broadcast about this place, if it came now.
+fn Cluster.heeder(self, place: Place) -> NodeId? {
+  id = @locator.find(place)
+  holder = @fleet.nodes.get(id) else panic("a node that has had a range has been added")
+  if @is_up(id) and holder.heeds(place) { id } else { none }
+}
+
 fn Cluster.crashes(self, id: NodeId) -> Int { @power.get(id)?.crashes else 0 }
 
 fn Cluster.record(edit self, id: NodeId, take incident: Incident) {
@@ -227,6 +248,7 @@ fn Cluster.run_node(edit self, id: NodeId, take input: node.Input) {
 
     if effect is :record(event) {
       @record(id, :did(event))
+      @locator.follow(id, event)
       @spring_trap(event)
     }
   }
@@ -241,6 +263,10 @@ fn Cluster.run_node(edit self, id: NodeId, take input: node.Input) {
     match take effect {
       :reply(name, reply) => @transmit(:with_client, :client_input(name, :reply(reply)))
       :send(to, message) => @transmit(:between(id, to), :node_message(to, :peer(id, message)))
+      :broadcast(place, message) => {
+        missed = @network.out_of_reach(@now, id)
+        @transmit(:to_all, :broadcast(place, missed, :peer(id, message)))
+      }
       :wake(wait, timer) => @schedule(wait, :node_timer(id, @crashes(id), timer))
       :record(_) => {}
     }

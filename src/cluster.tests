@@ -6,6 +6,7 @@ import ./handoff { Move, Purpose }
 import ./limits { Limits }
 import ./node { Node, Stage }
 import ./pool { Service }
+import ./routes { Place }
 import ./samples { rows_of }
 import ./script { Victim }
 
@@ -1112,4 +1113,31 @@ test "nodes that are down or cut off hold up only the merges that involve them" 
     (left, right) = (served[i - 1].range, served[i].range)
     if left.span.end == right.span.start { expect not limits.should_merge(left.bytes, right.bytes) }
   }
+}
+
+test "a broadcast is delivered to just the nodes that would heed it, if every one were asked" {
+  set_time_limit(120s)
+  seed = u64(each(0..100))
+  var cluster = start("{pool_script(seed)}; merge-empty", seed)
+  while cluster.step() {
+    key = storm_keys[cluster.appointments_made % storm_keys.size]
+    for place in [Place.at(key), :below(key)] {
+      heeders =
+        cluster.fleet.nodes.filter((id, holder) => cluster.is_up(id) and holder.heeds(place))
+      expect heeders.keys() == if cluster.heeder(place) is some(id) { [id] } else { [] }
+    }
+  }
+}
+
+test "a broadcast doesn't cross a cut" {
+  var cluster = start("{four_rows}; at 100 cut n1 n2 for 1000; at 100 bob: delete d")
+  var broadcasts = 0
+  cluster.run_until(110)
+  while cluster.agenda.peek() is some(next) and next.time < 1100 {
+    expect next.due is not :node_message(_, :peer(_, _))  // It would have been answered.
+    if next.due is :broadcast(_, _, _) { broadcasts += 1 }
+    _ = cluster.step()
+  }
+
+  expect broadcasts > 0
 }

@@ -60,7 +60,7 @@ fn Node.inquire(edit self, edit turn: Turn, since: Int) {
   for move in @receiver.copies.keys() + @sender.unconfirmed.keys() {
     invariant if (old turn).is_quiet() { @stands_by(turn) }
 
-    @broadcast(edit turn, :inquire(move))
+    turn.add(:broadcast(:at(move.start), :inquire(move)))
   }
 
   turn.add(:wake(@backoff.wait(turn.now - since), :inquire(since)))

@@ -133,10 +133,15 @@ pub spec fn Node.may_send(self, to: NodeId, message: PeerMessage) -> Bool {
     :copied(move, _) => move.from == to and @receiver.copies.has(move)
     :verdict(move, verdict) =>
       move.from == @id and move.to == to and @sender.verdict(move) == verdict
-    :inquire(move) => @receiver.copies.has(move) or @sender.unconfirmed.has(move)
-    :over(_) => false  // That depends on the input too, so see `may_end`.
-    :probe(_) | :noted(_) | :elsewhere(_, _) | :seek(_) | :poll(_) | :polled(_, _) => true
+    :seek(_) | :inquire(_) => false  // These are only broadcast.
+    :over(_) => false                // That depends on the input too, so see `may_end`.
+    :probe(_) | :noted(_) | :elsewhere(_, _) | :poll(_) | :polled(_, _) => true
   }
+}
+
+pub spec fn Node.may_broadcast(self, message: PeerMessage) -> Bool {
+  :inquire(move) = message else return message is :seek(_)
+  @receiver.copies.has(move) or @sender.unconfirmed.has(move)
 }
 
 // Whether the node may say that a move is over: it has just settled it, or was asked and has the
@@ -151,6 +156,7 @@ pub spec fn Node.may_end(self, input: Input, move: Move) -> Bool {
 
 // Whether any message that this effect sends is true.
 pub spec fn Node.may_cause(self, input: Input, effect: Effect) -> Bool {
+  if effect is :broadcast(_, message) { return @may_broadcast(message) }
   :send(to, message) = effect else return true
   @may_send(to, message) or (message is :over(move) and @may_end(input, move))
 }
@@ -203,14 +209,21 @@ spec fn Node.keeps_table(self, was: Node) -> Bool {
 // Whether a turn has said nothing yet about a move or a request.
 spec fn Turn.is_quiet(self) -> Bool {
   every effect in @effects {
-    effect is not :reply(_, _)
-      | :send(_, :copy_of(_, _) | :copied(_, _) | :verdict(_, _) | :inquire(_) | :over(_))
+    effect is not :reply(_, _) | :send(
+      _,
+      :copy_of(_, _) | :copied(_, _) | :verdict(_, _) | :seek(_) | :inquire(_) | :over(_),
+    ) and if effect is :broadcast(_, message) { message is :seek(_) }
   }
 }
 
 // Whether a turn replies to no client, and sends only what's true of this node.
 spec fn Node.stands_by(self, turn: Turn) -> Bool {
   every effect in turn.effects {
-    effect is not :reply(_, _) and if effect is :send(to, message) { @may_send(to, message) }
+    match effect {
+      :reply(_, _) => false
+      :send(to, message) => @may_send(to, message)
+      :broadcast(_, message) => @may_broadcast(message)
+      :wake(_, _) | :record(_) => true
+    }
   }
 }

@@ -71,6 +71,12 @@ pub fn Fleet.handle(edit self, id: NodeId, now: Int, take input: Input) -> List<
     if effect is :send(to, message) { @is_true(to, message) }
   }
 
+  claim every effect in result {
+    if effect is :broadcast(_, message) {
+      every to: NodeId { @is_true(to, message) }
+    }
+  }
+
   // No split, move or merge changes a row. A write does, but only the first time that it comes.
   claim every row: Row {
     had = (old self).has_row(row)

@@ -112,8 +112,8 @@ fn Node.repeat_probe(edit self, edit turn: Turn, probe: Probe, since: Int) {
 
   @send_probe(edit turn, probe)
 
-  // The map may lead to a node that has been drained and switched off.
-  if turn.now - since > first_timeout { @broadcast(edit turn, :seek(probe)) }
+  // The map may lead to a node that's down, cut off or switched off.
+  if turn.now - since > first_timeout { turn.add(:broadcast(probe.neighbor, :seek(probe))) }
   turn.add(:wake(@backoff.wait(turn.now - since), :repeat_probe(probe, since)))
 }
 

@@ -17,7 +17,8 @@ pub type Fault =
   | duplicate(Percent)
   | delay(Millis)  // Each message is late by up to this much.
 
-pub type Link = between(NodeId, NodeId) | with_client
+// Just one node heeds a broadcast, so one draw of its losses and delays serves for them all.
+pub type Link = between(NodeId, NodeId) | with_client | to_all
 
 data ActiveFault { fault: Fault, until: Int }
 
@@ -43,6 +44,26 @@ pub fn Network.transit_times(edit self, now: Int, link: Link) -> List<Int> {
   }
 
   List.filled_by(copies, _ => @dice.between(1, slowest))
+}
+
+// Returns the nodes that this one's broadcast wouldn't reach, if it were sent now.
+pub fn Network.out_of_reach(self, now: Int, from: NodeId) -> List<NodeId> {
+  var missed: List<NodeId> = [from]
+  for active in @faults {
+    if now < active.until and active.fault is :cut(a, b) {
+      if a == from { missed.push(b) } else if b == from { missed.push(a) }
+    }
+  }
+
+  missed
+}
+
+test "a broadcast misses its sender, and those that are cut off from it" {
+  var network = Network(1)
+  network.disturb(:cut(1, 2), until: 10)
+  network.disturb(:cut(3, 1), until: 20)
+  network.disturb(:cut(2, 4), until: 20)
+  expect network.out_of_reach(9, 1) == [1, 2, 3] and network.out_of_reach(10, 1) == [1, 3]
 }
 
 test "each fault acts until its end" {

@@ -35,6 +35,7 @@ pub type Timer =
 pub type Effect =
   | reply(client: Text, Reply)
   | send(NodeId, PeerMessage)
+  | broadcast(Place, PeerMessage)
   | wake(wait: Int, Timer)
   | record(Event)
 
@@ -156,6 +157,10 @@ pub fn Node.crash(edit self) {
   @is_announcement_due = false
   @inquiring_since = none
 }
+
+// A broadcast goes to all nodes, and is about one place. A node that doesn't have it takes no
+// notice, and to the one that does it's an input like any other.
+pub fn Node.heeds(self, place: Place) -> Bool { @ranges.holding(place) is not none }
 
 pub fn Node.handle(edit self, now: Int, take input: Input) -> List<Effect> {
   spec was = old self

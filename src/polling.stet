@@ -8,15 +8,6 @@ fn Node.status(edit self) -> Status {
   @roster.own
 }
 
-// With no pool, this sends nothing.
-fn Node.broadcast(self, edit turn: Turn, message: PeerMessage) {
-  claim every effect in turn.effects {
-    (old turn.effects).has(effect) or (effect is :send(_, sent) and identical(sent, message))
-  }
-
-  for to in @roster.others() { turn.add(:send(to, message)) }
-}
-
 // Tells every other node that this one has restarted, joined or begun to drain.
 fn Node.greet_all(edit self, edit turn: Turn) {
   claim @has_disk_of(old self)

@@ -71,7 +71,7 @@ pub type PeerMessage =
   | probe(Probe)
   | noted(Probe)            // The neighbor's node has seen the probe.
   | elsewhere(Probe, Hint)  // The probe went to the wrong node.
-  | seek(Probe)             // Only the neighbor's node answers, by `elsewhere` with its own route.
-  | inquire(Move)           // Only a node that has the move's keys answers, by `over`.
+  | seek(Probe)             // A broadcast. The neighbor's node answers by `elsewhere`.
+  | inquire(Move)           // A broadcast. The node that has the move's keys answers by `over`.
   | poll(Poll)
   | polled(Poll, Status)

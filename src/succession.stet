@@ -249,6 +249,10 @@ proof fn node_speaks_truly(fleet: Fleet, node: Node, input: Input) {
     cases message
   }
 
+  claim every to: NodeId, message: PeerMessage {
+    if node.may_broadcast(message) { fleet.is_true(to, message) }
+  }
+
   claim every to: NodeId, move: Move {
     if node.may_end(input, move) { fleet.is_true(to, :over(move)) }
   }
