@@ -1141,3 +1141,14 @@ test "a broadcast doesn't cross a cut" {
 
   expect broadcasts > 0
 }
+
+test "clients that wait cost about as much in a pool of 200 nodes as with no pool" {
+  set_time_limit(120s)
+  fault = each("crash n1", "lose 100%", "lose 80%", "delay 2000", "delay 1000000", "duplicate 100%")
+  clients =
+    each(crowd_of(300, [Habit { target: :rising, deletes: false }]), "at 0 ann: scan;".repeat(100))
+  lines = "nodes 200; split-at 4000; merge-below 0; page 1; row a v; row b v; row c v; at 0 {fault} for 3600000"
+  pool_alone = work_for("{lines}; at 0 join n1")
+  expect work_for("{lines}; {clients}; at 0 join n1") - pool_alone
+    < 2 * work_for("{lines}; {clients}")
+}
