@@ -60,6 +60,6 @@ Rules 1 to 7 hold during the moves of a drain or a balance too, whatever crashes
   second to answer, and then goes on without it.
 - When a fifth node joins four even ones that hold 512 equal ranges, at most 204 move.
 - In a script with `join`, `drain` or `balance-within`, a client asks every node from its second retry
-  on, so its count of refusals can be high.
+  on. Only the one that has the key answers.
 - Of several mistakes in a script, a line that can't be read is reported first, then a node beyond
   `nodes`, then too many nodes, and then a drain of the last node.

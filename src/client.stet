@@ -45,7 +45,11 @@ pub type Input = begin(Operation) | reply(Reply) | timer(Retry)
 // How an operation went. A write has no rows or pages.
 pub data Outcome { rows: List<Row> = [], pages: Int = 0, refusals: Int = 0, retries: Int = 0 }
 
-pub type Effect = send(NodeId, Request) | wake(wait: Int, Retry) | finish(Outcome)
+pub type Effect =
+  | send(NodeId, Request)
+  | broadcast(Request)
+  | wake(wait: Int, Retry)
+  | finish(Outcome)
 
 type Task = idle | scanning(Scan) | writing(Write)
 
@@ -132,7 +136,7 @@ pub fn Client.handle(edit self, now: Int, take input: Input) -> List<Effect> {
 
   // Whatever it sends is the current request.
   claim every effect in result {
-    if effect is :send(_, request) {
+    if effect is :send(_, request) | :broadcast(request) {
       request.client == @name and request.number == @number and @pending() == request.operation
     }
   }
@@ -216,11 +220,7 @@ fn Client.on_timeout(edit self, now: Int, retry: Retry) -> List<Effect> {
   // A node that is down can't say that the key has left it, so ask the others in turn as well.
   // A pool may have many that are switched off, which would take too many turns to get past.
   if @has_pool and retry.tries > 1 {
-    for other in 1..=@node_count {
-      invariant every effect in effects { effect is :send(_, sent) and sent == request }
-
-      if other != node { effects.push(:send(other, request)) }
-    }
+    effects.push(:broadcast(request))
   } else if @node_count > 1 {
     other = 1 + (retry.tries - 1) % (@node_count - 1)
     effects.push(:send(if other < node { other } else { other + 1 }, request))

@@ -6,7 +6,11 @@ import ./samples { rows_of }
 // Describes each request as its node and its key.
 fn requests(effects: [Effect]) -> List<Text> {
   effects.filter_map(effect => {
-    if effect is :send(node, request) { "n{node} {request.operation.key()}" } else { none }
+    match effect {
+      :send(node, request) => "n{node} {request.operation.key()}"
+      :broadcast(request) => "all {request.operation.key()}"
+      :wake(_, _) | :finish(_) => none
+    }
   })
 }
 
@@ -48,7 +52,7 @@ test "in a pool, the second retry asks every node" {
   expect requests(client.handle(50, :timer(Retry { number: 1, since: 0, tries: 1 })))
     == ["n1 k", "n2 k"]
   expect requests(client.handle(100, :timer(Retry { number: 1, since: 0, tries: 2 })))
-    == ["n1 k", "n2 k", "n3 k", "n4 k"]
+    == ["n1 k", "all k"]
 }
 
 test "a scan of no keys finishes at once" {

@@ -306,6 +306,10 @@ fn Cluster.run_client(edit self, name: Str, take input: client.Input) {
 
     match effect {
       :send(to, request) => @transmit(:with_client, :node_message(to, :request(request)))
+      :broadcast(request) => {
+        place = Place.at(request.operation.key())
+        @transmit(:to_all, :broadcast(place, [], :request(request)))
+      }
       :wake(wait, retry) => @schedule(wait, :client_input(name, :timer(retry)))
       :finish(outcome) => {
         edit session = @session(name)

@@ -32,7 +32,9 @@ fn Session.handle(
   }
 
   claim every effect in result {
-    if effect is :send(_, request) { request.client == @client.name and @has_asked(request) }
+    if effect is :send(_, request) | :broadcast(request) {
+      request.client == @client.name and @has_asked(request)
+    }
   }
 
   claim every effect in result {
