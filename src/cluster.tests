@@ -1152,3 +1152,15 @@ test "clients that wait cost about as much in a pool of 200 nodes as with no poo
   expect work_for("{lines}; {clients}; at 0 join n1") - pool_alone
     < 2 * work_for("{lines}; {clients}")
 }
+
+test "a scan costs a balanced pool no round of planning" {
+  lines = "nodes 4; {equal_ranges(16)}; balance-within 0"
+  var cluster = start("{lines}; at 100000 ann: scan")
+  cluster.run_until(100_000)
+  while cluster.agenda.peek() is some(next) {
+    expect next.due is not :node_timer(_, _, _)
+    _ = cluster.step()
+  }
+
+  expect cluster.finished[0].outcome.rows.size == 32
+}

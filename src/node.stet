@@ -210,7 +210,7 @@ pub fn Node.handle(edit self, now: Int, take input: Input) -> List<Effect> {
   }
 
   var turn = Turn { now }
-  @plan_soon(edit turn)
+  if input is not :request(_) { @plan_soon(edit turn) }
   match take input {
     :start => @resume(edit turn)
     :order(order) => @obey(edit turn, order)

@@ -6,7 +6,8 @@ part of node
 const round_length = 12
 
 // Any input may change what there is to do, so each is followed by a round, unless one is due.
-// That includes a round's own timer, so the rounds stop when nothing else happens.
+// That includes a round's own timer, so the rounds stop when nothing else happens. A client's
+// request needs none, since only a write changes anything, and that's followed by a review.
 fn Node.plan_soon(edit self, edit turn: Turn) {
   claim if (old turn).is_quiet() { turn.is_quiet() }
 
