@@ -47,7 +47,8 @@ type Due =
   | client_input(Text, client.Input)
   | next_operation(Text)
 
-data Appointment { time: Int, order: Int, due: Due }
+// The box keeps it small, since the agenda moves it many times.
+data Appointment { time: Int, order: Int, due: Box<Due> }
 
 fn is_sooner(a: Appointment, b: Appointment) -> Bool { (a.time, a.order) < (b.time, b.order) }
 
@@ -158,7 +159,10 @@ fn Cluster.schedule(edit self, wait: Int, take due: Due) {
   proved require @may_happen(due)
 
   @appointments_made += 1
-  @agenda.push(Appointment { time: @now + wait, order: @appointments_made, due }, is_sooner)
+  @agenda.push(
+    Appointment { time: @now + wait, order: @appointments_made, due: Box.of(due) },
+    is_sooner,
+  )
 }
 
 fn Cluster.transmit(edit self, link: Link, due: Due) {
