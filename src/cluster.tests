@@ -1164,3 +1164,11 @@ test "a scan costs a balanced pool no round of planning" {
 
   expect cluster.finished[0].outcome.rows.size == 32
 }
+
+test "short crashes don't hold up a run in which a range grew while its neighbor was down" {
+  before = "at 50 bob: put a vv; at 100 bob: delete d; at 200 crash n2 for 5000"
+  meanwhile = "at 300 bob: put a v; at 400 bob: put a vv"
+  traps = "at 0 on merge frozen crash sender for 10;".repeat(60)
+  cluster = run_lines("{traps} {four_rows}; {before}; {meanwhile}")
+  expect cluster.now < allowance(1, 5000) + allowance(60 - cluster.traps.size, 10)
+}
