@@ -1172,3 +1172,19 @@ test "short crashes don't hold up a run in which a range grew while its neighbor
   cluster = run_lines("{traps} {four_rows}; {before}; {meanwhile}")
   expect cluster.now < allowance(1, 5000) + allowance(60 - cluster.traps.size, 10)
 }
+
+// Returns the writes that leave a range of `four_rows`, which has these two keys, with this size.
+fn resize(time: Int, first: Str, second: Str, bytes: Int) -> Text {
+  write = if bytes == 0 { "delete {first}" } else { "put {first} {"v".repeat(bytes - 1)}" }
+  "at {time} bob: {write}; at {time} bob: delete {second}"
+}
+
+test "short crashes after a long one cost little, however the ranges changed size during it" {
+  set_time_limit(120s)
+  before = "at 50 bob: put a vvvv; {resize(100, "c", "d", each(0, 2, 4))}; at 200 crash n2 for 5000"
+  meanwhile = "{resize(300, "a", "b", each(0, 2, 4))}; {resize(400, "a", "b", each(0, 2, 4, 7))}"
+  trap = "at 200 on merge {each(Stage.all).name} crash {each(Victim.all).name} for 10;"
+  cluster =
+    run_lines("{trap.repeat(60)} {four_rows}; {each("", "merge-empty")}; {before}; {meanwhile}")
+  expect cluster.now < allowance(1, 5000) + allowance(60 - cluster.traps.size, 10)
+}
