@@ -106,8 +106,12 @@ fn Node.repeat_probe(edit self, edit turn: Turn, probe: Probe, since: Int) {
   claim @has_disk_of(old self)
   claim if (old turn).is_quiet() { turn.is_quiet() }
 
-  is_still_here = @ranges.get(probe.small.span.start)?.id == probe.small.route.range
-  if not is_still_here or @ranges.holding(probe.neighbor) is not none { @close_probe(probe) }
+  // An outdated probe would start moves for nothing. If the range has changed size, its review has
+  // opened any probe that's still wanted.
+  is_current = @ranges.get(probe.small.span.start) is some(held)
+    and held.id == probe.small.route.range
+    and held.bytes == probe.bytes
+  if not is_current or @ranges.holding(probe.neighbor) is not none { @close_probe(probe) }
   if not @is_probing(probe) { return }
 
   @send_probe(edit turn, probe)
