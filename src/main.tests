@@ -314,3 +314,85 @@ test "a mistake in `merge-empty` gives its line, and no results" with scenarios 
       == CommandResult { exit_code: 1, stderr: "ranges: {complaint}\n" }
   })
 }
+
+// Runs these lines, and returns the summary without its heading.
+fn summary_of(lines: Str) -> Text {
+  printed = run_command("- --summary", input: lines.replace(";", "\n")).stdout
+  printed.trim_prefix("Nodes at the end\n")
+}
+
+// Returns the lines that `line` gives for each of these clients, from its number and its own key.
+fn for_clients(count: Int, line: fn(Int, Str) -> Text) -> Text {
+  List.filled_by(count, i => line(i, "k{i.zero_pad(6)}")).join(";")
+}
+
+test "clients that share a key, or keep a queue, aren't confused by repeats" with scenarios {
+  with_tool(() => {
+    setup = "nodes 1; split-at 40; at 0 duplicate 50% for 2000"
+    totals = for_clients(
+      12,
+      (i, key) => "at {100 * i} c{i}: put {key} v; at {100 * i} c{i}: put total {i}",
+    )
+    expect summary_of("{setup}; merge-below 0; {totals}") == "  n1 4 ranges, 13 rows, 103 bytes\n"
+
+    queue = for_clients(
+      12,
+      (i, key) => "at {100 * i} c{i}: put {key} v; at {100 * i + 450} c{i}: delete {key}",
+    )
+    expect summary_of("{setup}; merge-below 15; merge-empty; at 0 delay 200 for 2000; {queue}")
+      == "  n1 1 range, 0 rows, 0 bytes\n"
+  })
+}
+
+test "a drain through long and short crashes is over before a join calls it off" with scenarios {
+  with_tool(() => {
+    long = "at 0 on drain copied crash receiver for 60000;".repeat(11)
+    short = "at 660000 on drain frozen crash receiver for 10;".repeat(100)
+    lines = "nodes 2; split-at 40; merge-below 0; row a v; at 100 drain n1; at 720000 join n1"
+    expect summary_of(long + short + lines)
+      == "  n1 0 ranges, 0 rows, 0 bytes\n  n2 1 range, 1 row, 2 bytes\n"
+  })
+}
+
+test "neighbors merge past a silent node, before one of them grows again" with scenarios {
+  with_tool(() => {
+    crash = "at 900 crash n3 for 86400000"
+    cuts = "at 900 cut n1 n3 for 86400000; at 900 cut n2 n3 for 86400000"
+    emptied = "merge-below 0; merge-empty; at 1000 bob: delete e; at 60000 bob: put e v"
+    shrunk = """
+      merge-below 10
+      at 500 bob: scan
+      at 1000 bob: put d vvv
+      at 2000 bob: put e v
+      at 60000 bob: put d 1234567890123456789
+      """
+
+    lines = each("{crash}; {emptied}", "{cuts}; {emptied}", "{crash}; {shrunk}")
+    rows = "abcde".char_list().map(key => "row {key} 1234567890123456789").join(";")
+    expect summary_of("nodes 3; split-at 40; {rows}; {lines}") == """
+        n1 1 range, 1 row, 20 bytes
+        n2 1 range, 2 rows, 22 bytes
+        n3 2 ranges, 2 rows, 40 bytes
+
+      """
+  })
+}
+
+test "clients in a pool wait for a crashed node, and get past a drained one" with scenarios {
+  with_tool(() => {
+    puts = for_clients(10, (i, key) => "at {20 * i} c{i}: put {key} v")
+    outage = "at 0 join n1; at 0 crash n1 for 3600000"
+    expect summary_of("nodes 4; split-at 400; merge-below 100; {outage}; {puts}") == """
+        n1 1 range, 10 rows, 80 bytes
+        n2 0 ranges, 0 rows, 0 bytes
+        n3 0 ranges, 0 rows, 0 bytes
+        n4 0 ranges, 0 rows, 0 bytes
+
+      """
+
+    retired = "at 100 drain n1; at 9000 crash n1 for 86400000"
+    operations = "at 5000 bob: scan; at 10000 ann: put b v; at 70000 bob: put b vvv"
+    expect summary_of("nodes 2; split-at 40; merge-below 0; row a v; {retired}; {operations}")
+      == "  n1 0 ranges, 0 rows, 0 bytes, out of service\n  n2 1 range, 2 rows, 6 bytes\n"
+  })
+}
