@@ -1,9 +1,7 @@
 # Notes
 
 ## Open questions
-- **Should an empty range merge with a single row of `split-at` bytes or more?** Such a row never splits,
-  but the merged range would be big enough to, which rule 3 forbids. I kept the rule. So even with
-  `merge-empty`, an empty range stays for as long as it has only such neighbors.
+None.
 
 ## Rules that must always hold
 1. Every key belongs to exactly one range, even after a crash halfway through a merge.
@@ -19,7 +17,8 @@
    balancing is on, every two in service even.
 10. With `merge-empty`, once the faults and writes are over, no empty range is left that could merge
     with a neighbor, which is any neighbor below `split-at`.
-11. A script without `merge-empty` prints exactly what it did before there was such a line.
+11. A run's time and memory grow about in proportion to its clients, whichever keys they write.
+12. A node that's down or cut off holds up only the moves that involve it, pool or no pool.
 
 Rules 1 to 7 hold during the moves of a drain or a balance too, whatever crashes.
 
@@ -51,15 +50,16 @@ Rules 1 to 7 hold during the moves of a drain or a balance too, whatever crashes
 - Control characters in keys, values and names are printed as U+FFFD.
 - Every node knows from the start who starts in service. It hears of changes only by messages.
 - A node out of service still splits and merges its own ranges, but none moves to or from it for a merge.
-- A drain sends each range to the emptiest node in service that answers. A `join` cancels its open moves.
+- A drain sends each range to the emptiest of the nodes in service that have just answered. A `join`
+  cancels its open moves.
 - A node isn't drained until each range that it released is known to have arrived, and each copy that
   it saved has a verdict. One that starts out of service is drained already, with no line in the trace.
 - Balancing moves a node's smallest nonempty ranges first. A receiver ignores a copy if the two nodes
   are no longer uneven enough for it, so that move is canceled.
-- A node that's down or cut off holds up only the moves that involve it. Balancing gives it half a
-  second to answer, and then goes on without it.
-- When a fifth node joins four even ones that hold 512 equal ranges, at most 204 move.
+- Balancing gives a silent node half a second to answer, and then goes on without it.
+- When a fifth node joins four even ones that hold 512 equal ranges, at most 204 move, unless many
+  messages are lost.
 - In a script with `join`, `drain` or `balance-within`, a client asks every node from its second retry
-  on. Only the one that has the key answers.
+  on. Only the one that has the key answers. In any other script, it asks one more node at each retry.
 - Of several mistakes in a script, a line that can't be read is reported first, then a node beyond
   `nodes`, then too many nodes, and then a drain of the last node.

@@ -27,8 +27,9 @@ so it starts a tree of its own. A mistake in the script exits with 1, and a wron
 unreadable file with 2.
 
 ## Scripts
-Lines may come in any order, and one that starts with `#` is a comment. Keys and values are single
-words, and a row's size is the bytes of both. Times are simulated milliseconds.
+Lines may come in any order, though those with equal times act in their order. One that starts with `#`
+is a comment. Keys and values are single words, and a row's size is the bytes of both. Times are
+simulated milliseconds.
 
 | Line | Meaning |
 |-|-|
@@ -80,6 +81,9 @@ A sender's crash also cancels its open moves, but `--trace` and `on` lines don't
 There's no central map. A request names the range that the client expects, and a refusal carries the
 node's newest route for that key. A scan resumes from a key, so it survives any change of boundaries.
 
+A range remembers each client's latest write to each of its keys, so that a repeat changes nothing. Those
+records are in a tree (src/ledger.stet), which a split, a move or a merge doesn't have to go through.
+
 With `merge-empty`, an empty range tells its neighbors' nodes that it's there. They save that, and pass
 it on with a move, so a neighbor that's too large or out of service takes it in once it can.
 
@@ -87,12 +91,25 @@ In a pool, nodes poll each other for their service and loads, and send ranges on
 A draining node fills the emptiest first. To balance N nodes, each gives an emptier one an Nth of their
 difference, so together they don't overfill it, and the receiver checks each copy against its own load.
 
-A drained node may be switched off while maps still name it, or while the other end of a move has yet
-to hear from it. So a client, a merge or a drain that gets no answer asks every node who has the keys.
+A map may name a node that's down, or drained and switched off, and so may a move that's not quite over.
+So a merge, a drain or a client in a pool that gets no answer *broadcasts* its question to every node.
+Only the node that has the key takes any notice. The simulation therefore delivers a broadcast to just
+that one (src/locator.stet), where a real network would carry a message to each.
 
 The nodes' rules are in src/node.stet and its parts, and the clients' are in
 src/client.stet. Both take one input and return effects, which src/cluster.stet carries out.
 A node keeps its ranges on a shelf (src/shelf.stet), and src/fleet.stet is all the nodes together.
+
+## Limits
+- An empty range doesn't merge with a single row of `split-at` bytes or more, even with `merge-empty`.
+- A fifth node's share of 512 ranges takes at most 204 moves, but that bound doesn't cover heavy loss.
+- With `balance-within`, a drain may pass over the emptiest node, though the loads still end even.
+- Lasting faults among 200 balancing nodes can take minutes to run, since each node polls every other.
+- A long `delay` can lengthen a freeze well after it's over. The sender keeps its longer timeout until
+  it releases a range or crashes.
+- With no pool, a client may wait for a down node that its map names, even if its keys have left.
+- Lines with equal times act in their order, and two `on` lines for one stage take two moves.
+- A write takes time in proportion to the rows in its range, and a crash to the number of ranges.
 
 ## What's proved, checked and tested
 **Proved**, for every script and seed, whatever is lost, repeated, late or crashed:
@@ -106,8 +123,9 @@ A node keeps its ranges on a shelf (src/shelf.stet), and src/fleet.stet is all t
 | No cut between rows is nearer to the middle byte than a split's. | `Range.split` |
 | No split, move, merge or crash changes a row, or forgets that a write has been applied. | `Fleet.handle`, `Fleet.crash` |
 | A write sets or deletes its own row, unless it's taken for a repeat, and the other rows stay. Once it's applied, a repeat of it changes nothing, wherever its key has gone. | `Range.apply`, `Fleet.handle` |
+| A range keeps no record of writes to another range's keys. | `Range` |
 | A node gives up keys only by releasing their move, and gains keys only from a released one. A move that's released or canceled stays so, and a frozen range doesn't change. | `Node.handle`, with terms in duties.stet |
-| A node serves a request if it has the key in the range that the client expects, unless it's a write to a frozen range. It refuses all others. | `Node.handle` |
+| A node serves a request if it has the key in the range that the client expects, unless it's a write to a frozen range. It refuses all others that it's given, which leaves out broadcasts for other nodes' keys. | `Node.handle` |
 | No key is ever on a drained node, or on its way to or from one by a released move. | `Cluster`, with terms in ownership.stet |
 | A node out of service saves no new copy of a range. Only a `join` or a `drain` puts it in or out of service, and a drained node stays so until it's told to join, even if it crashes. | `Node.handle`, `Node.crash` |
 
@@ -122,6 +140,7 @@ Where the proofs stop:
   done without applying it. That no write is lost that way is only tested.
 - They assume that a node saves each step's changes all at once, so a crash comes between two steps.
   That a script's faults really happen is only tested.
+- That a broadcast reaches the node that has its key is only tested, against asking every node.
 - A scan's "throughout" runs from its first request to its last page.
 - The code and the claims share a few small definitions, so a mistake in one could get past the proofs.
   The main ones say what keys a span has (`Span.has`, `is_before`), when a range is frozen
@@ -142,15 +161,18 @@ with a key in two ranges and in none.
 Those scripts also run the audit after every step, and judge each scan by what the clients saw.
 
 Examples test that each fault does what its line says, and the timeouts, reading scripts and
-printing. The map of routes is tested against a plain list. Other tests check that repeated crashes
-delay a run only in proportion to their lengths, and that 150,000 clients or 5,000 nodes take seconds.
+printing. The map of routes is tested against a plain list. Other tests check that crashes delay a
+run only in proportion to their lengths, in a thousand mixes of long and short, and that silent nodes hold
+up no merge between others. They check that 150,000 clients or 5,000 nodes take seconds, that four times
+the clients take under six times the work in sixty patterns of writes, and that waiting clients cost
+under twice as much in a pool of 200 nodes as with none. Memory is only measured by hand.
 For a pool, they check that a fifth node gets its share of 512 ranges in at most 204 moves, that a
 silent node doesn't hold up the others, and that drained nodes cost a client two retries a range at most.
 For `merge-empty`, they empty 100,000 rows by blocks, and check that the line costs no message while no
 range is empty.
 
-Two million rows split and scan in about 6 seconds. A write takes time in proportion to the rows in its
-range, and a crash in proportion to the number of ranges.
+Two million rows split and scan in about 6 seconds. 40,000 clients who each add a row and update a shared
+one need 80 MB, and 150,000 who append rows to 200 balancing nodes take about 12 seconds.
 
 Half a million rows in 16,384 ranges settle on 50 nodes in about 2 seconds, and in 131,072 ranges in
 about 10. Every node of a pool talks to every other, so long faults cost more there: 200 nodes take 20
