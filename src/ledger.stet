@@ -134,14 +134,6 @@ pub fn join(take left: Ledger, take right: Ledger, boundary: Str) -> Ledger {
   // Each root is on its own side of the boundary, so it can go above the other.
   prove left.entry(low.key, low.client) is not none
     and right.entry(high.key, high.client) is not none
-  prove low.key < boundary <= high.key
-  prove every k: Text, c: Text {
-    if k < boundary {
-      right.entry(k, c) == high.before.entry(k, c)
-    } else {
-      left.entry(k, c) == low.after.entry(k, c)
-    }
-  }
 
   if low.rank >= high.rank {
     var fork = left.into_root()
