@@ -17,7 +17,8 @@ None.
    balancing is on, every two in service even.
 10. With `merge-empty`, once the faults and writes are over, no empty range is left that could merge
     with a neighbor, which is any neighbor below `split-at`.
-11. A run's time and memory grow about in proportion to its clients, whichever keys they write.
+11. A run's time and memory grow about in proportion to its clients, whichever keys they write, so long
+    as no range is very large.
 12. A node that's down or cut off holds up only the moves that involve it, pool or no pool.
 
 Rules 1 to 7 hold during the moves of a drain or a balance too, whatever crashes.
