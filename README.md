@@ -123,7 +123,7 @@ A node keeps its ranges on a shelf (src/shelf.stet), and src/fleet.stet is all t
 | No cut between rows is nearer to the middle byte than a split's. | `Range.split` |
 | No split, move, merge or crash changes a row, or forgets that a write has been applied. | `Fleet.handle`, `Fleet.crash` |
 | A write sets or deletes its own row, unless it's taken for a repeat, and the other rows stay. Once it's applied, a repeat of it changes nothing, wherever its key has gone. | `Range.apply`, `Fleet.handle` |
-| A range keeps no record of writes to another range's keys. | `Range` |
+| A range recognizes no write to another range's keys. | `Range` |
 | A node gives up keys only by releasing their move, and gains keys only from a released one. A move that's released or canceled stays so, and a frozen range doesn't change. | `Node.handle`, with terms in duties.stet |
 | A node serves a request if it has the key in the range that the client expects, unless it's a write to a frozen range. It refuses all others that it's given, which leaves out broadcasts for other nodes' keys. | `Node.handle` |
 | No key is ever on a drained node, or on its way to or from one by a released move. | `Cluster`, with terms in ownership.stet |
@@ -140,6 +140,7 @@ Where the proofs stop:
   done without applying it. That no write is lost that way is only tested.
 - They assume that a node saves each step's changes all at once, so a crash comes between two steps.
   That a script's faults really happen is only tested.
+- They say nothing of time or memory. That each record of a write is stored just once is only tested.
 - That a broadcast reaches the node that has its key is only tested, against asking every node.
 - A scan's "throughout" runs from its first request to its last page.
 - The code and the claims share a few small definitions, so a mistake in one could get past the proofs.

@@ -209,10 +209,13 @@ spec fn Node.keeps_table(self, was: Node) -> Bool {
 // Whether a turn has said nothing yet about a move or a request.
 spec fn Turn.is_quiet(self) -> Bool {
   every effect in @effects {
-    effect is not :reply(_, _) | :send(
-      _,
-      :copy_of(_, _) | :copied(_, _) | :verdict(_, _) | :seek(_) | :inquire(_) | :over(_),
-    ) and if effect is :broadcast(_, message) { message is :seek(_) }
+    match effect {
+      :reply(_, _) => false
+      :send(_, message) =>
+        message is :probe(_) | :noted(_) | :elsewhere(_, _) | :poll(_) | :polled(_, _)
+      :broadcast(_, message) => message is :seek(_)
+      :wake(_, _) | :record(_) => true
+    }
   }
 }
 
