@@ -4,7 +4,7 @@ import server/scenarios { CommandResult, run_command, write_file }
 const orchard: [u8] = embed "../examples/orchard.txt"
 const orchard_output: [u8] = embed "../examples/orchard.out"
 
-fn with_tool(scene: fn()) { scenarios.run(main, autostart: false, scene) }
+pub fn with_tool(scene: fn()) { scenarios.run(main, autostart: false, scene) }
 
 test "the example prints its tree, its crash and its scans" with scenarios {
   with_tool(() => {
@@ -33,8 +33,8 @@ test "a bad script exits with 1, and one that can't be read with 2" with scenari
       == CommandResult { exit_code: 1, stderr: "ranges: the script isn't UTF-8\n" }
     expect run_command("-", input: "page 0")
       == CommandResult { exit_code: 1, stderr: "ranges: line 1: `page` has to be at least 1\n" }
-    expect run_command("x")
-      == CommandResult { exit_code: 2, stderr: "ranges: \"x\": no such file or folder\n" }
+    expect run_command("missing.txt")
+      == CommandResult { exit_code: 2, stderr: "ranges: \"missing.txt\": no such file or folder\n" }
   })
 }
 
@@ -120,6 +120,10 @@ test "a mistake about the nodes gives its line, and no results" with scenarios {
       (
         "split-at 40\nmerge-below 15\nat 500 crash n4 for 10\nat 100 drain n9\nnodes 3\n",
         "line 3: there's no n4, since the last node is n3",
+      ),
+      (
+        "nodes 201\nsplit-at 40\nmerge-below 15\nat 5 join n202\nat 9 bob: put a\n",
+        "line 5: expected `scan [from KEY] [to KEY]`, `put KEY VALUE` or `delete KEY`, but found `put a`",
       ),
     )
 
