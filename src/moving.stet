@@ -72,7 +72,7 @@ fn Node.on_copied(edit self, edit turn: Turn, move: Move, occasion: Occasion) {
     @move_timeout = first_timeout
     turn.add(:record(:move(move, :released)))
     @review_left_behind(edit turn, gone.span)
-    if not @roster.is_empty() {
+    if @has_pool {
       turn.add(:wake(first_timeout, :repeat_release(move, turn.now)))
     }
   }
@@ -129,6 +129,6 @@ fn Node.on_verdict(edit self, edit turn: Turn, move: Move, verdict: Verdict) {
     @empty_neighbors.extend(move.empty_neighbors)
   }
 
-  if verdict is :released and not @roster.is_empty() { turn.add(:send(move.from, :over(move))) }
+  if verdict is :released and @has_pool { turn.add(:send(move.from, :over(move))) }
   @finish_drain(edit turn)
 }

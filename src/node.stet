@@ -65,6 +65,7 @@ pub type Node {
   pub readonly id: NodeId,
   node_count: NodeId,
   limits: Limits,
+  has_pool: Bool,
   balance_within: Int?,
   dice: random.Rng,
   backoff: Backoff,
@@ -115,15 +116,17 @@ pub fn Node.new(
 ) -> Node {
   require table is none or first_service(pool, id) is :in_service
 
+  has_pool = pool is not none
   var node = Node {
     id,
     node_count,
     limits,
+    has_pool,
     balance_within: pool?.balance_within,
     dice: random.new(u64(id)),
     backoff: Backoff(u64(id)),
     service: first_service(pool, id),
-    ranges: Shelf.new(keeps_sizes: pool is not none),
+    ranges: Shelf.new(has_pool),
     roster: Roster(id, node_count, pool),
   }
 
@@ -292,7 +295,7 @@ fn Node.resume(edit self, edit turn: Turn) {
   @review_all(edit turn)
   for move in @receiver.copies.keys() { @ask_verdict(edit turn, move, turn.now, :after_restart) }
 
-  if @roster.is_empty() { return }
+  if not @has_pool { return }
   turn.add(:wake(0, :greet_all))
   for move in @sender.unconfirmed { turn.add(:wake(0, :repeat_release(move, turn.now))) }
 }
@@ -364,7 +367,7 @@ fn Node.split(edit self, edit turn: Turn, start: Text) {
 }
 
 fn Node.other_node(edit self) -> NodeId? {
-  if not @roster.is_empty() { return @dice.choice(@roster.in_service) }
+  if @has_pool { return @dice.choice(@roster.in_service) }
   if @node_count == 1 { return none }
   choice = 1 + @dice.below(@node_count - 1)
   if choice < @id { choice } else { choice + 1 }

@@ -1,5 +1,6 @@
 // The settings of a cluster whose nodes come and go. A script without them has a fixed set of
-// nodes, which never speak of their service or their loads.
+// nodes, which never speak of their service or their loads. Code that only needs to know which it
+// is keeps that as `has_pool`. A pool may have just one node.
 import ./routes { NodeId }
 
 pub data Pool { starts_out: Set<NodeId> = Set(), balance_within: Int? = none }

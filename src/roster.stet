@@ -46,8 +46,6 @@ pub fn Roster.new(id: NodeId, node_count: NodeId, pool: Pool?) -> Roster {
   roster
 }
 
-pub fn Roster.is_empty(self) -> Bool { @peers.is_empty() }
-
 pub fn Roster.others(self) -> List<NodeId> { @peers.keys() }
 
 fn Roster.peer(self, id: NodeId) -> edit Peer {

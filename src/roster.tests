@@ -8,7 +8,7 @@ test "a roster starts from the pool, and a late status doesn't undo a newer one"
   expect roster.hear(3, status(2, true)) and roster.hear(1, status(1, false))
   expect not roster.hear(3, status(1, false))
   expect roster.in_service == [3, 4]
-  expect Roster(2, 4, none).is_empty()
+  expect Roster(2, 4, none).others().is_empty()
 }
 
 test "only the answer to the open poll closes it" {

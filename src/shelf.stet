@@ -45,10 +45,10 @@ pub proof fn finds_by_any_key(shelf: Shelf, key: Text, other: Text) {
   }
 }
 
-pub fn Shelf.new(keeps_sizes: Bool = false) -> Shelf {
+pub fn Shelf.new(has_pool: Bool = false) -> Shelf {
   claim every key: Text { result.range_for(key) is none }
 
-  Shelf { sizes: Sizes(keeps_sizes) }
+  Shelf { sizes: Sizes(has_pool) }
 }
 
 // Returns the range that starts at this key.

@@ -24,7 +24,7 @@ test "a range holds the place below its end, and not the one below its start" {
 test "the sizes follow each range that's added, written to or removed" {
   id = RangeId { creator: 1, serial: 1 }
   (left, right) = table_of("a b c d").split(id, id)
-  var shelf = Shelf.new(keeps_sizes: true)
+  var shelf = Shelf.new(has_pool: true)
   shelf.add(left)
   shelf.add(right)
   shelf.apply("", "ann", 1, Write { key: "a", value: "vvv" })
