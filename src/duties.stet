@@ -106,7 +106,7 @@ pub spec fn Node.keeps_moves_safe(self, was: Node, input: Input) -> Bool {
       if was.receiver.has_heard(move) {
         @receiver.has_heard(move)
       } else if is_offered and was.service is :in_service {
-        @receiver.has_heard(move) or move.terms is not none  // It may turn a balance down.
+        @receiver.has_heard(move) or move.purpose is :balance  // It may turn a balance down.
       } else {
         not @receiver.has_heard(move)
       }

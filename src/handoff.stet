@@ -30,7 +30,7 @@ pub data Move {
   purpose: Purpose,
   terms: Terms? = none,
   empty_neighbors: List<Place> = [],  // Where an empty range may be waiting to merge with this one.
-}
+} where (terms is not none) == (purpose is :balance)
 
 pub type Verdict = released | canceled
 

@@ -32,10 +32,12 @@ fn Node.cancel_move(edit self, edit turn: Turn, move: Move, waited: Int) {
   @timed_out[move] = Attempt { began: turn.now - waited, waited }
 }
 
-// Several nodes may have picked this one at once, so it checks that a balance is still called for.
+// Whether the node takes this copy. Out of service, it takes none. In service, it takes any but
+// that of a balance that's no longer called for, since several nodes may have picked it at once.
 fn Node.admits(self, move: Move, bytes: Int) -> Bool {
   if @service is not :in_service { return false }
-  terms = move.terms else return true
+  if move.purpose is not :balance { return true }
+  terms = move.terms else panic("a balance has terms")
   tolerance = @balance_within else return false
   placement.is_uneven(terms.load_left + bytes - @expected_load(), bytes, tolerance)
 }

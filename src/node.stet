@@ -29,7 +29,8 @@ pub type Timer =
   | greet_all
   | plan
   | announce
-  | ship(Shipment, load_left: Int?)  // Only a balance has a load left.
+  | ship_for_drain(Shipment)
+  | ship_for_balance(Shipment, load_left: Int)
   | repeat_poll(NodeId, ticket: Int, since: Int)
 
 pub type Effect =
@@ -283,7 +284,8 @@ fn Node.on_timer(edit self, edit turn: Turn, timer: Timer) {
     :repeat_poll(to, ticket, since) => @repeat_poll(edit turn, to, ticket, since)
     :announce => @announce(edit turn)
     :plan => @plan(edit turn)
-    :ship(shipment, load_left) => @ship(edit turn, shipment, load_left)
+    :ship_for_drain(shipment) => @ship_for_drain(edit turn, shipment)
+    :ship_for_balance(shipment, load_left) => @ship_for_balance(edit turn, shipment, load_left)
     :inquire(since) => @inquire(edit turn, since)
   }
 }

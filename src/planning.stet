@@ -37,10 +37,8 @@ fn Node.plan_drain(edit self, edit turn: Turn) {
 
   takers = if @parcels(1).is_empty() { [] } else { @roster.takers(turn.now) }
   ready = @call_on(edit turn, takers)
-  turn.ship_soon(
-    placement.spread(@parcels(placement.batch_size * ready.size), ready),
-    load_left: none,
-  )
+  shipments = placement.spread(@parcels(placement.batch_size * ready.size), ready)
+  for shipment in shipments { turn.ship_soon(:ship_for_drain(shipment)) }
 }
 
 fn Node.plan_balance(edit self, edit turn: Turn, tolerance: Int) {
@@ -58,10 +56,8 @@ fn Node.plan_balance(edit self, edit turn: Turn, tolerance: Int) {
   // Otherwise, all those with just a range or two to give would pick the same taker.
   @dice.shuffle(edit ready)
   shipments = giver.share(@parcels(giver.most_parcels(ready), least_bytes: 1), ready)
-  turn.ship_soon(
-    shipments,
-    load_left: giver.load - shipments.sum(shipment => shipment.parcel.bytes),
-  )
+  load_left = giver.load - shipments.sum(shipment => shipment.parcel.bytes)
+  for shipment in shipments { turn.ship_soon(:ship_for_balance(shipment, load_left)) }
 }
 
 // Returns none if the node has nothing to give.
@@ -83,10 +79,10 @@ fn Node.call_on(edit self, edit turn: Turn, takers: [Taker]) -> List<Taker> {
 }
 
 // Each move begins in a turn of its own, so a crash can come in between.
-fn Turn.ship_soon(edit self, shipments: [Shipment], load_left: Int?) {
+fn Turn.ship_soon(edit self, take timer: Timer) {
   claim if (old self).is_quiet() { @is_quiet() }
 
-  for shipment in shipments { @add(:wake(0, :ship(shipment, load_left))) }
+  @add(:wake(0, timer))
 }
 
 // Returns up to this many of the ranges that aren't moving, smallest first.
@@ -103,23 +99,27 @@ fn Node.parcels(self, count: Int, least_bytes: Int = 0) -> List<Parcel> {
   found
 }
 
-fn Node.ship(edit self, edit turn: Turn, shipment: Shipment, load_left: Int?) {
+// Returns the parcel's range, if it's still free to move. Another input may have come since the
+// plan was made.
+fn Node.range_to_ship(self, parcel: Parcel) -> read Range? {
+  held = try @ranges.get(parcel.start)
+  if held.id == parcel.id and not @sender.is_frozen(held.id) { held } else { none }
+}
+
+fn Node.ship_for_drain(edit self, edit turn: Turn, shipment: Shipment) {
   claim @keeps_table(old self)
   claim if (old turn).is_quiet() { @stands_by(turn) }
 
-  // Another input may have come since the plan was made.
-  start = shipment.parcel.start
-  held = @ranges.get(start) else return
-  if held.id != shipment.parcel.id or @sender.is_frozen(held.id) { return }
+  if @service is not :draining or @range_to_ship(shipment.parcel) is none { return }
+  @begin_move(edit turn, shipment.parcel.start, shipment.to, :drain)
+}
 
-  match (@service, load_left) {
-    (:draining, none) => @begin_move(edit turn, start, shipment.to, :drain)
-    (:in_service, some(left)) => if not @is_about_to_merge(held) {
-      @begin_move(edit turn, start, shipment.to, :balance, Terms {
-        load_left: left,
-        timeout: @move_timeout,
-      })
-    }
-    else => {}
-  }
+fn Node.ship_for_balance(edit self, edit turn: Turn, shipment: Shipment, load_left: Int) {
+  claim @keeps_table(old self)
+  claim if (old turn).is_quiet() { @stands_by(turn) }
+
+  held = @range_to_ship(shipment.parcel) else return
+  if @service is not :in_service or @is_about_to_merge(held) { return }
+  terms = Terms { load_left, timeout: @move_timeout }
+  @begin_move(edit turn, shipment.parcel.start, shipment.to, :balance, terms)
 }
