@@ -26,7 +26,7 @@ fn Node.set_service(edit self, edit turn: Turn, service: Service) {
   proved require service is not :drained
 
   @service = service
-  @inquiring_since = none
+  @memory.inquiring_since = none
   turn.add(:record(:service(service)))
   @greet_all(edit turn)
   @plan_soon(edit turn)
@@ -47,8 +47,8 @@ fn Node.finish_drain(edit self, edit turn: Turn) {
 // verdict or its confirmation. More messages between the two wouldn't help, since the last could
 // always be lost. So a node with nothing else left to do asks who has those keys now.
 fn Node.inquire_soon(edit self, edit turn: Turn) {
-  if @inquiring_since is not none { return }
-  @inquiring_since = turn.now
+  if @memory.inquiring_since is not none { return }
+  @memory.inquiring_since = turn.now
   turn.add(:wake(first_timeout, :inquire(turn.now)))
 }
 
@@ -56,7 +56,7 @@ fn Node.inquire(edit self, edit turn: Turn, since: Int) {
   claim @has_disk_of(old self)
   claim if (old turn).is_quiet() { @stands_by(turn) }
 
-  if @inquiring_since != since or @service is not :draining { return }
+  if @memory.inquiring_since != since or @service is not :draining { return }
   for move in @receiver.copies.keys() + @sender.unconfirmed.keys() {
     invariant if (old turn).is_quiet() { @stands_by(turn) }
 

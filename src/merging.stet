@@ -92,14 +92,16 @@ fn Node.try_merge(edit self, edit turn: Turn, left_start: Text, right_start: Tex
 
 fn Node.open_probe(edit self, edit turn: Turn, neighbor: Place, small: Hint, bytes: Int) {
   probe = Probe { ticket: @new_serial(), neighbor, small, bytes }
-  @probes[neighbor] = probe.ticket
+  @memory.probes[neighbor] = probe.ticket
   @repeat_probe(edit turn, probe, turn.now)
 }
 
-fn Node.is_probing(self, probe: Probe) -> Bool { @probes.get(probe.neighbor) == probe.ticket }
+fn Node.is_probing(self, probe: Probe) -> Bool {
+  @memory.probes.get(probe.neighbor) == probe.ticket
+}
 
 fn Node.close_probe(edit self, probe: Probe) {
-  if @is_probing(probe) { _ = @probes.swap_remove(probe.neighbor) }
+  if @is_probing(probe) { _ = @memory.probes.swap_remove(probe.neighbor) }
 }
 
 fn Node.repeat_probe(edit self, edit turn: Turn, probe: Probe, since: Int) {
@@ -164,7 +166,7 @@ fn Node.on_probe(edit self, edit turn: Turn, from: NodeId, probe: Probe) {
   if @service is not :in_service { return }
 
   // On a slow network, acting on every repeat would multiply the retries.
-  edit latest = @probes_seen.get_or_insert((from, probe.neighbor), 0)
+  edit latest = @memory.probes_seen.get_or_insert((from, probe.neighbor), 0)
   if probe.ticket <= latest { return }
   latest = probe.ticket
 

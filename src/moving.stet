@@ -19,7 +19,7 @@ fn Node.begin_move(
   move = @sender.begin(leaving, @id, to, purpose, terms, empty_neighbors)
   turn.add(:record(:move(move, :frozen)))
   turn.add(:send(to, :copy_of(move, leaving.moved())))
-  turn.add(:wake(@move_timeout, :cancel_move(move, @move_timeout)))
+  turn.add(:wake(@memory.move_timeout, :cancel_move(move, @memory.move_timeout)))
 }
 
 fn Node.cancel_move(edit self, edit turn: Turn, move: Move, waited: Int) {
@@ -29,7 +29,7 @@ fn Node.cancel_move(edit self, edit turn: Turn, move: Move, waited: Int) {
   @sender.decide(move, :canceled)
   turn.add(:record(:move(move, :canceled)))
   turn.review_soon(move.start)
-  @timed_out[move] = Attempt { began: turn.now - waited, waited }
+  @memory.timed_out[move] = Attempt { began: turn.now - waited, waited }
 }
 
 // Whether the node takes this copy. Out of service, it takes none. In service, it takes any but
@@ -48,7 +48,7 @@ fn Node.on_copy(edit self, edit turn: Turn, move: Move, take sent: Range) {
   bytes = sent.bytes
   if not @admits(move, bytes) { return }  // The sender will time out, and keep the range.
   if not @receiver.save(move, sent) { return }
-  if move.terms is some(terms) { @arrivals.add(move, bytes, turn.now, terms.timeout) }
+  if move.terms is some(terms) { @memory.arrivals.add(move, bytes, turn.now, terms.timeout) }
   turn.add(:record(:move(move, :copied)))
   @ask_verdict(edit turn, move, turn.now, :prompt)
 }
@@ -57,7 +57,7 @@ fn Node.ask_verdict(edit self, edit turn: Turn, move: Move, since: Int, occasion
   claim if (old self).stands_by(old turn) { @stands_by(turn) }
 
   if not @receiver.copies.has(move) { return }
-  @arrivals.remove_if_overdue(move, turn.now)
+  @memory.arrivals.remove_if_overdue(move, turn.now)
   turn.add(:send(move.from, :copied(move, occasion)))
   next = if occasion is :prompt { Occasion.retry } else { occasion }
   turn.add(:wake(@backoff.wait(turn.now - since), :ask_verdict(move, since, next)))
@@ -71,7 +71,7 @@ fn Node.on_copied(edit self, edit turn: Turn, move: Move, occasion: Occasion) {
     @sender.decide(move, :released)
     gone = @ranges.remove(move.start).moved()
     @map.learn(hint_for(gone, move.to))
-    @move_timeout = first_timeout
+    @memory.move_timeout = first_timeout
     turn.add(:record(:move(move, :released)))
     @review_left_behind(edit turn, gone.span)
     if @has_pool {
@@ -105,7 +105,7 @@ fn Node.on_over(edit self, edit turn: Turn, move: Move) {
 // A late answer shows that the timeout was too short. Silence doesn't, since a lost copy would be
 // lost however long the range stayed frozen.
 fn Node.learn_timeout(edit self, now: Int, move: Move, occasion: Occasion) {
-  attempt = @timed_out.get(move) else return
+  attempt = @memory.timed_out.get(move) else return
 
   too_short = match occasion {
     :prompt => now - attempt.began
@@ -113,7 +113,7 @@ fn Node.learn_timeout(edit self, now: Int, move: Move, occasion: Occasion) {
     :after_restart => return  // It's late because of a crash, so it says nothing of the network.
   }
 
-  @move_timeout = max(@move_timeout, 2 * too_short)
+  @memory.move_timeout = max(@memory.move_timeout, 2 * too_short)
 }
 
 fn Node.on_verdict(edit self, edit turn: Turn, move: Move, verdict: Verdict) {
@@ -123,7 +123,7 @@ fn Node.on_verdict(edit self, edit turn: Turn, move: Move, verdict: Verdict) {
     }
   }
 
-  @arrivals.remove(move)
+  @memory.arrivals.remove(move)
   if take @receiver.settle(move, verdict) is some(arrived) {
     turn.add(:record(:move(move, :arrived)))
     turn.review_soon(arrived.span.start)

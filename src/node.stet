@@ -62,6 +62,18 @@ fn Turn.add(edit self, take effect: Effect) { @effects.push(effect) }
 // Has the range that starts here looked at in a turn of its own, so a crash can come in between.
 fn Turn.review_soon(edit self, start: Str) { @add(:wake(1, :review(start))) }
 
+// What a node loses in a crash, besides its sender's open moves.
+data Memory {
+  move_timeout: Int = first_timeout,
+  timed_out: Map<Move, Attempt> = Map(),
+  probes: Map<Place, Int> = Map(),  // The ticket of the unanswered probe for each neighbor.
+  probes_seen: Map<(NodeId, Place), Int> = Map(),  // The latest tickets of other nodes' probes.
+  arrivals: Arrivals = Arrivals.new(),
+  is_round_due: Bool = false,
+  is_announcement_due: Bool = false,
+  inquiring_since: Int? = none,
+}
+
 pub type Node {
   pub readonly id: NodeId,
   node_count: NodeId,
@@ -81,15 +93,8 @@ pub type Node {
   roster: Roster,
   last_serial: Int = 0,
 
-  // These are lost in a crash, as are the sender's open moves.
-  move_timeout: Int = first_timeout,
-  timed_out: Map<Move, Attempt> = Map(),
-  probes: Map<Place, Int> = Map(),  // The ticket of the unanswered probe for each neighbor.
-  probes_seen: Map<(NodeId, Place), Int> = Map(),  // The latest tickets of other nodes' probes.
-  arrivals: Arrivals = Arrivals.new(),
-  is_round_due: Bool = false,
-  is_announcement_due: Bool = false,
-  inquiring_since: Int? = none,
+  // This isn't on the disk.
+  memory: Memory = Memory {},
 }
   // A range is here for as long as its move is open.
   claim every move: Move {
@@ -152,14 +157,7 @@ pub fn Node.crash(edit self) {
   claim every move: Move { not @sender.is_open(move) }
 
   @sender.crash()
-  @probes = Map()
-  @probes_seen = Map()
-  @move_timeout = first_timeout
-  @timed_out = Map()
-  @arrivals = Arrivals.new()
-  @is_round_due = false
-  @is_announcement_due = false
-  @inquiring_since = none
+  @memory = Memory {}
 }
 
 // A broadcast goes to all nodes, and is about one place. A node that doesn't have it takes no

@@ -173,10 +173,10 @@ test "the timeout stays if the answer is late because the receiver crashed" {
 test "a crash makes both neighbors forget a probe" {
   var (first, second, probe) = small_neighbors()
   _ = second.handle(0, :peer(1, probe))
-  expect first.probes.size == 1 and second.probes_seen.size == 1
+  expect first.memory.probes.size == 1 and second.memory.probes_seen.size == 1
   first.crash()
   second.crash()
-  expect first.probes.is_empty() and second.probes_seen.is_empty()
+  expect first.memory.probes.is_empty() and second.memory.probes_seen.is_empty()
 }
 
 // Returns a node with a middling range, and the probe of its empty neighbor on another.

@@ -12,8 +12,8 @@ fn Node.plan_soon(edit self, edit turn: Turn) {
   claim if (old turn).is_quiet() { turn.is_quiet() }
 
   is_balancing = @service is :in_service and @balance_within is not none
-  if @is_round_due or not (is_balancing or @service is :draining) { return }
-  @is_round_due = true
+  if @memory.is_round_due or not (is_balancing or @service is :draining) { return }
+  @memory.is_round_due = true
   turn.add(:wake(round_length, :plan))
 }
 
@@ -21,7 +21,7 @@ fn Node.plan(edit self, edit turn: Turn) {
   claim @has_disk_of(old self)
   claim if (old turn).is_quiet() { turn.is_quiet() }
 
-  @is_round_due = false
+  @memory.is_round_due = false
   if @service is :draining { @plan_drain(edit turn) }
   if @service is :in_service and @balance_within is some(tolerance) {
     @announce_soon(edit turn)
@@ -33,7 +33,11 @@ fn Node.plan_drain(edit self, edit turn: Turn) {
   claim @has_disk_of(old self)
   claim if (old turn).is_quiet() { turn.is_quiet() }
 
-  if @ranges.by_start.is_empty() { @inquire_soon(edit turn) } else { @inquiring_since = none }
+  if @ranges.by_start.is_empty() {
+    @inquire_soon(edit turn)
+  } else {
+    @memory.inquiring_since = none
+  }
 
   takers = if @parcels(1).is_empty() { [] } else { @roster.takers(turn.now) }
   ready = @call_on(edit turn, takers)
@@ -120,6 +124,6 @@ fn Node.ship_for_balance(edit self, edit turn: Turn, shipment: Shipment, load_le
 
   held = @range_to_ship(shipment.parcel) else return
   if @service is not :in_service or @is_about_to_merge(held) { return }
-  terms = Terms { load_left, timeout: @move_timeout }
+  terms = Terms { load_left, timeout: @memory.move_timeout }
   @begin_move(edit turn, shipment.parcel.start, shipment.to, :balance, terms)
 }

@@ -1,7 +1,7 @@
 // The messages and timers by which nodes hear of each other. roster.stet keeps what they've heard.
 part of node
 
-fn Node.expected_load(self) -> Int { @ranges.sizes.total + @arrivals.bytes }
+fn Node.expected_load(self) -> Int { @ranges.sizes.total + @memory.arrivals.bytes }
 
 fn Node.status(edit self) -> Status {
   @roster.set_load(@expected_load())
@@ -21,8 +21,8 @@ fn Node.greet_all(edit self, edit turn: Turn) {
 // less often in a larger pool, where it costs more messages.
 fn Node.announce_soon(edit self, edit turn: Turn) {
   @roster.set_load(@expected_load())
-  if @is_announcement_due or @roster.uninformed().is_empty() { return }
-  @is_announcement_due = true
+  if @memory.is_announcement_due or @roster.uninformed().is_empty() { return }
+  @memory.is_announcement_due = true
   turn.add(:wake(round_length * @node_count, :announce))
 }
 
@@ -30,7 +30,7 @@ fn Node.announce(edit self, edit turn: Turn) {
   claim @has_disk_of(old self)
   claim if (old turn).is_quiet() { turn.is_quiet() }
 
-  @is_announcement_due = false
+  @memory.is_announcement_due = false
   @poll(edit turn, @roster.uninformed())
 }
 
