@@ -9,9 +9,9 @@ pub fn Limits.is_large(self, bytes: Int) -> Bool { bytes >= @split_at }
 
 pub fn Limits.is_small(self, bytes: Int) -> Bool { bytes < @merge_below }
 
-// Whether a range should merge even with a neighbor that isn't small. No row's key is empty, so a
-// range with no bytes has no rows.
-pub fn Limits.is_unwanted(self, bytes: Int) -> Bool { @merge_empty and bytes == 0 }
+// Whether a range is empty, in a script that has `merge-empty`. It should then merge even with a
+// neighbor that isn't small. No row's key is empty, so a range with no bytes has no rows.
+pub fn Limits.merges_as_empty(self, bytes: Int) -> Bool { @merge_empty and bytes == 0 }
 
 // Whether neighbors of these sizes should merge.
 pub fn Limits.should_merge(self, left: Int, right: Int) -> Bool {
@@ -21,8 +21,13 @@ pub fn Limits.should_merge(self, left: Int, right: Int) -> Bool {
   }
 
   are_small = @is_small(left) and @is_small(right)
-  (are_small or @is_unwanted(left) or @is_unwanted(right)) and not @is_large(left + right)
+  has_empty = @merges_as_empty(left) or @merges_as_empty(right)
+  (are_small or has_empty) and not @is_large(left + right)
 }
+
+// Whether a range of this size should merge with an empty neighbor, if it has one. With
+// `merge-empty`, that's so of any range that isn't large.
+pub fn Limits.can_take_in_empty(self, bytes: Int) -> Bool { @should_merge(bytes, 0) }
 
 test "neighbors merge if both are small, and together aren't large" {
   limits = Limits { split_at: 10, merge_below: 6 }

@@ -1,11 +1,14 @@
-// How small neighbors find each other. A small range probes its neighbors whenever it's new, has
-// changed or its node has restarted. If two should merge, the smaller moves to the other's node.
-// The merge itself is then one write to one disk, and goes by their sizes at that moment.
-// A node out of service takes no part in that, since its ranges are reviewed wherever they go next.
+// How neighbors that should merge find each other. A range probes whenever it's new, has changed or
+// its node has restarted, and what it probes depends on its size:
 //
-// With `merge-empty`, an empty range probes too. Its neighbor may not be ready, and wouldn't probe
-// later unless it's small. So that one's node saves the place in `empty_neighbors`, which a move
-// passes on, and from then on it probes there as a small range would.
+// - A small range probes both its neighbors, and so does an empty one with `merge-empty`.
+// - Any other that could take in an empty range probes only where it has been probed by one, since
+//   it may not have been ready then. Its node saves those places in `empty_neighbors`, which a move
+//   passes on.
+//
+// If two should merge, the smaller moves to the other's node. The merge itself is then one write to
+// one disk, and goes by their sizes at that moment. A node out of service takes no part in those
+// moves, since its ranges are reviewed wherever they go next.
 part of node
 
 fn neighbors(span: Span) -> List<Place> {
@@ -15,7 +18,8 @@ fn neighbors(span: Span) -> List<Place> {
   places
 }
 
-fn Node.seek_merge(edit self, edit turn: Turn, start: Text) {
+// Merges the range with a neighbor on this node if it can, or else probes those on other nodes.
+fn Node.merge_or_probe(edit self, edit turn: Turn, start: Text) {
   proved require @is_at_rest(start)
   claim @keeps_table(old self)
   claim if (old turn).is_quiet() { @stands_by(turn) }
@@ -35,7 +39,7 @@ fn Node.seek_merge(edit self, edit turn: Turn, start: Text) {
   }
 
   if @service is not :in_service { return }
-  always_probes = @limits.is_small(mine.bytes) or @limits.is_unwanted(mine.bytes)
+  always_probes = @limits.is_small(mine.bytes) or @limits.merges_as_empty(mine.bytes)
   for place in remote {
     invariant @has_disk_of(old self)
     invariant if (old turn).is_quiet() { turn.is_quiet() }
@@ -90,8 +94,8 @@ fn Node.try_merge(edit self, edit turn: Turn, left_start: Text, right_start: Tex
   true
 }
 
-fn Node.open_probe(edit self, edit turn: Turn, neighbor: Place, small: Hint, bytes: Int) {
-  probe = Probe { ticket: @new_serial(), neighbor, small, bytes }
+fn Node.open_probe(edit self, edit turn: Turn, neighbor: Place, prober: Hint, bytes: Int) {
+  probe = Probe { ticket: @new_serial(), neighbor, prober, bytes }
   @memory.probes[neighbor] = probe.ticket
   @repeat_probe(edit turn, probe, turn.now)
 }
@@ -110,8 +114,8 @@ fn Node.repeat_probe(edit self, edit turn: Turn, probe: Probe, since: Int) {
 
   // An outdated probe would start moves for nothing. If the range has changed size, its review has
   // opened any probe that's still wanted.
-  is_current = @ranges.get(probe.small.span.start) is some(held)
-    and held.id == probe.small.route.range
+  is_current = @ranges.get(probe.prober.span.start) is some(held)
+    and held.id == probe.prober.route.range
     and held.bytes == probe.bytes
   if not is_current or @ranges.holding(probe.neighbor) is not none { @close_probe(probe) }
   if not @is_probing(probe) { return }
@@ -148,13 +152,13 @@ fn Node.on_probe(edit self, edit turn: Turn, from: NodeId, probe: Probe) {
   claim @keeps_table(old self)
   claim if (old turn).is_quiet() { @stands_by(turn) }
 
-  @map.learn(probe.small)
+  @map.learn(probe.prober)
   mine = @ranges.holding(probe.neighbor) else {
     turn.add(:send(from, :elsewhere(probe, @map.look_up(probe.neighbor))))
     return
   }
 
-  if @limits.is_unwanted(probe.bytes) {
+  if @limits.merges_as_empty(probe.bytes) {
     // It's too late for an open move to pass this on, so the prober has to try again.
     if @sender.is_frozen(mine.id) { return }
     @empty_neighbors.add(probe.neighbor.other_side())
@@ -172,7 +176,7 @@ fn Node.on_probe(edit self, edit turn: Turn, from: NodeId, probe: Probe) {
 
   if @sender.is_frozen(mine.id) or not @limits.should_merge(mine.bytes, probe.bytes) { return }
 
-  if rank(mine.bytes, mine.id) < rank(probe.bytes, probe.small.route.range) {
+  if rank(mine.bytes, mine.id) < rank(probe.bytes, probe.prober.route.range) {
     @begin_move(edit turn, mine.span.start, from, :merge)
   } else {
     @open_probe(edit turn, probe.neighbor.other_side(), hint_for(mine, @id), mine.bytes)

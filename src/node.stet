@@ -343,8 +343,8 @@ fn Node.review(edit self, edit turn: Turn, start: Text) {
 
   if @limits.is_large(held.bytes) and held.rows.size >= 2 {
     @split(edit turn, start)
-  } else if @limits.is_small(held.bytes) or @limits.should_merge(held.bytes, 0) {
-    @seek_merge(edit turn, start)
+  } else if @limits.is_small(held.bytes) or @limits.can_take_in_empty(held.bytes) {
+    @merge_or_probe(edit turn, start)
   }
 }
 

@@ -51,9 +51,14 @@ pub type Answer = page(Page) | written | refused
 // The hint is the node's best knowledge of where the request's key is.
 pub data Reply { number: Int, answer: Answer, hint: Hint }
 
-// Tells whoever holds `neighbor` that the range beside it is small, or is empty, or could take in
-// an empty one.
-pub data Probe { ticket: Int, neighbor: Place, small: Hint, bytes: Int }
+// Tells whoever holds `neighbor` that the range beside it would merge. That one, the prober, is
+// small, or is empty, or could take in an empty one.
+pub data Probe {
+  ticket: Int,
+  neighbor: Place,
+  prober: Hint,
+  bytes: Int,  // The prober's size.
+}
 
 // What a node says of itself. Of two, the one with the higher version is the newer.
 pub data Status { version: Int, is_in_service: Bool, load: Int }
