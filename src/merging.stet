@@ -158,22 +158,51 @@ fn Node.on_probe(edit self, edit turn: Turn, from: NodeId, probe: Probe) {
     return
   }
 
+  is_noted = @note_probe(edit turn, from, probe, mine.id)
+  if is_noted and @service is :in_service {
+    is_new = @memory.add_probe_seen(from, probe)
+    if is_new { @choose_mover(edit turn, from, probe) }
+  }
+}
+
+// Saves what the probed range has to remember, and tells the prober that it can stop. That's safe,
+// since if anything interrupts what follows, this range is reviewed again. Returns false if the
+// prober has to try again.
+fn Node.note_probe(
+  edit self,
+  edit turn: Turn,
+  from: NodeId,
+  probe: Probe,
+  probed: RangeId,
+) -> Bool {
+  claim @has_disk_of(old self)
+  claim if (old turn).is_quiet() { turn.is_quiet() }
+
   if @limits.merges_as_empty(probe.bytes) {
-    // It's too late for an open move to pass this on, so the prober has to try again.
-    if @sender.is_frozen(mine.id) { return }
+    if @sender.is_frozen(probed) { return false }  // It's too late for its move to pass this on.
     @empty_neighbors.add(probe.neighbor.other_side())
   }
 
-  // The prober can stop, since if anything interrupts what follows, this range is reviewed again.
   turn.add(:send(from, :noted(probe)))
+  true
+}
 
-  if @service is not :in_service { return }
-
-  // On a slow network, acting on every repeat would multiply the retries.
-  edit latest = @memory.probes_seen.get_or_insert((from, probe.neighbor), 0)
-  if probe.ticket <= latest { return }
+// Records a probe's ticket, and returns false if it's a repeat or a later one has come. On a slow
+// network, acting on every repeat would multiply the retries.
+fn Memory.add_probe_seen(edit self, from: NodeId, probe: Probe) -> Bool {
+  edit latest = @probes_seen.get_or_insert((from, probe.neighbor), 0)
+  if probe.ticket <= latest { return false }
   latest = probe.ticket
+  true
+}
 
+// If the probed range should merge with the prober, sends it there, or probes back so that the
+// prober comes here.
+fn Node.choose_mover(edit self, edit turn: Turn, from: NodeId, probe: Probe) {
+  claim @keeps_table(old self)
+  claim if (old turn).is_quiet() { @stands_by(turn) }
+
+  mine = @ranges.holding(probe.neighbor) else panic("only a probe for a range that's here is noted")
   if @sender.is_frozen(mine.id) or not @limits.should_merge(mine.bytes, probe.bytes) { return }
 
   if rank(mine.bytes, mine.id) < rank(probe.bytes, probe.prober.route.range) {
