@@ -9,16 +9,24 @@ fn Node.obey(edit self, edit turn: Turn, order: Order) {
   match order {
     :join => if @service is not :in_service {
       @set_service(edit turn, :in_service)
-      for _, move in @sender.open {
-        if move.purpose is :drain { turn.add(:wake(0, :cancel_move(move, 0))) }
-      }
-
+      @call_off_drain(edit turn)
       @review_all(edit turn)  // It has passed over any chances to merge with other nodes' ranges.
     }
     :drain => if @service is :in_service {
       @set_service(edit turn, :draining)
       @finish_drain(edit turn)
     }
+  }
+}
+
+// Makes the drain's open moves time out now. Each is then canceled in a turn of its own, so a crash
+// can come in between. The wait is given as 0, so that `learn_timeout` times a late answer from
+// now, and doesn't double a timeout that never ran out.
+fn Node.call_off_drain(self, edit turn: Turn) {
+  claim if (old turn).is_quiet() { turn.is_quiet() }
+
+  for _, move in @sender.open {
+    if move.purpose is :drain { turn.add(:wake(0, :cancel_move(move, waited: 0))) }
   }
 }
 

@@ -109,8 +109,8 @@ fn Node.learn_timeout(edit self, now: Int, move: Move, occasion: Occasion) {
 
   too_short = match occasion {
     :prompt => now - attempt.began
-    :retry => attempt.waited  // It doesn't time the network, as it may have waited out a cut.
-    :after_restart => return  // It's late because of a crash, so it says nothing of the network.
+    :retry => attempt.waited
+    :after_restart => return
   }
 
   @memory.move_timeout = max(@memory.move_timeout, 2 * too_short)

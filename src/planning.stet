@@ -50,7 +50,7 @@ fn Node.plan_balance(edit self, edit turn: Turn, tolerance: Int) {
   claim if (old turn).is_quiet() { turn.is_quiet() }
 
   giver = @as_giver(tolerance) else {
-    _ = @call_on(edit turn, [])
+    @roster.expire_answers()
     return
   }
 

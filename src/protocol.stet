@@ -65,8 +65,12 @@ pub data Status { version: Int, is_in_service: Bool, load: Int }
 
 pub data Poll { ticket: Int, status: Status }
 
-// A receiver says that it has a copy as soon as that comes, and then again until it has a verdict.
-pub type Occasion = prompt | retry | after_restart
+// Why a receiver is saying that it has a copy, which it does until it has a verdict. If the move
+// has timed out, this tells the sender what the late answer shows about its timeout.
+pub type Occasion =
+  | prompt         // The copy has just come, so the answer times the network.
+  | retry          // It has had no verdict yet, so the answer may have waited out a cut.
+  | after_restart  // It has crashed since the copy came, so the answer says nothing of the network.
 
 pub type PeerMessage =
   | copy_of(Move, Range)

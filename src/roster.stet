@@ -116,10 +116,15 @@ pub fn Roster.takers(self, now: Int) -> List<Taker> {
   })
 }
 
-// Returns those of these that have answered. An answer is good for just one round.
+// An answer is good for just one round, whether or not that round uses it.
+pub fn Roster.expire_answers(edit self) {
+  for _, edit peer in @peers { peer.has_answered = false }
+}
+
+// Returns those of these that have answered, and expires all the answers.
 pub fn Roster.use_answers(edit self, takers: [Taker]) -> List<Taker> {
   ready = takers.filter(taker => @peer(taker.node).has_answered)
-  for _, edit peer in @peers { peer.has_answered = false }
+  @expire_answers()
   ready
 }
 
