@@ -123,7 +123,6 @@ pub fn Range.apply(edit self, client: Str, number: Int, write: Write) {
 
   // From now on it's a repeat, and so is all that was before. No later write becomes one, and nor
   // does another client's, or one to another key.
-  claim @has_seen(write.key, client, number)
   claim every key: Text, name: Text, n: Int {
     @has_seen(key, name, n)
       == ((old self).has_seen(key, name, n)
