@@ -7,16 +7,14 @@ import ./limits { Limits }
 import ./node { Node, Stage }
 import ./pool { Service }
 import ./routes { Place }
-import ./samples { rows_of }
+import ./samples { rows_of, script_of }
 import ./script { Victim }
 
 // Four rows of two bytes each, which split into [..c) on n1 and [c..) on n2.
 const four_rows = "nodes 2; split-at 8; merge-below 5; page 1; row a v; row b v; row c v; row d v"
 
 // Returns a cluster that is about to run these lines, which have semicolons between them.
-fn start(lines: Str, seed: u64 = 1) -> Cluster {
-  Cluster(script.parse(lines.replace(";", "\n")), seed)
-}
+fn start(lines: Str, seed: u64 = 1) -> Cluster { Cluster(script.parse(script_of(lines)), seed) }
 
 // Runs the lines with an audit after every step.
 fn run_lines(lines: Str, seed: u64 = 1) -> Cluster {
@@ -323,7 +321,7 @@ fn possible_values(given: Script, all: [Finished], key: Str, scan: Finished) -> 
 
 test "the storms let a scan see a write that overlaps it, and no undone or later one" {
   lines = "{one_row}; at 100 bob: put a w; at 0 ann: scan; at 100 ann: scan; at 200 ann: scan"
-  given = script.parse(lines.replace(";", "\n"))
+  given = script.parse(script_of(lines))
   all = run_lines(lines).finished
   allowed = all
     .filter(done => done.client == "ann")

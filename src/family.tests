@@ -1,7 +1,8 @@
+import ./samples { script_of }
 import ./script
 
 fn tree_for(lines: Str) -> List<Text> {
-  var run = cluster.Cluster(script.parse(lines.replace(";", "\n")), 1)
+  var run = cluster.Cluster(script.parse(script_of(lines)), 1)
   run.run()
   Family(run.history, run.holdings()).draw()
 }

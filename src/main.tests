@@ -1,10 +1,41 @@
 // These tests run the real main on a simulated machine.
 import server/scenarios { CommandResult, run_command, write_file }
+import ./samples { script_of }
 
 const orchard: [u8] = embed "../examples/orchard.txt"
 const orchard_output: [u8] = embed "../examples/orchard.out"
 
 pub fn with_tool(scene: fn()) { scenarios.run(main, autostart: false, scene) }
+
+// Runs the command on a script of these lines, which may have semicolons between them.
+fn run_script(lines: Str, options: Str = "") -> CommandResult {
+  run_command("- {options}", input: script_of(lines))
+}
+
+// Runs a script that has to succeed, and returns its summary without the heading.
+fn summary_of(lines: Str) -> Text {
+  ran = run_script(lines, "--summary")
+  nodes = ran.stdout.trim_prefix("Nodes at the end\n")
+  expect ran == CommandResult { stdout: "Nodes at the end\n{nodes}" }
+  nodes
+}
+
+// Returns a line for each letter, which gives it a row of ten bytes.
+fn rows_of_ten(keys: Str) -> Text { keys.char_list().map(key => "row {key} 123456789").join(";") }
+
+// Returns a line for each letter, which deletes its row once the first splits are over.
+fn deletes_of(keys: Str) -> Text {
+  keys.char_list().map(key => "at 1000 bob: delete {key}").join(";")
+}
+
+// Returns the lines that `line` gives for each of these clients, from its number and its own key.
+fn for_clients(count: Int, line: fn(Int, Str) -> Text) -> Text {
+  List.filled_by(count, i => line(i, "k{i.zero_pad(6)}")).join(";")
+}
+
+// These tables split into ranges of two rows each.
+const eight_rows = "split-at 40; {rows_of_ten("abcdefgh")}"
+const sixteen_rows = "split-at 40; merge-below 15; {rows_of_ten("abcdefghijklmnop")}"
 
 test "the example prints its tree, its crash and its scans" with scenarios {
   with_tool(() => {
@@ -21,7 +52,7 @@ test "the example prints its tree, its crash and its scans" with scenarios {
 
 test "a row can't send escapes to the terminal" with scenarios {
   with_tool(() => {
-    printed = run_command("-", input: "split-at 9\nmerge-below 0\nrow a \u{1b}c\nat 0 ann: scan")
+    printed = run_script("split-at 9; merge-below 0; row a \u{1b}c; at 0 ann: scan")
     expect printed.stdout.ends_with("  a \u{fffd}c\n")
   })
 }
@@ -31,7 +62,7 @@ test "a bad script exits with 1, and one that can't be read with 2" with scenari
     write_file("binary", [u8(255)])
     expect run_command("binary")
       == CommandResult { exit_code: 1, stderr: "ranges: the script isn't UTF-8\n" }
-    expect run_command("-", input: "page 0")
+    expect run_script("page 0")
       == CommandResult { exit_code: 1, stderr: "ranges: line 1: `page` has to be at least 1\n" }
     expect run_command("missing.txt")
       == CommandResult { exit_code: 2, stderr: "ranges: \"missing.txt\": no such file or folder\n" }
@@ -44,8 +75,8 @@ test "a wrong option exits with 2" with scenarios {
 
 test "the timeline has each crash and restart, and a trap that was never sprung" with scenarios {
   with_tool(() => {
-    given = "split-at 9\nmerge-below 0\nat 5 crash n2 for 10\nat 0 on merge copied crash both for 1"
-    expect run_command("- --trace", input: given).stdout.ends_with("""
+    given = "split-at 9; merge-below 0; at 5 crash n2 for 10; at 0 on merge copied crash both for 1"
+    expect run_script(given, "--trace").stdout.ends_with("""
       Timeline
         5 ms: n2 crashed, until 15 ms
         15 ms: n2 restarted
@@ -57,11 +88,10 @@ test "the timeline has each crash and restart, and a trap that was never sprung"
 
 test "a script that would outlast the clock exits with 1" with scenarios {
   with_tool(() => {
-    setup = "nodes 2\nsplit-at 4\nmerge-below 3\nrow a v\nrow b v\nat 100 bob: delete b\n"
-    traps = "at 0 on merge frozen crash both for 1000000000000000\n".repeat(10_000)
+    setup = "nodes 2; split-at 4; merge-below 3; row a v; row b v; at 100 bob: delete b;"
+    traps = "at 0 on merge frozen crash both for 1000000000000000;".repeat(10_000)
     complaint = "ranges: the run would last more than 1000000000000000000 ms\n"
-    expect run_command("-", input: setup + traps)
-      == CommandResult { exit_code: 1, stderr: complaint }
+    expect run_script(setup + traps) == CommandResult { exit_code: 1, stderr: complaint }
   })
 }
 
@@ -77,15 +107,15 @@ test "a summary is just what each node holds, even with a trace" with scenarios 
       """
 
     complaint = "ranges: line 1: `nodes` can be at most 200 with `--summary`\n"
-    expect run_command("- --summary", input: "nodes 201\nsplit-at 9\nmerge-below 0")
+    expect run_script("nodes 201; split-at 9; merge-below 0", "--summary")
       == CommandResult { exit_code: 1, stderr: complaint }
   })
 }
 
 test "a script in which a node joins lists the nodes after the ranges" with scenarios {
   with_tool(() => {
-    given = "nodes 2\nsplit-at 40\nmerge-below 0\n{rows_of_ten("abcd")}at 100 join n2"
-    expect run_command("-", input: given).stdout == """
+    given = "nodes 2; split-at 40; merge-below 0; {rows_of_ten("abcd")}; at 100 join n2"
+    expect run_script(given).stdout == """
       Family tree
         r1 [..) 40 bytes, split on n1 at 1 ms
         ├─ r2 [..c) 20 bytes, lives on n1
@@ -101,45 +131,37 @@ test "a script in which a node joins lists the nodes after the ranges" with scen
 
       """
 
-    expect run_command("- --trace", input: given).stdout.contains("  100 ms: n2 joined\n")
+    expect run_script(given, "--trace").stdout.contains("  100 ms: n2 joined\n")
   })
-}
-
-// Returns a line for each letter, which gives it a row of ten bytes.
-fn rows_of_ten(keys: Str) -> Text {
-  keys.char_list().map(key => "row {key} 123456789\n").join("")
 }
 
 test "a mistake about the nodes gives its line, and no results" with scenarios {
   with_tool(() => {
     (given, complaint) = each(
       (
-        "nodes 2\nsplit-at 40\nmerge-below 15\nrow a red\nat 100 drain n1\nat 100 join n2\n",
+        "nodes 2; split-at 40; merge-below 15; row a red; at 100 drain n1; at 100 join n2",
         "line 5: draining n1 would leave no node in service",
       ),
       (
-        "split-at 40\nmerge-below 15\nat 500 crash n4 for 10\nat 100 drain n9\nnodes 3\n",
+        "split-at 40; merge-below 15; at 500 crash n4 for 10; at 100 drain n9; nodes 3",
         "line 3: there's no n4, since the last node is n3",
       ),
       (
-        "nodes 201\nsplit-at 40\nmerge-below 15\nat 5 join n202\nat 9 bob: put a\n",
+        "nodes 201; split-at 40; merge-below 15; at 5 join n202; at 9 bob: put a",
         "line 5: expected `scan [from KEY] [to KEY]`, `put KEY VALUE` or `delete KEY`, but found `put a`",
       ),
     )
 
-    expect run_command("-", input: given)
-      == CommandResult { exit_code: 1, stderr: "ranges: {complaint}\n" }
+    expect run_script(given) == CommandResult { exit_code: 1, stderr: "ranges: {complaint}\n" }
   })
 }
 
 test "a node that's drained and joins again gets no range that wouldn't even the loads"
     with scenarios {
   with_tool(() => {
-    given = "nodes 2; split-at 40; merge-below 0; balance-within 0; row a red; row b go; at 60000 join n1; at 100 drain n1".replace(
-      ";",
-      "\n",
-    )
-    expect run_command("-", input: given).stdout == """
+    setup = "nodes 2; split-at 40; merge-below 0; balance-within 0; row a red; row b go"
+    given = "{setup}; at 60000 join n1; at 100 drain n1"
+    expect run_script(given).stdout == """
       Family tree
         r1 [..) 7 bytes, lives on n2
 
@@ -152,25 +174,18 @@ test "a node that's drained and joins again gets no range that wouldn't even the
 
       """
 
-    timeline = run_command("- --trace", input: given).stdout
+    timeline = run_script(given, "--trace").stdout
     expect timeline.contains("  100 ms: n1 began to drain\n")
     expect timeline.contains(" ms: n2 marked r1 arrived (n1 to n2, for a drain)\n")
     expect timeline.contains(" ms: n1 drained\n  60000 ms: n1 joined\n")
   })
 }
 
-// Runs these lines on a table of sixteen rows, and returns what's printed.
-fn run_sixteen(options: Str, lines: Str) -> Text {
-  table_lines = "split-at 40\nmerge-below 15\n{rows_of_ten("abcdefghijklmnop")}"
-  run_command("- {options}", input: table_lines + lines.replace(";", "\n")).stdout
-}
-
 test "a node that was cut off at the start shares its ranges afterward" with scenarios {
   with_tool(() => {
     cuts = "at 0 cut n1 n2 for 2000; at 0 cut n1 n3 for 2000; at 0 cut n1 n4 for 2000"
-    lines = "nodes 4; balance-within 0; {cuts}"
-    expect run_sixteen("--summary", lines) == """
-      Nodes at the end
+    lines = "{sixteen_rows}; nodes 4; balance-within 0; {cuts}"
+    expect summary_of(lines) == """
         n1 2 ranges, 4 rows, 40 bytes
         n2 2 ranges, 4 rows, 40 bytes
         n3 2 ranges, 4 rows, 40 bytes
@@ -178,7 +193,7 @@ test "a node that was cut off at the start shares its ranges afterward" with sce
 
       """
 
-    expect run_sixteen("--trace", lines).contains(" released (n1 to n4, for a balance)\n")
+    expect run_script(lines, "--trace").stdout.contains(" released (n1 to n4, for a balance)\n")
   })
 }
 
@@ -196,7 +211,7 @@ test "one node replaces another amid crashes and losses" with scenarios {
       at 1020 ann: scan
       """
 
-    expect run_sixteen("--summary --trace", lines) == """
+    expect run_script("{sixteen_rows}; {lines}", "--summary --trace").stdout == """
       Nodes at the end
         n1 0 ranges, 0 rows, 0 bytes, out of service
         n2 4 ranges, 8 rows, 80 bytes
@@ -208,10 +223,8 @@ test "one node replaces another amid crashes and losses" with scenarios {
 
 test "a node that's told to drain while it's down does so, and the rest merges" with scenarios {
   with_tool(() => {
-    deletes = "bcdefghijklmno".char_list().map(key => "at 1000 bob: delete {key}").join(";")
-    lines = "nodes 2; at 900 crash n2 for 5000; at 1000 drain n2; at 1100 drain n2; {deletes}"
-    expect run_sixteen("--summary", lines) == """
-      Nodes at the end
+    lines = "nodes 2; at 900 crash n2 for 5000; at 1000 drain n2; at 1100 drain n2"
+    expect summary_of("{sixteen_rows}; {lines}; {deletes_of("bcdefghijklmno")}") == """
         n1 1 range, 2 rows, 20 bytes
         n2 0 ranges, 0 rows, 0 bytes, out of service
 
@@ -221,19 +234,12 @@ test "a node that's told to drain while it's down does so, and the rest merges" 
 
 test "nothing moves between nodes that are within the tolerance" with scenarios {
   with_tool(() => {
-    expect run_sixteen("--summary", "nodes 2; balance-within 160; at 1000 join n2") == """
-      Nodes at the end
+    expect summary_of("{sixteen_rows}; nodes 2; balance-within 160; at 1000 join n2") == """
         n1 8 ranges, 16 rows, 160 bytes
         n2 0 ranges, 0 rows, 0 bytes
 
       """
   })
-}
-
-// Returns a script whose eight rows split into four ranges, and then lose these keys.
-fn eight_rows(lines: Str, deleted: Str) -> Text {
-  deletes = deleted.char_list().map(key => "at 1000 bob: delete {key}\n").join("")
-  "split-at 40\n{rows_of_ten("abcdefgh")}{deletes}{lines.replace(";", "\n")}"
 }
 
 test "empty ranges merge away if the script asks, whatever counts as small" with scenarios {
@@ -249,8 +255,7 @@ test "empty ranges merge away if the script asks, whatever counts as small" with
       ),
     )
 
-    expect run_command("- --summary", input: eight_rows("nodes 1; {lines}", deleted))
-      == CommandResult { stdout: "Nodes at the end\n  n1 {held}\n" }
+    expect summary_of("{eight_rows}; {deletes_of(deleted)}; nodes 1; {lines}") == "  n1 {held}\n"
   })
 }
 
@@ -267,8 +272,7 @@ test "an empty range merges away amid balancing, crashes and losses" with scenar
       at 1010 ann: scan
       """
 
-    expect run_command("- --summary", input: eight_rows(lines, deleted: "cd")).stdout == """
-      Nodes at the end
+    expect summary_of("{eight_rows}; {deletes_of("cd")}; {lines}") == """
         n1 1 range, 2 rows, 20 bytes
         n2 1 range, 2 rows, 20 bytes
         n3 1 range, 2 rows, 20 bytes
@@ -279,9 +283,8 @@ test "an empty range merges away amid balancing, crashes and losses" with scenar
 
 test "a table that loses all its rows during a drain ends as one range" with scenarios {
   with_tool(() => {
-    given = eight_rows("nodes 2; merge-below 0; merge-empty; at 1010 drain n1", deleted: "abcdefgh")
-    expect run_command("- --summary", input: given).stdout == """
-      Nodes at the end
+    lines = "nodes 2; merge-below 0; merge-empty; at 1010 drain n1"
+    expect summary_of("{eight_rows}; {deletes_of("abcdefgh")}; {lines}") == """
         n1 0 ranges, 0 rows, 0 bytes, out of service
         n2 1 range, 0 rows, 0 bytes
 
@@ -291,8 +294,8 @@ test "a table that loses all its rows during a drain ends as one range" with sce
 
 test "an empty range's merge is printed like any other, with no list of nodes" with scenarios {
   with_tool(() => {
-    given = "nodes 2\nsplit-at 20\nmerge-below 0\n{rows_of_ten("ab")}at 100 bob: delete b"
-    printed = run_command("- --trace", input: "{given}\nmerge-empty").stdout
+    given = "nodes 2; split-at 20; merge-below 0; {rows_of_ten("ab")}; at 100 bob: delete b"
+    printed = run_script("{given}; merge-empty", "--trace").stdout
     expect printed.contains("└─ r3 [b..) 0 bytes, merged into r4 on n1 at ")
     expect printed.contains("  r2 + r3 = r4 [..) 10 bytes, lives on n1\n")
     expect printed.contains("n2 marked r3 released (n2 to n1, for a merge)\n")
@@ -305,29 +308,17 @@ test "a mistake in `merge-empty` gives its line, and no results" with scenarios 
   with_tool(() => {
     (given, complaint) = each(
       (
-        "split-at 40\nmerge-empty\nmerge-below 15\nmerge-empty\n",
+        "split-at 40; merge-empty; merge-below 15; merge-empty",
         "line 4: `merge-empty` is set twice",
       ),
       (
-        "split-at 40\nmerge-below 15\nmerge-empty 1\n",
+        "split-at 40; merge-below 15; merge-empty 1",
         "line 3: expected `merge-empty` with nothing after it, but found `merge-empty 1`",
       ),
     )
 
-    expect run_command("-", input: given)
-      == CommandResult { exit_code: 1, stderr: "ranges: {complaint}\n" }
+    expect run_script(given) == CommandResult { exit_code: 1, stderr: "ranges: {complaint}\n" }
   })
-}
-
-// Runs these lines, and returns the summary without its heading.
-fn summary_of(lines: Str) -> Text {
-  printed = run_command("- --summary", input: lines.replace(";", "\n")).stdout
-  printed.trim_prefix("Nodes at the end\n")
-}
-
-// Returns the lines that `line` gives for each of these clients, from its number and its own key.
-fn for_clients(count: Int, line: fn(Int, Str) -> Text) -> Text {
-  List.filled_by(count, i => line(i, "k{i.zero_pad(6)}")).join(";")
 }
 
 test "clients that share a key, or keep a queue, aren't confused by repeats" with scenarios {

@@ -1,3 +1,5 @@
+import ./samples { script_of }
+
 const sample = """
   # Every kind of line.
   split-at 20
@@ -105,7 +107,7 @@ test "merging empty ranges is off by default, and neither makes a pool nor limit
   expect parse("merge-empty\n{limits_lines}\nnodes 201").pool is none
 }
 
-fn with_orders(lines: Str) -> Text { "{limits_lines};{lines}".replace(";", "\n") }
+fn with_orders(lines: Str) -> Text { script_of("{limits_lines};{lines}") }
 
 test "a node besides n1 starts out of service if its earliest order is to join" {
   (lines, out) = each(
