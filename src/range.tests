@@ -84,17 +84,30 @@ fn Range.records_of(self, writes: [(Text, Text)]) -> Int {
   writes.count(((client, key)) => @last_writes.get(key, client) is not none)
 }
 
-test "ranges don't pile up records of the clients who wrote to their ancestors" {
-  writes = List.filled_by(1000, i => ("c{i}", "k{i.zero_pad(3)}"))
+// Has a thousand clients each write a key of their own to the last range, and then the shared keys.
+// That range splits whenever it has this many rows. Returns how many records all the ranges have.
+fn records_after_splits(shared_keys: [Text], rows_to_split: Int) -> Int {
+  own = List.filled_by(1000, i => ("c{i}", "k{i.zero_pad(3)}"))
+  writes = own + shared_keys.flat_map(key => own.map(((client, _)) => (client, key)))
   var last = table_of("a"), records = 0
-  for number, (client, key) in writes {
+  for index, (client, key) in own {
     last.apply(client, 1, Write { key, value: "v" })
-    (left, right) = last.split(id(2 * number + 1), id(2 * number + 2))
+    for i, other in shared_keys { last.apply(client, 2 + i, Write { key: other, value: "v" }) }
+    if last.rows.size < rows_to_split { continue }
+    (left, right) = last.split(id(2 * index + 1), id(2 * index + 2))
     records += left.records_of(writes)
     last = right
   }
 
-  expect records + last.records_of(writes) == 1000
+  records + last.records_of(writes)
+}
+
+test "ranges don't pile up records of the clients who wrote to their ancestors" {
+  expect records_after_splits(shared_keys: [], rows_to_split: 2) == 1000
+}
+
+test "ranges don't pile up records of the clients who also wrote to one shared key" {
+  expect records_after_splits(shared_keys: ["total"], rows_to_split: 4) == 2000
 }
 
 type Step = put(Letter) | delete(Letter) | split(u8) | merge(u8) | move(u8)
@@ -134,20 +147,4 @@ test "a client who has written one key has one record, in that key's range" (ste
       range => (range.last_writes.get(key, client) is not none) == range.span.has(key)
     )
   }
-}
-
-test "ranges don't pile up records of the clients who also wrote to one shared key" {
-  own = List.filled_by(1000, i => ("c{i}", "k{i.zero_pad(3)}"))
-  writes = own + List.filled_by(1000, i => ("c{i}", "total"))
-  var last = table_of("a"), records = 0
-  for number, (client, key) in own {
-    last.apply(client, 1, Write { key, value: "v" })
-    last.apply(client, 2, Write { key: "total", value: "v" })
-    if last.rows.size < 4 { continue }
-    (left, right) = last.split(id(2 * number + 1), id(2 * number + 2))
-    records += left.records_of(writes)
-    last = right
-  }
-
-  expect records + last.records_of(writes) == 2000
 }
