@@ -33,14 +33,37 @@ test "a client with the first map finds the new boundary through refusals" {
   expect cluster.finished[0].outcome == Outcome { rows: rows_of("a b c d"), pages: 4, refusals: 2 }
 }
 
-test "a merge finishes after a crash at any of its stages" {
+// Runs the lines with a crash in the first move for this purpose. The test is run for every stage
+// and victim, and several lengths and seeds. The last operation is a scan, which finds these keys.
+fn run_with_any_crash(purpose: Purpose, lines: Str, scanned: Str) -> Cluster {
   stage = each(Stage.frozen, :copied, :released, :arrived)
-  trap = "at 0 on merge {stage.name} crash {each(Victim.all).name} for {each(0, 3, 500)}"
-  cluster =
-    run_lines("{four_rows}; {trap}; at 100 bob: delete d; at 110 bob: scan", u64(each(0..4)))
+  crash = "crash {each(Victim.all).name} for {each(0, 3, 500)}"
+  cluster = run_lines("at 0 on {purpose.name} {stage.name} {crash}; {lines}", u64(each(0..4)))
   expect cluster.traps.is_empty()
-  expect cluster.layout() == "[..) n1"
-  expect cluster.finished[1].outcome.rows == rows_of("a b c")
+  expect cluster.finished.last()?.outcome.rows == rows_of(scanned)
+  cluster
+}
+
+test "a merge finishes after a crash at any of its stages" {
+  lines = "{four_rows}; at 100 bob: delete d; at 110 bob: scan"
+  expect run_with_any_crash(:merge, lines, scanned: "a b c").layout() == "[..) n1"
+}
+
+test "an empty range merges away after a crash at any stage of its move" {
+  lines = "{never_small}; {empty_right}; at 110 bob: scan"
+  expect run_with_any_crash(:merge, lines, scanned: "a b").layout() == "[..) n1"
+}
+
+test "a drain finishes after a crash at any of its stages" {
+  lines = "{four_rows}; at 100 drain n1; at 110 bob: scan"
+  cluster = run_with_any_crash(:drain, lines, scanned: "a b c d")
+  expect cluster.layout() == "[..c) n2, [c..) n2"
+  expect try cluster.drained_at(1) > try cluster.first_arrival(:drain)
+}
+
+test "a balance finishes after a crash at any of its stages" {
+  lines = "{four_rows}; balance-within 0; at 100 join n2; at 120 bob: scan"
+  expect run_with_any_crash(:balance, lines, scanned: "a b c d").loads() == [4, 4]
 }
 
 test "a split doesn't wait for a node that is down" {
@@ -290,12 +313,14 @@ fn random_fault(edit dice: random.Rng, nodes: Int) -> Text {
     2 => "lose {dice.below(70)}%"
     3 => "duplicate {dice.below(101)}%"
     4 => "delay {dice.below(300)}"
-    else => {
-      purpose = pick(edit dice, ["split", "merge"])
-      stage = pick(edit dice, ["frozen", "copied", "released", "arrived", "canceled"])
-      "on {purpose} {stage} crash {pick(edit dice, ["sender", "receiver", "both"])}"
-    }
+    else => random_trap(edit dice, ["split", "merge"])
   }
+}
+
+fn random_trap(edit dice: random.Rng, purposes: [Text]) -> Text {
+  purpose = pick(edit dice, purposes)
+  stage = pick(edit dice, ["frozen", "copied", "released", "arrived", "canceled"])
+  "on {purpose} {stage} crash {pick(edit dice, ["sender", "receiver", "both"])}"
 }
 
 // A value that a key took at some moment strictly between two times. With none, it had no row.
@@ -548,15 +573,6 @@ test "a node with nothing is drained at once, and one that starts out of service
   expect cluster.services(2) == "5 draining, 5 drained" and cluster.services(3) == "9 in_service"
 }
 
-test "a drain finishes after a crash at any of its stages" {
-  stage = each(Stage.frozen, :copied, :released, :arrived)
-  trap = "at 0 on drain {stage.name} crash {each(Victim.all).name} for {each(0, 3, 500)}"
-  cluster = run_lines("{four_rows}; {trap}; at 100 drain n1; at 110 bob: scan", u64(each(0..4)))
-  expect cluster.traps.is_empty() and cluster.layout() == "[..c) n2, [c..) n2"
-  expect cluster.finished[0].outcome.rows == rows_of("a b c d")
-  expect try cluster.drained_at(1) > try cluster.first_arrival(:drain)
-}
-
 test "a node isn't drained while a range that it has saved or released is on its way" {
   (trap, node) = each(("released crash sender", 2), ("copied crash receiver", 1))
   cluster = run_lines("{four_rows}; at 0 on split {trap} for 5000; at 100 drain n{node}")
@@ -673,7 +689,7 @@ test "a node that is down or cut off doesn't hold up the balancing of the others
   var cluster = start(
     "nodes 5; {equal_ranges(512)}; balance-within 0; at 4000 {fault} for 1000000; at 5000 join n5"
   )
-  while cluster.agenda.peek() is some(next) and next.time < 20_000 { _ = cluster.step() }
+  cluster.run_until(20_000)
   var served = List<Int>()
   for id, holder in cluster.fleet.nodes {
     if cluster.is_up(id) and (id != 2 or not fault.starts_with("cut")) {
@@ -682,15 +698,6 @@ test "a node that is down or cut off doesn't hold up the balancing of the others
   }
 
   expect served.size == 4 and try served.max() - try served.min() <= 1
-}
-
-test "a balance finishes after a crash at any of its stages" {
-  stage = each(Stage.frozen, :copied, :released, :arrived)
-  trap = "at 0 on balance {stage.name} crash {each(Victim.all).name} for {each(0, 3, 500)}"
-  lines = "{four_rows}; balance-within 0; {trap}; at 100 join n2; at 120 bob: scan"
-  cluster = run_lines(lines, u64(each(0..4)))
-  expect cluster.traps.is_empty() and cluster.loads() == [4, 4]
-  expect cluster.finished[0].outcome.rows == rows_of("a b c d")
 }
 
 test "no drain waits for the confirmation of a node that is drained and switched off" {
@@ -721,10 +728,8 @@ fn pool_script(seed: u64) -> Text {
   }
 
   for _ in 0..dice.below(8) {
-    purpose = pick(edit dice, ["drain", "balance"])
-    stage = pick(edit dice, ["frozen", "copied", "released", "arrived", "canceled"])
-    victim = pick(edit dice, ["sender", "receiver", "both"])
-    lines.push("at {dice.below(600)} on {purpose} {stage} crash {victim} for {dice.below(400)}")
+    trap = random_trap(edit dice, ["drain", "balance"])
+    lines.push("at {dice.below(600)} {trap} for {dice.below(400)}")
   }
 
   lines.join("\n")
@@ -870,14 +875,6 @@ test "the longest faults take a pool little work" {
 // The ranges of `four_rows`, though neither is ever small.
 const never_small = "{four_rows.replace("below 5", "below 0")}; merge-empty"
 const empty_right = "at 100 bob: delete c; at 100 bob: delete d"
-
-test "an empty range merges away after a crash at any stage of its move" {
-  stage = each(Stage.frozen, :copied, :released, :arrived)
-  trap = "at 0 on merge {stage.name} crash {each(Victim.all).name} for {each(0, 3, 500)}"
-  cluster = run_lines("{never_small}; {trap}; {empty_right}; at 110 bob: scan", u64(each(0..4)))
-  expect cluster.traps.is_empty() and cluster.layout() == "[..) n1"
-  expect cluster.finished[2].outcome.rows == rows_of("a b")
-}
 
 test "an empty range merges away, whenever its neighbor's node crashes or leaves service" {
   time = each(100..150)
