@@ -6,30 +6,16 @@ import ./handoff { Move, Purpose }
 import ./limits { Limits }
 import ./node { Node, Stage }
 import ./pool { Service }
-import ./routes { Place }
+import ./runs/helpers {
+  drained_at, empty_right, equal_ranges, first_arrival, four_rows, last_event_time, layout_of,
+  loads_of, moves_of, never_small, one_row, ranges_on, reshuffle, retire, run_lines, start,
+}
 import ./samples { rows_of, script_of }
 import ./script { Victim }
 
-// Four rows of two bytes each, which split into [..c) on n1 and [c..) on n2.
-const four_rows = "nodes 2; split-at 8; merge-below 5; page 1; row a v; row b v; row c v; row d v"
-
-// Returns a cluster that is about to run these lines, which have semicolons between them.
-fn start(lines: Str, seed: u64 = 1) -> Cluster { Cluster(script.parse(script_of(lines)), seed) }
-
-// Runs the lines with an audit after every step.
-fn run_lines(lines: Str, seed: u64 = 1) -> Cluster {
-  var cluster = start(lines, seed)
-  while cluster.step() { cluster.check_ownership() }
-  cluster
-}
-
-fn Cluster.layout(self) -> Text {
-  @holdings().map(holding => "{holding.range.span} n{holding.node}").join(", ")
-}
-
 test "a client with the first map finds the new boundary through refusals" {
   cluster = run_lines("{four_rows}; at 100 ann: scan")
-  expect cluster.layout() == "[..c) n1, [c..) n2"
+  expect layout_of(cluster) == "[..c) n1, [c..) n2"
   expect cluster.finished[0].outcome == Outcome { rows: rows_of("a b c d"), pages: 4, refusals: 2 }
 }
 
@@ -46,29 +32,29 @@ fn run_with_any_crash(purpose: Purpose, lines: Str, scanned: Str) -> Cluster {
 
 test "a merge finishes after a crash at any of its stages" {
   lines = "{four_rows}; at 100 bob: delete d; at 110 bob: scan"
-  expect run_with_any_crash(:merge, lines, scanned: "a b c").layout() == "[..) n1"
+  expect layout_of(run_with_any_crash(:merge, lines, scanned: "a b c")) == "[..) n1"
 }
 
 test "an empty range merges away after a crash at any stage of its move" {
   lines = "{never_small}; {empty_right}; at 110 bob: scan"
-  expect run_with_any_crash(:merge, lines, scanned: "a b").layout() == "[..) n1"
+  expect layout_of(run_with_any_crash(:merge, lines, scanned: "a b")) == "[..) n1"
 }
 
 test "a drain finishes after a crash at any of its stages" {
   lines = "{four_rows}; at 100 drain n1; at 110 bob: scan"
   cluster = run_with_any_crash(:drain, lines, scanned: "a b c d")
-  expect cluster.layout() == "[..c) n2, [c..) n2"
-  expect try cluster.drained_at(1) > try cluster.first_arrival(:drain)
+  expect layout_of(cluster) == "[..c) n2, [c..) n2"
+  expect try drained_at(cluster, 1) > try first_arrival(cluster, :drain)
 }
 
 test "a balance finishes after a crash at any of its stages" {
   lines = "{four_rows}; balance-within 0; at 100 join n2; at 120 bob: scan"
-  expect run_with_any_crash(:balance, lines, scanned: "a b c d").loads() == [4, 4]
+  expect loads_of(run_with_any_crash(:balance, lines, scanned: "a b c d")) == [4, 4]
 }
 
 test "a split doesn't wait for a node that is down" {
   cluster = run_lines("{four_rows}; at 0 crash n2 for 5000; at 2 bob: put d w")
-  expect cluster.layout() == "[..c) n1, [c..) n1"
+  expect layout_of(cluster) == "[..c) n1, [c..) n1"
   expect cluster.finished[0].ended < 200
 }
 
@@ -81,7 +67,7 @@ test "a node that is down for a day doesn't hold up writes to another" {
 test "a merge finishes soon after many short crashes of its receiver" {
   traps = "at 0 on merge frozen crash receiver for 10;".repeat(each(20, 60))
   cluster = run_lines("{four_rows}; {traps} at 100 bob: delete d")
-  expect cluster.traps.is_empty() and cluster.layout() == "[..) n1"
+  expect cluster.traps.is_empty() and layout_of(cluster) == "[..) n1"
   expect cluster.now < 10_000
 }
 
@@ -98,24 +84,17 @@ test "a short outage doesn't end a long one" {
   expect cluster.finished[0].ended > 900
 }
 
-// Returns when the first range was served by a node that it had moved to, for this purpose.
-fn Cluster.first_arrival(self, purpose: Purpose) -> Int? {
-  @history.first_where(
-    entry => entry.incident is :did(:move(move, :arrived)) and move.purpose == purpose
-  )?.time
-}
-
 test "a split's half stays if its copy can't reach the other node in time" {
   fault = each("cut n1 n2", "cut n2 n1", "lose 100%", "delay 1000000")
-  expect run_lines("{four_rows}; at 0 {fault} for 1000").layout() == "[..c) n1, [c..) n1"
+  expect layout_of(run_lines("{four_rows}; at 0 {fault} for 1000")) == "[..c) n1, [c..) n1"
 }
 
 test "a cut holds up a merge until it ends, and doesn't hold up clients" {
   cut = "at 100 cut {each("n1 n2", "n2 n1")} for 1000"
   cluster = run_lines("{four_rows}; {cut}; at 100 bob: delete d; at 100 bob: scan")
   expect cluster.finished.map(done => done.outcome.retries) == [0, 0]
-  expect cluster.first_arrival(:merge) is some(time) and time > 1100
-  expect cluster.layout() == "[..) n1"
+  expect first_arrival(cluster, :merge) is some(time) and time > 1100
+  expect layout_of(cluster) == "[..) n1"
 }
 
 test "a cut between other nodes changes nothing" {
@@ -128,8 +107,6 @@ test "a cut between other nodes changes nothing" {
   expect (run_lines("{lines}; at 0 cut n{a} n{b} for 1000").history != calm.history)
     == is_in_the_way
 }
-
-const one_row = "nodes 1; split-at 100; merge-below 0; row a v"
 
 test "a client's request, or just the reply to it, can be lost or late" {
   // The request is sent at 100 ms, and can't be answered before 101 ms.
@@ -168,7 +145,7 @@ test "a trap crashes whom it names, once, in the move that it names" {
   (purpose, from, to) = each((Purpose.split, 1, 2), (:merge, 2, 1))
   trap = "at 0 on {purpose.name} arrived crash {victim.name} for 7"
   cluster = run_lines("{four_rows}; {trap}; at 100 bob: delete d")
-  arrival = try cluster.first_arrival(purpose)
+  arrival = try first_arrival(cluster, purpose)
 
   crashes = cluster.history.filter_map(entry => {
     if entry.incident is :crashed(until, _) { (Int(entry.node), entry.time, until) } else { none }
@@ -180,7 +157,7 @@ test "a trap crashes whom it names, once, in the move that it names" {
 
 test "a crash makes a sender forget its open move, however soon it's back" {
   cluster = run_lines("{four_rows}; at 0 on split copied crash sender for 0")
-  expect cluster.layout() == "[..c) n1, [c..) n1"
+  expect layout_of(cluster) == "[..c) n1, [c..) n1"
 }
 
 test "a node that a trap crashes doesn't send that turn's messages" {
@@ -253,13 +230,13 @@ test "the audit stops a run in which a key is in two ranges, or in none" {
   sim.allow_panics(1)
   in_two = mismatched(sender: :frozen, receiver: :arrived)
   in_none = mismatched(sender: :released, receiver: :frozen)
-  expect in_two.layout() == "[..c) n1, [c..) n1, [c..) n2" and in_none.layout() == "[..c) n1"
+  expect layout_of(in_two) == "[..c) n1, [c..) n1, [c..) n2" and layout_of(in_none) == "[..c) n1"
   expect each(in_two, in_none).complaint(each(Audit.all)) == "a key is in no range, or in two"
 }
 
 test "the audit counts a copy from the moment that it's released" {
-  expect mismatched(sender: :frozen, receiver: :copied).layout() == "[..c) n1, [c..) n1"
-  expect mismatched(sender: :released, receiver: :copied).layout() == "[..c) n1, [c..) n2"
+  expect layout_of(mismatched(sender: :frozen, receiver: :copied)) == "[..c) n1, [c..) n1"
+  expect layout_of(mismatched(sender: :released, receiver: :copied)) == "[..c) n1, [c..) n2"
 
   stage = each(Stage.frozen, :copied, :released, :arrived)
   expect mismatched(sender: stage, receiver: stage).complaint(each(Audit.all)) is none
@@ -496,14 +473,6 @@ fn Cluster.services(self, id: NodeId) -> Text {
   changes.join(", ")
 }
 
-// Returns the moves that have reached a stage, for this purpose.
-fn Cluster.moves(self, purpose: Purpose, stage: Stage) -> List<Move> {
-  @history.filter_map(entry => {
-    :did(:move(move, reached)) = entry.incident else return none
-    if move.purpose == purpose and reached == stage { move } else { none }
-  })
-}
-
 // The last row, and with it the first split, comes at 1,000 ms.
 const late_split =
   "nodes 2; split-at 8; merge-below 0; row a v; row b v; row c v; at 1000 bob: put d v"
@@ -519,14 +488,15 @@ test "a split sends its half to a node that has joined, once the news has got th
   )
 
   cluster = run_lines("{late_split}; {faults}")
-  expect cluster.layout() == "[..c) n1, [c..) {node}"
-  expect cluster.moves(:split, :canceled).is_empty()
+  expect layout_of(cluster) == "[..c) n1, [c..) {node}"
+  expect moves_of(cluster, :split, :canceled).is_empty()
 }
 
 test "a node out of service ignores a copy from one that hasn't heard" {
   cluster = run_lines("{four_rows}; at 0 drain n2")
-  expect cluster.moves(:split, :canceled).size == 1 and cluster.moves(:split, :copied).is_empty()
-  expect run_lines("{late_split}; at 0 drain n2").moves(:split, :frozen).is_empty()
+  expect moves_of(cluster, :split, :canceled).size == 1
+    and moves_of(cluster, :split, :copied).is_empty()
+  expect moves_of(run_lines("{late_split}; at 0 drain n2"), :split, :frozen).is_empty()
 }
 
 test "an order does nothing if it's in force already" {
@@ -546,26 +516,10 @@ test "a join brings on the merges that a node passed over while it was out of se
   expect run_lines("{four_rows}; {orders}; at 92 bob: delete d").holdings().size == 1
 }
 
-// Returns the limits and rows of a table that splits into this many ranges of 20 bytes, if that's a
-// power of two.
-fn equal_ranges(count: Int) -> Text {
-  rows = List.filled_by(2 * count, i => "row k{i.zero_pad(4)} vvvvv")
-  "split-at 40; merge-below 15; {rows.join(";")}"
-}
-
-fn Cluster.ranges_on(self, id: NodeId) -> Int { @holdings().count(holding => holding.node == id) }
-
-// Returns when the node was last drained.
-fn Cluster.drained_at(self, id: NodeId) -> Int? {
-  @history.last_where(
-    entry => entry.node == id and entry.incident is :did(:service(:drained))
-  )?.time
-}
-
 test "a drain moves every range to the nodes in service, and then it's over" {
   cluster = run_lines("nodes 4; {equal_ranges(16)}; at 500 drain n1; at 500 drain n3")
-  expect cluster.ranges_on(2) == 8 and cluster.ranges_on(4) == 8
-  expect cluster.drained_at(each(1, 3)) is some(time) and time < 550
+  expect ranges_on(cluster, 2) == 8 and ranges_on(cluster, 4) == 8
+  expect drained_at(cluster, each(1, 3)) is some(time) and time < 550
 }
 
 test "a node with nothing is drained at once, and one that starts out of service needs no drain" {
@@ -576,33 +530,24 @@ test "a node with nothing is drained at once, and one that starts out of service
 test "a node isn't drained while a range that it has saved or released is on its way" {
   (trap, node) = each(("released crash sender", 2), ("copied crash receiver", 1))
   cluster = run_lines("{four_rows}; at 0 on split {trap} for 5000; at 100 drain n{node}")
-  expect cluster.drained_at(node) is some(time) and time > 5000
+  expect drained_at(cluster, node) is some(time) and time > 5000
 }
 
 test "a node that is down or cut off doesn't hold up another's drain" {
   fault = "at {each(0, 400)} {each("crash n3", "cut n1 n3")} for {network.max_millis}"
   cluster = run_lines("nodes 3; {equal_ranges(16)}; {fault}; at 500 drain n1")
-  expect cluster.drained_at(1) is some(time) and time < 550
+  expect drained_at(cluster, 1) is some(time) and time < 550
 }
 
 test "a join calls off a drain, with the moves that it has begun" {
   cluster = run_lines("{four_rows}; at 100 drain n1; at {each(105, 112, 113)} join n1")
-  expect cluster.layout() == "[..c) n1, [c..) n2" and cluster.drained_at(1) is none
+  expect layout_of(cluster) == "[..c) n1, [c..) n2" and drained_at(cluster, 1) is none
 }
 
 test "a draining node serves its ranges while nobody can take them" {
   lines = "{four_rows}; at 50 crash n2 for 5000; at 100 drain n1"
   cluster = run_lines("{lines}; at 200 bob: put a w; at 200 bob: scan to c")
-  expect cluster.finished[1].ended < 300 and cluster.ranges_on(1) == 0
-}
-
-// Returns the lines that drain these nodes, and switch them off a second later.
-fn retire(first: Int, last: Int, time: Int) -> Text {
-  lines = List.filled_by(last - first + 1, i => {
-    "at {time} drain n{first + i}; at {time + 1000} crash n{first + i} for {network.max_millis}"
-  })
-
-  lines.join(";")
+  expect cluster.finished[1].ended < 300 and ranges_on(cluster, 1) == 0
 }
 
 test "a client loses at most two retries for each range, however many nodes are switched off" {
@@ -616,7 +561,7 @@ test "no merge waits for a node that is drained and switched off" {
   lines = "nodes 8; {equal_ranges(16)}; {retire(1, 4, 500)}; {deletes}"
   cluster = run_lines(lines, u64(each(0..10)))
   expect cluster.holdings().size == 1
-  expect try cluster.history.last_where(entry => entry.incident is :did(_))?.time < 10_000
+  expect try last_event_time(cluster) < 10_000
 }
 
 test "no drain waits for the verdict of a node that is drained and switched off" {
@@ -625,45 +570,36 @@ test "no drain waits for the verdict of a node that is drained and switched off"
   drain = "at {each(3000, 9000, 1_000_000)} drain n2"
   cluster =
     run_lines("nodes 3; split-at 9; merge-below 0; row a v; {trap}; {retire(1, 1, 100)}; {drain}")
-  expect cluster.moves(:drain, :copied).map(move => move.to) == [2, 3]
-  expect try cluster.drained_at(1) < 1100
+  expect moves_of(cluster, :drain, :copied).map(move => move.to) == [2, 3]
+  expect try drained_at(cluster, 1) < 1100
   began = cluster.history.first_where(
     entry => entry.node == 2 and entry.incident == :did(:service(:draining))
   )
-  expect try cluster.drained_at(2) < try began?.time + 100
-}
-
-fn Cluster.loads(self) -> List<Int> {
-  held = @holdings()
-  List.filled_by(@script.node_count, i => held.sum(each => if each.node == i + 1 {
-    each.range.bytes
-  } else {
-    0
-  }))
+  expect try drained_at(cluster, 2) < try began?.time + 100
 }
 
 test "balancing puts a bad start right, and without it nothing moves" {
   lines = "nodes 4; {equal_ranges(64)}; at 0 lose 100% for 2000"
-  expect run_lines("{lines}; balance-within 0").loads() == [320, 320, 320, 320]
-  expect run_lines("{lines}; at 9000 join n1").loads() == [1280, 0, 0, 0]
+  expect loads_of(run_lines("{lines}; balance-within 0")) == [320, 320, 320, 320]
+  expect loads_of(run_lines("{lines}; at 9000 join n1")) == [1280, 0, 0, 0]
 }
 
 test "balancing goes no further than the tolerance asks" {
   (tolerance, given) = each((160, 0), (159, 20), (120, 20), (119, 40), (Int.max_value(), 0))
   lines = "nodes 2; {equal_ranges(8)}; balance-within {tolerance}; at 1000 join n2"
-  expect run_lines(lines).loads() == [160 - given, given]
+  expect loads_of(run_lines(lines)) == [160 - given, given]
 }
 
 test "balancing follows puts and deletes" {
   puts = List.filled_by(4, i => "at 1000 bob: put k000{i} {"v".repeat(14)}").join(";")
   lines = "nodes 2; {equal_ranges(8).replace("below 15", "below 0")}; balance-within 0"
-  grown = run_lines("{lines}; {puts}").loads()
+  grown = loads_of(run_lines("{lines}; {puts}"))
   expect (grown[0] - grown[1]).abs() <= 20
 
   // All that's deleted is n2's, so n1 acts only because it's told.
   theirs = run_lines(lines).holdings().filter(holding => holding.node == 2)
   deletes = theirs.map(holding => "at 1000 bob: delete {max(holding.range.span.start, "k0000")}")
-  expect run_lines("{lines}; {deletes.join(";")}").loads() == [60, 60]
+  expect loads_of(run_lines("{lines}; {deletes.join(";")}")) == [60, 60]
 }
 
 test "a fifth node gets its share of 512 ranges with few moves to spare" {
@@ -672,7 +608,7 @@ test "a fifth node gets its share of 512 ranges with few moves to spare" {
   lines = "nodes 5; {equal_ranges(512)}; balance-within 0; at 5000 {fault} for 100000"
   var cluster = start("{lines}; at 5000 join n5", u64(each(0..3)))
   cluster.run()
-  expect cluster.loads().sorted() == [2040, 2040, 2040, 2060, 2060]
+  expect loads_of(cluster).sorted() == [2040, 2040, 2040, 2060, 2060]
   moved = cluster.history.count(
     entry => entry.time >= 5000 and entry.incident is :did(:move(_, :arrived))
   )
@@ -705,8 +641,8 @@ test "no drain waits for the confirmation of a node that is drained and switched
   trap = "at 0 on drain arrived crash sender for 5000"
   lines = "nodes 3; split-at 9; merge-below 0; row a v; {trap}; at 100 drain n1"
   cluster = run_lines("{lines}; {retire(2, 2, 200)}")
-  expect cluster.moves(:drain, :arrived).map(move => move.to) == [2, 3]
-  expect try cluster.drained_at(2) < 1200 and try cluster.drained_at(1) < 5300
+  expect moves_of(cluster, :drain, :arrived).map(move => move.to) == [2, 3]
+  expect try drained_at(cluster, 2) < 1200 and try drained_at(cluster, 1) < 5300
 }
 
 // Adds joins, drains and crashes of their moves to a storm, and usually balancing.
@@ -775,17 +711,17 @@ fn check_services(given: Script, cluster: Cluster) {
     is_out = orders_for(given, id).last() == :drain
     expect (services.get(id) else :in_service) == if is_out { :drained } else { :in_service }
     expect cluster.is_in_service(id) == not is_out
-    if is_out { expect cluster.ranges_on(id) == 0 }
+    if is_out { expect ranges_on(cluster, id) == 0 }
   }
 }
 
 fn check_even(given: Script, cluster: Cluster) {
   tolerance = given.pool?.balance_within else {
-    expect cluster.moves(:balance, :frozen).is_empty()
+    expect moves_of(cluster, :balance, :frozen).is_empty()
     return
   }
 
-  loads = cluster.loads()
+  loads = loads_of(cluster)
   for holding in cluster.holdings() {
     for other in 1..=given.node_count {
       if not cluster.is_in_service(other) { continue }
@@ -842,15 +778,13 @@ test "the rules hold in a fixed set of storms, which crash drains and balances a
   }
 }
 
-const reshuffle = "nodes 4; balance-within 0; at 100 join n4; at 100 drain n1"
-
 test "repeated crashes of drains and balances cost time in proportion to their lengths" {
   set_time_limit(120s)
   stage = "{each("drain", "balance")} {each(Stage.all).name}"
   duration = each(0, 10, 300, 5000)
   traps = "at 100 on {stage} crash {each(Victim.all).name} for {duration};".repeat(70)
   cluster = run_lines("{traps} {reshuffle}; {equal_ranges(32)}; at 2000 join n1")
-  expect cluster.loads() == [160, 160, 160, 160]
+  expect loads_of(cluster) == [160, 160, 160, 160]
   expect cluster.now < 4000 + allowance(70 - cluster.traps.size, duration)
 }
 
@@ -868,13 +802,9 @@ test "the longest faults take a pool little work" {
   )
   lines = "{reshuffle}; {equal_ranges(8)}; at {each(0, 100, 115, 120)} {fault} for {longest}"
   cluster = run_lines(lines)
-  expect cluster.loads().sorted() == [0, 40, 60, 60] and cluster.drained_at(1) is not none
+  expect loads_of(cluster).sorted() == [0, 40, 60, 60] and drained_at(cluster, 1) is not none
   expect cluster.appointments_made < if fault.starts_with("delay") { 200_000 } else { 20_000 }
 }
-
-// The ranges of `four_rows`, though neither is ever small.
-const never_small = "{four_rows.replace("below 5", "below 0")}; merge-empty"
-const empty_right = "at 100 bob: delete c; at 100 bob: delete d"
 
 test "an empty range merges away, whenever its neighbor's node crashes or leaves service" {
   time = each(100..150)
@@ -900,7 +830,7 @@ test "an empty range merges with a large row that shrinks after it has moved" {
   writes = "at 20 bob: delete b; at 20 bob: put a 1234567; {empty_right}; at 5000 bob: put a v"
   cluster = run_lines("{setup}; {writes}; {retire(1, each(1, 2), 1000)}", u64(each(0..4)))
   expect cluster.holdings().size == 1
-  expect try cluster.history.last_where(entry => entry.incident is :did(_))?.time < 10_000
+  expect try last_event_time(cluster) < 10_000
 }
 
 test "asking for empty ranges to merge costs no message if there are none" {
@@ -997,7 +927,7 @@ test "short crashes after long ones don't delay a drain for long" {
   short = "at 660000 on drain frozen crash receiver for 10;".repeat(100)
   lines = "nodes 2; split-at 40; merge-below 0; row a v; at 100 drain n1"
   cluster = run_lines(long + short + lines)
-  expect cluster.traps.is_empty() and try cluster.drained_at(1) < 720_000
+  expect cluster.traps.is_empty() and try drained_at(cluster, 1) < 720_000
 }
 
 // Returns the longest time from a move's freeze to its release or its timeout.
@@ -1064,7 +994,7 @@ test "a node that is down or cut off doesn't hold up a merge between two others"
 
   var cluster = start("{lines}; {outage}; {each("", "at 0 join n1")}")
   cluster.run_until(2000)
-  expect cluster.layout().ends_with("[d..) n2")
+  expect layout_of(cluster).ends_with("[d..) n2")
 }
 
 test "nodes that are down or cut off hold up only the merges that involve them" {
