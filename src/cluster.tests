@@ -1,3 +1,6 @@
+// Tests that the simulation does what a script says: its faults, its traps and its broadcasts. The
+// tests of the nodes' rules in whole runs are in runs/, and see inside a cluster by the `pub`
+// helpers here.
 import random
 import runtime
 import sim
@@ -5,13 +8,27 @@ import tasks
 import ./handoff { Move, Purpose }
 import ./limits { Limits }
 import ./node { Node, Stage }
-import ./pool { Service }
 import ./runs/helpers {
   drained_at, empty_right, equal_ranges, first_arrival, four_rows, last_event_time, layout_of,
   loads_of, moves_of, never_small, one_row, ranges_on, reshuffle, retire, run_lines, start,
 }
-import ./samples { rows_of, script_of }
+import ./runs/storm_scripts { pool_script, storm_keys }
+import ./samples { rows_of }
 import ./script { Victim }
+
+pub fn has_step_before(cluster: Cluster, time: Int) -> Bool {
+  cluster.agenda.peek() is some(next) and next.time < time
+}
+
+pub fn run_until(edit cluster: Cluster, time: Int) {
+  while has_step_before(cluster, time) { _ = cluster.step() }
+}
+
+pub fn nodes_of(cluster: Cluster) -> read Map<NodeId, Node> { cluster.fleet.nodes }
+
+pub fn crash_now(edit cluster: Cluster, id: NodeId, duration: Int) {
+  cluster.act(:crash(id, duration))
+}
 
 test "a client with the first map finds the new boundary through refusals" {
   cluster = run_lines("{four_rows}; at 100 ann: scan")
@@ -242,178 +259,6 @@ test "the audit counts a copy from the moment that it's released" {
   expect mismatched(sender: stage, receiver: stage).complaint(each(Audit.all)) is none
 }
 
-// Writes a script in which three clients scan and write the same few keys, amid every kind of
-// fault.
-fn stormy_script(seed: u64) -> Text {
-  var dice = random.new(seed)
-  nodes = dice.between(1, 5)
-  split_at = dice.between(1, 40)
-  var lines: List<Text> = [
-    "nodes {nodes}",
-    "split-at {split_at}",
-    "merge-below {dice.between(0, split_at + 5)}",
-    "page {dice.between(1, 4)}",
-  ]
-
-  for key in storm_keys {
-    if dice.chance(0.8) { lines.push("row {key} {"v".repeat(dice.between(1, 9))}") }
-  }
-
-  for number in 0..dice.below(100) {
-    key = pick(edit dice, storm_keys)
-    operation = match dice.below(8) {
-      0 => "scan"
-      1 => "scan from {key} to {pick(edit dice, storm_keys)}"
-      2..=4 => "put {key} {number}{"w".repeat(dice.below(9))}"  // No two puts have the same value.
-      else => "delete {key}"
-    }
-
-    lines.push("at {dice.below(1000)} {pick(edit dice, ["ann", "bob", "cy"])}: {operation}")
-  }
-
-  for _ in 0..dice.below(20) {
-    lines.push("at {dice.below(1000)} {random_fault(edit dice, nodes)} for {dice.below(400)}")
-  }
-
-  lines.push("at 1000000 last: scan")
-  lines.join("\n")
-}
-
-const storm_keys: List<Text> = ["a", "aa", "ab", "b", "c", "d", "e", "f", "g", "h", "i", "z", "é"]
-
-fn pick(edit dice: random.Rng, words: [Text]) -> Text { words[dice.below(words.size)] }
-
-fn random_fault(edit dice: random.Rng, nodes: Int) -> Text {
-  match dice.below(8) {
-    0 => "crash n{dice.between(1, nodes)}"
-    1 => "cut n{dice.between(1, nodes)} n{dice.between(1, nodes)}"
-    2 => "lose {dice.below(70)}%"
-    3 => "duplicate {dice.below(101)}%"
-    4 => "delay {dice.below(300)}"
-    else => random_trap(edit dice, ["split", "merge"])
-  }
-}
-
-fn random_trap(edit dice: random.Rng, purposes: [Text]) -> Text {
-  purpose = pick(edit dice, purposes)
-  stage = pick(edit dice, ["frozen", "copied", "released", "arrived", "canceled"])
-  "on {purpose} {stage} crash {pick(edit dice, ["sender", "receiver", "both"])}"
-}
-
-// A value that a key took at some moment strictly between two times. With none, it had no row.
-data Change { value: Text?, began: Int, ended: Int }
-
-// Returns each value that a key may have had during a scan, going only by what the clients saw.
-fn possible_values(given: Script, all: [Finished], key: Str, scan: Finished) -> List<Text?> {
-  at_first = given.rows.first_where(row => row.key == key)?.value
-  var changes: List<Change> = [Change { value: at_first, began: -2, ended: -1 }]
-  for done in all {
-    if done.operation is :write(write) and write.key == key {
-      changes.push(Change { value: write.value, began: done.began, ended: done.ended })
-    }
-  }
-
-  changes
-    .filter(change => change.began < scan.ended)
-    .filter(
-      change => not changes.any(later => change.ended <= later.began and later.ended <= scan.began)
-    )
-    .map(change => change.value)
-}
-
-test "the storms let a scan see a write that overlaps it, and no undone or later one" {
-  lines = "{one_row}; at 100 bob: put a w; at 0 ann: scan; at 100 ann: scan; at 200 ann: scan"
-  given = script.parse(script_of(lines))
-  all = run_lines(lines).finished
-  allowed = all
-    .filter(done => done.client == "ann")
-    .map(scan => possible_values(given, all, "a", scan).map(value => value else "none").join(" "))
-  expect allowed == ["v", "v w", "w"]
-}
-
-fn check_scan(given: Script, all: [Finished], scan: Finished) {
-  :scan(span) = scan.operation else return
-  rows = scan.outcome.rows
-  for i in 1..rows.size { expect rows[i - 1].key < rows[i].key }
-  expect rows.all(row => storm_keys.has(row.key))
-
-  for key in storm_keys {
-    found = rows.first_where(row => row.key == key)?.value
-    if key < span.start or (span.end is some(end) and key >= end) {
-      expect found is none
-    } else {
-      expect possible_values(given, all, key, scan).any(value => value == found)
-    }
-  }
-}
-
-fn check_storm(seed: u64, more_lines: Str = "") -> Cluster {
-  text = "{stormy_script(seed)}\n{more_lines}"
-  cluster = run_lines(text, seed)
-  check_calm(script.parse(text), cluster)
-  expect cluster.fleet.nodes.all((_, holder) => holder.receiver.copies.is_empty())
-  cluster
-}
-
-// Checks how a storm went, once it's over.
-fn check_calm(given: Script, cluster: Cluster) {
-  expect cluster.finished.size == given.steps.count(step => step.action is :operate(_, _))
-  for done in cluster.finished { check_scan(given, cluster.finished, done) }
-
-  split_at = given.limits.split_at
-  for entry in cluster.history {
-    if entry.incident is :did(:merge(_, _, merged)) { expect merged.bytes < split_at }
-    if entry.incident is :did(:split(parent, _, _)) { expect parent.bytes >= split_at }
-    if entry.incident is :did(:merge(left, right, _))
-        and max(left.bytes, right.bytes) >= given.limits.merge_below {
-      expect given.limits.merge_empty and min(left.rows, right.rows) == 0
-    }
-  }
-
-  // Nothing is left to split or merge.
-  ranges = cluster.holdings().map(holding => holding.range)
-  expect ranges.all(held => held.bytes < split_at or held.rows == 1)
-  for i in 1..ranges.size {
-    (left, right) = (ranges[i - 1].bytes, ranges[i].bytes)
-    expect max(left, right) >= given.limits.merge_below or left + right >= split_at
-    if given.limits.merge_empty and min(ranges[i - 1].rows, ranges[i].rows) == 0 {
-      expect left + right >= split_at
-    }
-  }
-}
-
-test "every rule holds in a storm of writes, scans and faults" (seed: u64) { _ = check_storm(seed) }
-
-test "the rules hold in a fixed set of storms, which crash merges at every stage" {
-  set_time_limit(120s)
-  var crashes = Map<Stage, Int>()
-  for seed in 0..1000 {
-    for entry in check_storm(u64(seed)).history {
-      if entry.incident is :crashed(_, some(trap)) and trap.purpose is :merge {
-        crashes.increment(trap.stage)
-      }
-    }
-  }
-
-  for stage in Stage.all { expect (crashes.get(stage) else 0) >= 50 }
-}
-
-fn Cluster.outcomes(self) -> List<(Int, Outcome)> {
-  @finished.map(done => (done.ended, done.outcome))
-}
-
-test "each kind of fault changes how many of the storms go" {
-  set_time_limit(120s)
-  kind = each(" crash n", " cut ", " lose ", " duplicate ", " delay ", " on ")
-  changed = List.filled_by(40, i => u64(i)).count(seed => {
-    text = stormy_script(seed)
-    without = text.lines().filter(line => not line.contains(kind)).join("\n")
-    run_lines(without, seed).outcomes() != run_lines(text, seed).outcomes()
-  })
-
-  expect changed >= 5
-}
-
 // Returns the puts and deletes of one client, which make the same ranges split and merge many
 // times.
 fn tides(count: Int) -> Text {
@@ -625,7 +470,7 @@ test "a node that is down or cut off doesn't hold up the balancing of the others
   var cluster = start(
     "nodes 5; {equal_ranges(512)}; balance-within 0; at 4000 {fault} for 1000000; at 5000 join n5"
   )
-  cluster.run_until(20_000)
+  run_until(edit cluster, 20_000)
   var served = List<Int>()
   for id, holder in cluster.fleet.nodes {
     if cluster.is_up(id) and (id != 2 or not fault.starts_with("cut")) {
@@ -643,139 +488,6 @@ test "no drain waits for the confirmation of a node that is drained and switched
   cluster = run_lines("{lines}; {retire(2, 2, 200)}")
   expect moves_of(cluster, :drain, :arrived).map(move => move.to) == [2, 3]
   expect try drained_at(cluster, 2) < 1200 and try drained_at(cluster, 1) < 5300
-}
-
-// Adds joins, drains and crashes of their moves to a storm, and usually balancing.
-fn pool_script(seed: u64) -> Text {
-  storm = stormy_script(seed)
-  nodes = script.parse(storm).node_count
-  var dice = random.stream(seed, 1)
-  var lines: List<Text> = [storm, "at 0 join n1"]
-  if dice.chance(0.7) {
-    lines.push("balance-within {dice.below(3) * dice.below(10)}")
-  }
-
-  for _ in 0..dice.below(10) {
-    order = pick(edit dice, ["join", "drain", "drain"])
-    lines.push("at {dice.below(1200)} {order} n{dice.between(1, nodes)}")
-
-    // It would leave none in service.
-    _ = script.parse(lines.join("\n")) catch _ { _ = lines.pop() }
-  }
-
-  for _ in 0..dice.below(8) {
-    trap = random_trap(edit dice, ["drain", "balance"])
-    lines.push("at {dice.below(600)} {trap} for {dice.below(400)}")
-  }
-
-  lines.join("\n")
-}
-
-// Returns the orders that the script gives a node, in the order that they act.
-fn orders_for(given: Script, id: NodeId) -> List<Order> {
-  given.steps.sorted_by(step => step.time).filter_map(step => {
-    if step.action is :order(named, order) and named == id { order } else { none }
-  })
-}
-
-// Goes by the history alone. A node saves no copy while it's out of service. While it's drained, it
-// has no range, and is at neither end of a move that has been released and hasn't arrived.
-fn check_services(given: Script, cluster: Cluster) {
-  var services = Map<NodeId, Service>(), on_the_way = Set<Move>()
-  for id in 2..=given.node_count {
-    if orders_for(given, id).first() == :join { services[id] = :drained }
-  }
-
-  for entry in cluster.history {
-    service = services.get(entry.node) else :in_service
-    :did(event) = entry.incident else continue
-    if service is :drained { expect event == :service(:in_service) }
-    match event {
-      :service(next) => services[entry.node] = next
-      :move(_, :copied) => expect service is :in_service
-      :move(move, :frozen) => if move.purpose is :drain | :balance {
-        expect (move.purpose is :drain) == (service is :draining)
-      }
-      :move(move, :released) => _ = on_the_way.add(move)
-      :move(move, :arrived) => _ = on_the_way.swap_remove(move)
-      else => {}
-    }
-
-    for move in on_the_way {
-      expect services.get(move.from) != :drained and services.get(move.to) != :drained
-    }
-  }
-
-  expect on_the_way.is_empty()
-  for id in 1..=given.node_count {
-    is_out = orders_for(given, id).last() == :drain
-    expect (services.get(id) else :in_service) == if is_out { :drained } else { :in_service }
-    expect cluster.is_in_service(id) == not is_out
-    if is_out { expect ranges_on(cluster, id) == 0 }
-  }
-}
-
-fn check_even(given: Script, cluster: Cluster) {
-  tolerance = given.pool?.balance_within else {
-    expect moves_of(cluster, :balance, :frozen).is_empty()
-    return
-  }
-
-  loads = loads_of(cluster)
-  for holding in cluster.holdings() {
-    for other in 1..=given.node_count {
-      if not cluster.is_in_service(other) { continue }
-      difference = loads[holding.node - 1] - loads[other - 1]
-      bytes = holding.range.bytes
-      expect difference <= tolerance or bytes == 0 or bytes >= difference
-    }
-  }
-}
-
-// Switches each node off once it's drained for good, if asked. All has to be done before it's back.
-fn check_pool_storm(seed: u64, switches_off: Bool, more_lines: Str = "") -> Cluster {
-  text = "{pool_script(seed)}\n{more_lines}"
-  given = script.parse(text)
-  var cluster = start(text, seed)
-  while cluster.agenda.peek() is some(next) and next.time < 2_000_000 {
-    _ = cluster.step()
-    cluster.check_ownership()
-    if switches_off
-        and cluster.history.last() is some(entry)
-        and entry.incident == :did(:service(:drained)) {
-      id = entry.node
-      will_join =
-        given.steps.any(step => step.time >= cluster.now and step.action == :order(id, :join))
-      if not will_join { cluster.act(:crash(id, network.max_millis)) }
-    }
-  }
-
-  check_calm(given, cluster)
-  check_services(given, cluster)
-  check_even(given, cluster)
-  cluster.run()
-  expect cluster.fleet.nodes.all((_, holder) => holder.receiver.copies.is_empty())
-  expect cluster.history.all(entry => entry.time < 2_000_000 or entry.incident is :restarted)
-  cluster
-}
-
-test "every rule holds in a storm in which nodes join and drain" (seed: u64, switches_off: Bool) {
-  _ = check_pool_storm(seed, switches_off)
-}
-
-test "the rules hold in a fixed set of storms, which crash drains and balances at every stage" {
-  set_time_limit(120s)
-  var crashes = Map<(Purpose, Stage), Int>()
-  for seed in 0..1000 {
-    for entry in check_pool_storm(u64(seed), switches_off: seed % 2 == 0).history {
-      if entry.incident is :crashed(_, some(trap)) { crashes.increment((trap.purpose, trap.stage)) }
-    }
-  }
-
-  for stage in Stage.all {
-    expect (crashes.get((:drain, stage)) else 0) >= 30
-    expect (crashes.get((:balance, stage)) else 0) >= 30
-  }
 }
 
 test "repeated crashes of drains and balances cost time in proportion to their lengths" {
@@ -846,31 +558,6 @@ test "repeated crashes of empty ranges' merges cost time in proportion to their 
   cluster = run_lines(trap.repeat(70) + lines)
   expect cluster.holdings().size == 1
   expect cluster.now < 2 * run_lines(lines).now + allowance(70 - cluster.traps.size, duration)
-}
-
-test "every rule holds in a storm in which empty ranges merge" (seed: u64, switches_off: Bool) {
-  _ = check_storm(seed, "merge-empty")
-  _ = check_pool_storm(seed, switches_off, "merge-empty")
-}
-
-test "the rules hold in a fixed set of storms, where empty ranges merge with middling ones" {
-  set_time_limit(120s)
-  has_pool = each(false, true)
-  var merges = 0
-  for seed in 0..500 {
-    cluster = if has_pool {
-      check_pool_storm(u64(seed), seed % 2 == 0, "merge-empty")
-    } else {
-      check_storm(u64(seed), "merge-empty")
-    }
-
-    merges += cluster.history.count(entry => {
-      entry.incident is :did(:merge(left, right, _))
-        and max(left.bytes, right.bytes) > cluster.script.limits.merge_below
-    })
-  }
-
-  expect merges >= 500
 }
 
 // Returns how many steps of code it takes to run the lines. Unlike a time, that's always the same.
@@ -980,10 +667,6 @@ test "crashes cost time in proportion to their lengths, in any mix of long and s
   expect cluster.longest_freeze() <= 50  // The network is never slow, so no timeout grows.
 }
 
-fn Cluster.run_until(edit self, time: Int) {
-  while @agenda.peek() is some(next) and next.time < time { _ = @step() }
-}
-
 test "a node that is down or cut off doesn't hold up a merge between two others" {
   rows = "row a v; row b v; row c v; row d v; row e v"
   lines = "nodes 3; split-at 4; merge-below 0; merge-empty; {rows}; at 1000 bob: delete e"
@@ -993,7 +676,7 @@ test "a node that is down or cut off doesn't hold up a merge between two others"
   )
 
   var cluster = start("{lines}; {outage}; {each("", "at 0 join n1")}")
-  cluster.run_until(2000)
+  run_until(edit cluster, 2000)
   expect layout_of(cluster).ends_with("[d..) n2")
 }
 
@@ -1025,7 +708,7 @@ test "nodes that are down or cut off hold up only the merges that involve them" 
   }
 
   var cluster = start(lines.join(";"), seed)
-  cluster.run_until(10_000)
+  run_until(edit cluster, 10_000)
 
   // A range may also be stuck on its way from a silent node.
   served = cluster.holdings().filter(holding => {
@@ -1057,7 +740,7 @@ test "a broadcast is delivered to just the nodes that would heed it, if every on
 test "a broadcast doesn't cross a cut" {
   var cluster = start("{four_rows}; at 100 cut n1 n2 for 1000; at 100 bob: delete d")
   var broadcasts = 0
-  cluster.run_until(110)
+  run_until(edit cluster, 110)
   while cluster.agenda.peek() is some(next) and next.time < 1100 {
     expect next.due is not :node_message(_, :peer(_, _))  // It would have been answered.
     if next.due is :broadcast(_, _, _) { broadcasts += 1 }
@@ -1081,7 +764,7 @@ test "clients that wait cost about as much in a pool of 200 nodes as with no poo
 test "a scan costs a balanced pool no round of planning" {
   lines = "nodes 4; {equal_ranges(16)}; balance-within 0"
   var cluster = start("{lines}; at 100000 ann: scan")
-  cluster.run_until(100_000)
+  run_until(edit cluster, 100_000)
   while cluster.agenda.peek() is some(next) {
     expect next.due is not :node_timer(_, _, _)
     _ = cluster.step()
