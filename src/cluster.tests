@@ -24,7 +24,26 @@ pub fn run_until(edit cluster: Cluster, time: Int) {
   while has_step_before(cluster, time) { _ = cluster.step() }
 }
 
+pub data Counts { requests: Int = 0, replies: Int = 0, copies: Int = 0, node_timers: Int = 0 }
+
+// Runs to the end, and counts the messages that arrive and the timers that go off on the way.
+pub fn run_and_count(edit cluster: Cluster) -> Counts {
+  var counts = Counts {}
+  while cluster.agenda.peek() is some(next) {
+    if next.due is :node_message(_, :request(_)) { counts.requests += 1 }
+    if next.due is :client_input(_, :reply(_)) { counts.replies += 1 }
+    if next.due is :node_message(_, :peer(_, :copy_of(_, _))) { counts.copies += 1 }
+    if next.due is :node_timer(_, _, _) { counts.node_timers += 1 }
+    _ = cluster.step()
+  }
+
+  counts
+}
+
 pub fn nodes_of(cluster: Cluster) -> read Map<NodeId, Node> { cluster.fleet.nodes }
+
+// Returns how many messages, timers and other steps have been scheduled so far.
+pub fn steps_scheduled(cluster: Cluster) -> Int { cluster.appointments_made }
 
 pub fn crash_now(edit cluster: Cluster, id: NodeId, duration: Int) {
   cluster.act(:crash(id, duration))
@@ -140,15 +159,8 @@ test "a network fault ends on time" {
 // Returns how many requests, replies and copies of ranges arrive in a run.
 fn arrivals(lines: Str) -> (Int, Int, Int) {
   var cluster = start(lines)
-  var requests = 0, replies = 0, copies = 0
-  while cluster.agenda.peek() is some(next) {
-    if next.due is :node_message(_, :request(_)) { requests += 1 }
-    if next.due is :client_input(_, :reply(_)) { replies += 1 }
-    if next.due is :node_message(_, :peer(_, :copy_of(_, _))) { copies += 1 }
-    _ = cluster.step()
-  }
-
-  (requests, replies, copies)
+  counts = run_and_count(edit cluster)
+  (counts.requests, counts.replies, counts.copies)
 }
 
 test "requests, replies and messages between nodes can all arrive twice" {
@@ -184,26 +196,6 @@ test "a node that a trap crashes doesn't send that turn's messages" {
 test "a node that is down does nothing, even if it had set a timer" {
   cluster = run_lines("{four_rows}; at 0 crash n1 for 900")
   expect cluster.history.first_where(entry => entry.incident is :did(_))?.time == 901
-}
-
-test "the longest faults take little work" {
-  longest = network.max_millis
-  fault = each(
-    "crash n1",
-    "crash n2",
-    "cut n1 n2",
-    "lose 100%",
-    "lose 90%",
-    "delay 900",
-    "delay {longest}",
-  )
-  cluster = run_lines(
-    "{four_rows}; at {each(0, 4, 100, 115, 120)} {fault} for {longest}; at 100 bob: delete d"
-  )
-  expect cluster.holdings().size == 1
-
-  // To outlast the longest delay, a move's timeout doubles up to 45 times, with retries for each.
-  expect cluster.appointments_made < if fault == "delay {longest}" { 45 * 1000 } else { 5000 }
 }
 
 // Returns a node as it is when the move of [c..) from n1 to n2 has just reached this stage.
@@ -500,24 +492,6 @@ test "repeated crashes of drains and balances cost time in proportion to their l
   expect cluster.now < 4000 + allowance(70 - cluster.traps.size, duration)
 }
 
-test "the longest faults take a pool little work" {
-  set_time_limit(120s)
-  longest = network.max_millis
-  fault = each(
-    "crash n1",
-    "crash n4",
-    "cut n1 n4",
-    "lose 100%",
-    "lose 90%",
-    "delay 900",
-    "delay {longest / 1000}",
-  )
-  lines = "{reshuffle}; {equal_ranges(8)}; at {each(0, 100, 115, 120)} {fault} for {longest}"
-  cluster = run_lines(lines)
-  expect loads_of(cluster).sorted() == [0, 40, 60, 60] and drained_at(cluster, 1) is not none
-  expect cluster.appointments_made < if fault.starts_with("delay") { 200_000 } else { 20_000 }
-}
-
 test "an empty range merges away, whenever its neighbor's node crashes or leaves service" {
   time = each(100..150)
   trouble = each("crash n1 for 10", "drain n1", "drain n1; at {time + 10} join n1")
@@ -545,11 +519,6 @@ test "an empty range merges with a large row that shrinks after it has moved" {
   expect try last_event_time(cluster) < 10_000
 }
 
-test "asking for empty ranges to merge costs no message if there are none" {
-  lines = "{reshuffle}; {equal_ranges(32)}; at 0 delay 100 for 5000; at 900 bob: put k0007 w"
-  expect run_lines("{lines}; merge-empty").appointments_made == run_lines(lines).appointments_made
-}
-
 test "repeated crashes of empty ranges' merges cost time in proportion to their lengths" {
   set_time_limit(120s)
   duration = each(0, 300, 5000)
@@ -558,55 +527,6 @@ test "repeated crashes of empty ranges' merges cost time in proportion to their 
   cluster = run_lines(trap.repeat(70) + lines)
   expect cluster.holdings().size == 1
   expect cluster.now < 2 * run_lines(lines).now + allowance(70 - cluster.traps.size, duration)
-}
-
-// Returns how many steps of code it takes to run the lines. Unlike a time, that's always the same.
-fn work_for(lines: Str) -> Int {
-  var cluster = start(lines)
-  before = runtime.read(:test_steps) else panic("a test counts its steps")
-  cluster.run()
-  (runtime.read(:test_steps) else panic("a test counts its steps")) - before
-}
-
-// The key that a client of a crowd writes: one of its own, or one that they all share.
-type Target = rising | falling | scattered | lowest | highest
-
-data Habit { target: Target, deletes: Bool }
-
-// Returns the lines of a crowd whose clients start one after another, and all have these habits.
-fn crowd_of(count: Int, habits: [Habit]) -> Text {
-  var lines = List<Text>()
-  for i in 0..count {
-    for index, habit in habits {
-      key = match habit.target {
-        :rising => "k{i.zero_pad(6)}"
-        :falling => "k{(count - 1 - i).zero_pad(6)}"
-        :scattered => "k{(i * 7919 % count).zero_pad(6)}"
-        :lowest => "count"
-        :highest => "total"
-      }
-
-      write = if habit.deletes { "delete {key}" } else { "put {key} v" }
-      lines.push("at {100 * i + 450 * index} c{i}: {write}")
-    }
-  }
-
-  lines.join(";")
-}
-
-test "a run's work grows about in proportion to its clients, whichever keys they write" {
-  set_time_limit(120s)
-  own = Habit { target: each(Target.rising, :falling, :scattered), deletes: false }
-  other = Habit { target: each(Target.all), deletes: each(false, true) }
-  habits: List<Habit> = if each(false, true) {
-    [own, other, Habit { ..own, deletes: true }]
-  } else {
-    [own, other]
-  }
-
-  limits = "split-at 40; merge-below 15; merge-empty"
-  few = work_for("{limits}; {crowd_of(300, habits)}")
-  expect work_for("{limits}; {crowd_of(1200, habits)}") < 6 * few
 }
 
 test "short crashes after long ones don't delay a drain for long" {
@@ -748,29 +668,6 @@ test "a broadcast doesn't cross a cut" {
   }
 
   expect broadcasts > 0
-}
-
-test "clients that wait cost about as much in a pool of 200 nodes as with no pool" {
-  set_time_limit(120s)
-  fault = each("crash n1", "lose 100%", "lose 80%", "delay 2000", "delay 1000000", "duplicate 100%")
-  clients =
-    each(crowd_of(300, [Habit { target: :rising, deletes: false }]), "at 0 ann: scan;".repeat(100))
-  lines = "nodes 200; split-at 4000; merge-below 0; page 1; row a v; row b v; row c v; at 0 {fault} for 3600000"
-  pool_alone = work_for("{lines}; at 0 join n1")
-  expect work_for("{lines}; {clients}; at 0 join n1") - pool_alone
-    < 2 * work_for("{lines}; {clients}")
-}
-
-test "a scan costs a balanced pool no round of planning" {
-  lines = "nodes 4; {equal_ranges(16)}; balance-within 0"
-  var cluster = start("{lines}; at 100000 ann: scan")
-  run_until(edit cluster, 100_000)
-  while cluster.agenda.peek() is some(next) {
-    expect next.due is not :node_timer(_, _, _)
-    _ = cluster.step()
-  }
-
-  expect cluster.finished[0].outcome.rows.size == 32
 }
 
 test "short crashes don't hold up a run in which a range grew while its neighbor was down" {
