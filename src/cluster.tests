@@ -5,12 +5,12 @@ import random
 import runtime
 import sim
 import tasks
-import ./handoff { Move, Purpose }
+import ./handoff { Purpose }
 import ./limits { Limits }
 import ./node { Node, Stage }
 import ./runs/helpers {
   drained_at, empty_right, equal_ranges, first_arrival, four_rows, last_event_time, layout_of,
-  loads_of, moves_of, never_small, one_row, ranges_on, reshuffle, retire, run_lines, start,
+  loads_of, moves_of, never_small, one_row, ranges_on, retire, run_lines, start, tides,
 }
 import ./runs/storm_scripts { pool_script, storm_keys }
 import ./samples { rows_of }
@@ -98,21 +98,6 @@ test "a node that is down for a day doesn't hold up writes to another" {
   puts = List.filled_by(200, i => "at 0 ann: put k{i.zero_pad(3)} v").join(";")
   cluster = run_lines("nodes 2; split-at 40; merge-below 0; at 0 crash n2 for 86400000; {puts}")
   expect cluster.finished[199].ended < 10_000
-}
-
-test "a merge finishes soon after many short crashes of its receiver" {
-  traps = "at 0 on merge frozen crash receiver for 10;".repeat(each(20, 60))
-  cluster = run_lines("{four_rows}; {traps} at 100 bob: delete d")
-  expect cluster.traps.is_empty() and layout_of(cluster) == "[..) n1"
-  expect cluster.now < 10_000
-}
-
-test "waiting clients get through, though each one's write leads to a crash" {
-  outages = "at 0 crash n1 for 5000; at 0 crash n2 for 86400000"
-  traps = "at 0 on split frozen crash sender for 5000;".repeat(250)
-  puts = List.filled_by(250, i => "at {10 * i} c{i}: put k{999 - i} v").join(";")
-  cluster = run_lines("nodes 2; split-at 4; merge-below 0; {outages}; {traps} {puts}")
-  expect cluster.finished[249].ended < 86_400_000
 }
 
 test "a short outage doesn't end a long one" {
@@ -251,14 +236,6 @@ test "the audit counts a copy from the moment that it's released" {
   expect mismatched(sender: stage, receiver: stage).complaint(each(Audit.all)) is none
 }
 
-// Returns the puts and deletes of one client, which make the same ranges split and merge many
-// times.
-fn tides(count: Int) -> Text {
-  puts = storm_keys.map(key => "at 0 ann: put {key} v;").join("")
-  deletes = storm_keys.map(key => "at 0 ann: delete {key};").join("")
-  (puts + deletes).repeat(count)
-}
-
 test "no write waits long for a node that has never had a range" (seed: u64) {
   var dice = random.new(seed)
   nodes = dice.between(2, 5)
@@ -267,34 +244,6 @@ test "no write waits long for a node that has never had a range" (seed: u64) {
   outage = "at 0 crash n{dice.between(2, nodes)} for {network.max_millis}"
   cluster = run_lines("{limits}; {outage}; {tides(3)}", seed)
   expect cluster.finished.all(done => done.ended - done.began < 1000)
-}
-
-// The time that a crash may cost is a few times its length, and a few timeouts.
-fn allowance(crashes: Int, duration: Int) -> Int { crashes * (4 * duration + 200) }
-
-test "repeated crashes at any stage cost time in proportion to their lengths" {
-  set_time_limit(120s)
-  stage = "{each("split", "merge")} {each(Stage.all).name}"
-  duration = each(0, 10, 300, 5000)
-  traps = "at 0 on {stage} crash {each(Victim.all).name} for {duration};".repeat(70)
-  lines = "nodes 3; split-at 8; merge-below 5; {tides(10)}"
-  calm = run_lines(lines)
-  cluster = run_lines(traps + lines)
-  expect cluster.now < 2 * calm.now + allowance(70 - cluster.traps.size, duration)
-}
-
-test "repeated crashes cost a waiting crowd time in proportion to their lengths" {
-  set_time_limit(120s)
-  stage = "{each("split", "merge")} {each(Stage.all).name}"
-  traps = "at 0 on {stage} crash {each(Victim.all).name} for 5000;".repeat(100)
-  (gap, nodes) = each((0, 3), (10, 2), (40, 3))
-  crowd = List.filled_by(100, i => {
-    "at {gap * i} c{i}: put k{999 - i} v; at {gap * i} c{i}: delete k{999 - i};"
-  })
-
-  limits = "nodes {nodes}; split-at 6; merge-below 5; row z v"
-  cluster = run_lines("{limits}; at 0 crash n1 for 20000; {traps} {crowd.join("")}")
-  expect cluster.now < allowance(1, 20_000) + allowance(100 - cluster.traps.size, 5000)
 }
 
 // Returns each change of a node's service, as in "100 draining".
@@ -482,16 +431,6 @@ test "no drain waits for the confirmation of a node that is drained and switched
   expect try drained_at(cluster, 2) < 1200 and try drained_at(cluster, 1) < 5300
 }
 
-test "repeated crashes of drains and balances cost time in proportion to their lengths" {
-  set_time_limit(120s)
-  stage = "{each("drain", "balance")} {each(Stage.all).name}"
-  duration = each(0, 10, 300, 5000)
-  traps = "at 100 on {stage} crash {each(Victim.all).name} for {duration};".repeat(70)
-  cluster = run_lines("{traps} {reshuffle}; {equal_ranges(32)}; at 2000 join n1")
-  expect loads_of(cluster) == [160, 160, 160, 160]
-  expect cluster.now < 4000 + allowance(70 - cluster.traps.size, duration)
-}
-
 test "an empty range merges away, whenever its neighbor's node crashes or leaves service" {
   time = each(100..150)
   trouble = each("crash n1 for 10", "drain n1", "drain n1; at {time + 10} join n1")
@@ -517,74 +456,6 @@ test "an empty range merges with a large row that shrinks after it has moved" {
   cluster = run_lines("{setup}; {writes}; {retire(1, each(1, 2), 1000)}", u64(each(0..4)))
   expect cluster.holdings().size == 1
   expect try last_event_time(cluster) < 10_000
-}
-
-test "repeated crashes of empty ranges' merges cost time in proportion to their lengths" {
-  set_time_limit(120s)
-  duration = each(0, 300, 5000)
-  trap = "at 0 on merge {each(Stage.all).name} crash {each(Victim.all).name} for {duration};"
-  lines = "nodes 3; split-at 8; merge-below 0; merge-empty; {tides(10)}"
-  cluster = run_lines(trap.repeat(70) + lines)
-  expect cluster.holdings().size == 1
-  expect cluster.now < 2 * run_lines(lines).now + allowance(70 - cluster.traps.size, duration)
-}
-
-test "short crashes after long ones don't delay a drain for long" {
-  long = "at 0 on drain copied crash receiver for 60000;".repeat(11)
-  short = "at 660000 on drain frozen crash receiver for 10;".repeat(100)
-  lines = "nodes 2; split-at 40; merge-below 0; row a v; at 100 drain n1"
-  cluster = run_lines(long + short + lines)
-  expect cluster.traps.is_empty() and try drained_at(cluster, 1) < 720_000
-}
-
-// Returns the longest time from a move's freeze to its release or its timeout.
-fn Cluster.longest_freeze(self) -> Int {
-  var began = Map<Move, Int>(), longest = 0
-  for entry in @history {
-    :did(:move(move, stage)) = entry.incident else continue
-    since = began.get_or_insert(move, entry.time)
-    if stage is :released | :canceled { longest = max(longest, entry.time - since) }
-  }
-
-  longest
-}
-
-// Returns a script that makes many moves for this purpose.
-fn busy_with(purpose: Purpose) -> Text {
-  match purpose {
-    :split | :merge => "nodes 3; split-at 8; merge-below 5; merge-empty; {tides(5)}"
-    :drain => "nodes 3; {equal_ranges(2)}; at 100 drain n1; at 100 drain n2"
-    :balance => "{reshuffle}; {equal_ranges(8)}; at 2000 join n1"
-  }
-}
-
-test "crashes cost time in proportion to their lengths, in any mix of long and short" {
-  set_time_limit(120s)
-  seed = u64(each(0..1000))
-  var dice = random.new(seed)
-  purpose = try dice.choice(Purpose.all)
-
-  // Each batch of traps is set when the one before it could be over.
-  var traps = "", time = 0
-  for _ in 0..dice.between(2, 5) {
-    (count, duration) =
-      try dice.choice([(12, 60_000), (3, 3_600_000), (10, 300), (60, 10), (60, 0)])
-    stage = try dice.choice(Stage.all)
-    victim = try dice.choice(Victim.all)
-    trap = "at {time} on {purpose.name} {stage.name} crash {victim.name} for {duration};"
-    traps.add(trap.repeat(count))
-    if dice.chance(0.5) { time += count * duration }
-  }
-
-  cluster = run_lines(traps + busy_with(purpose), seed)
-  var allowed = 2 * run_lines(busy_with(purpose)).now, ended = 0
-  for entry in cluster.history {
-    ended = entry.time
-    if entry.incident is :crashed(until, _) { allowed += allowance(1, until - entry.time) }
-  }
-
-  expect ended < allowed
-  expect cluster.longest_freeze() <= 50  // The network is never slow, so no timeout grows.
 }
 
 test "a node that is down or cut off doesn't hold up a merge between two others" {
@@ -668,28 +539,4 @@ test "a broadcast doesn't cross a cut" {
   }
 
   expect broadcasts > 0
-}
-
-test "short crashes don't hold up a run in which a range grew while its neighbor was down" {
-  before = "at 50 bob: put a vv; at 100 bob: delete d; at 200 crash n2 for 5000"
-  meanwhile = "at 300 bob: put a v; at 400 bob: put a vv"
-  traps = "at 0 on merge frozen crash sender for 10;".repeat(60)
-  cluster = run_lines("{traps} {four_rows}; {before}; {meanwhile}")
-  expect cluster.now < allowance(1, 5000) + allowance(60 - cluster.traps.size, 10)
-}
-
-// Returns the writes that leave a range of `four_rows`, which has these two keys, with this size.
-fn resize(time: Int, first: Str, second: Str, bytes: Int) -> Text {
-  write = if bytes == 0 { "delete {first}" } else { "put {first} {"v".repeat(bytes - 1)}" }
-  "at {time} bob: {write}; at {time} bob: delete {second}"
-}
-
-test "short crashes after a long one cost little, however the ranges changed size during it" {
-  set_time_limit(120s)
-  before = "at 50 bob: put a vvvv; {resize(100, "c", "d", each(0, 2, 4))}; at 200 crash n2 for 5000"
-  meanwhile = "{resize(300, "a", "b", each(0, 2, 4))}; {resize(400, "a", "b", each(0, 2, 4, 7))}"
-  trap = "at 200 on merge {each(Stage.all).name} crash {each(Victim.all).name} for 10;"
-  cluster =
-    run_lines("{trap.repeat(60)} {four_rows}; {each("", "merge-empty")}; {before}; {meanwhile}")
-  expect cluster.now < allowance(1, 5000) + allowance(60 - cluster.traps.size, 10)
 }

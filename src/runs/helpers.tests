@@ -7,6 +7,7 @@ import ../node { Stage }
 import ../routes { NodeId }
 import ../samples { script_of }
 import ../script
+import ./storm_scripts { storm_keys }
 
 // Returns a cluster that is about to run these lines, which have semicolons between them.
 pub fn start(lines: Str, seed: u64 = 1) -> Cluster { Cluster(script.parse(script_of(lines)), seed) }
@@ -47,6 +48,14 @@ pub fn retire(first: Int, last: Int, time: Int) -> Text {
   })
 
   lines.join(";")
+}
+
+// Returns the puts and deletes of one client, which make the same ranges split and merge many
+// times.
+pub fn tides(count: Int) -> Text {
+  puts = storm_keys.map(key => "at 0 ann: put {key} v;").join("")
+  deletes = storm_keys.map(key => "at 0 ann: delete {key};").join("")
+  (puts + deletes).repeat(count)
 }
 
 // Returns each range and its node, as in "[..c) n1, [c..) n2".
