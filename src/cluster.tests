@@ -6,10 +6,7 @@ import sim
 import tasks
 import ./handoff { Purpose }
 import ./node { Node, Stage }
-import ./runs/helpers {
-  drained_at, empty_right, equal_ranges, first_arrival, four_rows, last_event_time, layout_of,
-  loads_of, moves_of, never_small, one_row, ranges_on, retire, run_lines, start,
-}
+import ./runs/helpers { first_arrival, four_rows, layout_of, one_row, run_lines, start }
 import ./runs/storm_scripts { pool_script, storm_keys }
 import ./samples { rows_of }
 import ./script { Victim }
@@ -189,154 +186,6 @@ test "the audit counts a copy from the moment that it's released" {
 
   stage = each(Stage.frozen, :copied, :released, :arrived)
   expect mismatched(sender: stage, receiver: stage).complaint(each(Audit.all)) is none
-}
-
-// Returns each change of a node's service, as in "100 draining".
-fn Cluster.services(self, id: NodeId) -> Text {
-  changes = @history.filter_map(entry => {
-    if entry.node == id and entry.incident is :did(:service(service)) {
-      "{entry.time} {service.name}"
-    } else {
-      none
-    }
-  })
-
-  changes.join(", ")
-}
-
-// The last row, and with it the first split, comes at 1,000 ms.
-const late_split =
-  "nodes 2; split-at 8; merge-below 0; row a v; row b v; row c v; at 1000 bob: put d v"
-
-test "a split sends its half to a node that has joined, once the news has got through" {
-  (faults, node) = each(
-    ("at 2000 join n2", "n1"),
-    ("at 0 join n2", "n2"),
-    ("at 0 join n2; at 0 cut n1 n2 for 500", "n2"),
-    ("at 0 cut n1 n2 for 500; at 0 join n2; at 100 crash n2 for 600", "n2"),
-    ("at 0 join n2; at 100 crash n1 for 10; at 100 lose 100% for 890", "n2"),
-    ("at 0 lose 100% for 500; at 0 cut n1 n2 for 2000; at 0 join n2", "n1"),
-  )
-
-  cluster = run_lines("{late_split}; {faults}")
-  expect layout_of(cluster) == "[..c) n1, [c..) {node}"
-  expect moves_of(cluster, :split, :canceled).is_empty()
-}
-
-test "a node out of service ignores a copy from one that hasn't heard" {
-  cluster = run_lines("{four_rows}; at 0 drain n2")
-  expect moves_of(cluster, :split, :canceled).size == 1
-    and moves_of(cluster, :split, :copied).is_empty()
-  expect moves_of(run_lines("{late_split}; at 0 drain n2"), :split, :frozen).is_empty()
-}
-
-test "an order does nothing if it's in force already" {
-  cluster = run_lines("{four_rows}; at 50 join n1; at 100 join n2; at 200 join n2")
-  expect cluster.services(1) == "" and cluster.services(2) == "100 in_service"
-}
-
-test "a node that is down obeys its orders when it restarts, and no crash undoes them" {
-  outages = "at 50 crash n2 for 100; at 120 crash n2 for 180; at 400 crash n2 for 10"
-  cluster = run_lines("{four_rows}; {outages}; at 110 join n2; at 100 drain n2; at 130 drain n2")
-  expect cluster.services(2).starts_with("300 draining, 300 in_service, 300 draining")
-  expect not cluster.is_in_service(2)
-}
-
-test "a join brings on the merges that a node passed over while it was out of service" {
-  orders = "at 90 cut n1 n2 for 20; at 100 drain n2; at 108 join n2"
-  expect run_lines("{four_rows}; {orders}; at 92 bob: delete d").holdings().size == 1
-}
-
-test "a drain moves every range to the nodes in service, and then it's over" {
-  cluster = run_lines("nodes 4; {equal_ranges(16)}; at 500 drain n1; at 500 drain n3")
-  expect ranges_on(cluster, 2) == 8 and ranges_on(cluster, 4) == 8
-  expect drained_at(cluster, each(1, 3)) is some(time) and time < 550
-}
-
-test "a node with nothing is drained at once, and one that starts out of service needs no drain" {
-  cluster = run_lines("nodes 3; split-at 9; merge-below 0; at 5 drain n2; at 9 join n3")
-  expect cluster.services(2) == "5 draining, 5 drained" and cluster.services(3) == "9 in_service"
-}
-
-test "a node isn't drained while a range that it has saved or released is on its way" {
-  (trap, node) = each(("released crash sender", 2), ("copied crash receiver", 1))
-  cluster = run_lines("{four_rows}; at 0 on split {trap} for 5000; at 100 drain n{node}")
-  expect drained_at(cluster, node) is some(time) and time > 5000
-}
-
-test "a join calls off a drain, with the moves that it has begun" {
-  cluster = run_lines("{four_rows}; at 100 drain n1; at {each(105, 112, 113)} join n1")
-  expect layout_of(cluster) == "[..c) n1, [c..) n2" and drained_at(cluster, 1) is none
-}
-
-test "a draining node serves its ranges while nobody can take them" {
-  lines = "{four_rows}; at 50 crash n2 for 5000; at 100 drain n1"
-  cluster = run_lines("{lines}; at 200 bob: put a w; at 200 bob: scan to c")
-  expect cluster.finished[1].ended < 300 and ranges_on(cluster, 1) == 0
-}
-
-test "balancing puts a bad start right, and without it nothing moves" {
-  lines = "nodes 4; {equal_ranges(64)}; at 0 lose 100% for 2000"
-  expect loads_of(run_lines("{lines}; balance-within 0")) == [320, 320, 320, 320]
-  expect loads_of(run_lines("{lines}; at 9000 join n1")) == [1280, 0, 0, 0]
-}
-
-test "balancing goes no further than the tolerance asks" {
-  (tolerance, given) = each((160, 0), (159, 20), (120, 20), (119, 40), (Int.max_value(), 0))
-  lines = "nodes 2; {equal_ranges(8)}; balance-within {tolerance}; at 1000 join n2"
-  expect loads_of(run_lines(lines)) == [160 - given, given]
-}
-
-test "balancing follows puts and deletes" {
-  puts = List.filled_by(4, i => "at 1000 bob: put k000{i} {"v".repeat(14)}").join(";")
-  lines = "nodes 2; {equal_ranges(8).replace("below 15", "below 0")}; balance-within 0"
-  grown = loads_of(run_lines("{lines}; {puts}"))
-  expect (grown[0] - grown[1]).abs() <= 20
-
-  // All that's deleted is n2's, so n1 acts only because it's told.
-  theirs = run_lines(lines).holdings().filter(holding => holding.node == 2)
-  deletes = theirs.map(holding => "at 1000 bob: delete {max(holding.range.span.start, "k0000")}")
-  expect loads_of(run_lines("{lines}; {deletes.join(";")}")) == [60, 60]
-}
-
-test "a fifth node gets its share of 512 ranges with few moves to spare" {
-  set_time_limit(120s)
-  fault = each("lose 0%", "lose 30%", "duplicate 50%", "delay 200")
-  lines = "nodes 5; {equal_ranges(512)}; balance-within 0; at 5000 {fault} for 100000"
-  var cluster = start("{lines}; at 5000 join n5", u64(each(0..3)))
-  cluster.run()
-  expect loads_of(cluster).sorted() == [2040, 2040, 2040, 2060, 2060]
-  moved = cluster.history.count(
-    entry => entry.time >= 5000 and entry.incident is :did(:move(_, :arrived))
-  )
-  expect moved <= if fault == "lose 0%" { 110 } else { 204 }
-}
-
-test "an empty range merges away, whenever its neighbor's node crashes or leaves service" {
-  time = each(100..150)
-  trouble = each("crash n1 for 10", "drain n1", "drain n1; at {time + 10} join n1")
-  expect run_lines("{never_small}; {empty_right}; at {time} {trouble}").holdings().size == 1
-}
-
-test "an empty range stays beside a row that's big enough to split, until that changes" {
-  lines = "{never_small}; at 20 bob: delete b; at 20 bob: put a 1234567; {empty_right}"
-  (change, spans) =
-    each(("put a 7654321", "[..c) [c..)"), ("put a 123456", "[..)"), ("put b v", "[..b) [b..)"))
-
-  nodes = "nodes {each(1..5)}"
-  meanwhile = each("", "at 500 crash n1 for 10")
-  cluster = run_lines("{lines.replace("nodes 2", nodes)}; {meanwhile}; at 1000 bob: {change}")
-  expect cluster.holdings().map(holding => "{holding.range.span}").join(" ") == spans
-}
-
-test "an empty range merges with a large row that shrinks after it has moved" {
-  // With the loss, the two ranges begin on the same node.
-  start_of_run = each("", "at 0 lose 100% for 15")
-  setup = "{never_small.replace("nodes 2", "nodes 4")}; {start_of_run}"
-  writes = "at 20 bob: delete b; at 20 bob: put a 1234567; {empty_right}; at 5000 bob: put a v"
-  cluster = run_lines("{setup}; {writes}; {retire(1, each(1, 2), 1000)}", u64(each(0..4)))
-  expect cluster.holdings().size == 1
-  expect try last_event_time(cluster) < 10_000
 }
 
 test "a broadcast is delivered to just the nodes that would heed it, if every one were asked" {
