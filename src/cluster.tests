@@ -1,11 +1,8 @@
-// Tests that the simulation does what a script says: its faults, its traps and its broadcasts. The
-// tests of the nodes' rules in whole runs are in runs/, and see inside a cluster by the `pub`
-// helpers here.
-import runtime
-import sim
-import tasks
+// Tests that the simulation does what a script says: a plain run, network faults, crashes, traps
+// and broadcasts. The other tests of whole runs are in runs/, by subject. They see inside a cluster
+// only by the `pub` helpers here.
 import ./handoff { Purpose }
-import ./node { Node, Stage }
+import ./node { Node }
 import ./runs/helpers { first_arrival, four_rows, layout_of, one_row, run_lines, start }
 import ./runs/storm_scripts { pool_script, storm_keys }
 import ./samples { rows_of }
@@ -37,6 +34,11 @@ pub fn run_and_count(edit cluster: Cluster) -> Counts {
 
 pub fn nodes_of(cluster: Cluster) -> read Map<NodeId, Node> { cluster.fleet.nodes }
 
+pub fn replace_node(edit cluster: Cluster, take node: Node) {
+  id = node.id
+  cluster.fleet.nodes[id] = node
+}
+
 pub fn is_node_up(cluster: Cluster, id: NodeId) -> Bool { cluster.is_up(id) }
 
 // Returns how many messages, timers and other steps have been scheduled so far.
@@ -50,11 +52,6 @@ test "a client with the first map finds the new boundary through refusals" {
   cluster = run_lines("{four_rows}; at 100 ann: scan")
   expect layout_of(cluster) == "[..c) n1, [c..) n2"
   expect cluster.finished[0].outcome == Outcome { rows: rows_of("a b c d"), pages: 4, refusals: 2 }
-}
-
-test "a short outage doesn't end a long one" {
-  cluster = run_lines("{four_rows}; at 0 crash n1 for 900; at 5 crash n1 for 5; at 6 ann: scan")
-  expect cluster.finished[0].ended > 900
 }
 
 test "a split's half stays if its copy can't reach the other node in time" {
@@ -106,6 +103,16 @@ test "requests, replies and messages between nodes can all arrive twice" {
   expect arrivals("at 0 duplicate 100% for 1000; {lines}") == (4, 8, 2)
 }
 
+test "a short outage doesn't end a long one" {
+  cluster = run_lines("{four_rows}; at 0 crash n1 for 900; at 5 crash n1 for 5; at 6 ann: scan")
+  expect cluster.finished[0].ended > 900
+}
+
+test "a node that is down does nothing, even if it had set a timer" {
+  cluster = run_lines("{four_rows}; at 0 crash n1 for 900")
+  expect cluster.history.first_where(entry => entry.incident is :did(_))?.time == 901
+}
+
 test "a trap crashes whom it names, once, in the move that it names" {
   (victim, ends) = each((Victim.sender, "from"), (:receiver, "to"), (:both, "from to"))
   (purpose, from, to) = each((Purpose.split, 1, 2), (:merge, 2, 1))
@@ -128,64 +135,6 @@ test "a crash makes a sender forget its open move, however soon it's back" {
 
 test "a node that a trap crashes doesn't send that turn's messages" {
   expect arrivals("{four_rows}; at 0 on split frozen crash sender for 0") == (0, 0, 0)
-}
-
-test "a node that is down does nothing, even if it had set a timer" {
-  cluster = run_lines("{four_rows}; at 0 crash n1 for 900")
-  expect cluster.history.first_where(entry => entry.incident is :did(_))?.time == 901
-}
-
-// Returns a node as it is when the move of [c..) from n1 to n2 has just reached this stage.
-fn node_at(id: NodeId, stage: Stage) -> Node {
-  var cluster = start(four_rows)
-  while not (cluster.history.last()?.incident is some(:did(:move(_, reached)))
-      and reached == stage) {
-    expect cluster.step()
-  }
-
-  cluster.fleet.nodes.get(id) else Node(id, cluster.script.node_count, cluster.script.limits)
-}
-
-// Returns a cluster with nothing left to do, whose two disks are from different stages of one move.
-fn mismatched(sender: Stage, receiver: Stage) -> Cluster {
-  var cluster = run_lines(four_rows)
-  cluster.fleet.nodes[1] = node_at(1, sender)
-  cluster.fleet.nodes[2] = node_at(2, receiver)
-  cluster
-}
-
-type Audit = on_request | after_crash | at_end
-
-// Returns the message of the audit's panic, if there is one.
-fn Cluster.complaint(self, audit: Audit) -> Text? {
-  tasks.isolated(() => {
-    var cluster = copy self
-    match audit {
-      :on_request => cluster.check_ownership()
-      :after_crash => cluster.act(:crash(2, 10))
-      :at_end => cluster.run()
-    }
-  }) catch _ {
-    return runtime.last_stop()?.message
-  }
-
-  none
-}
-
-test "the audit stops a run in which a key is in two ranges, or in none" {
-  sim.allow_panics(1)
-  in_two = mismatched(sender: :frozen, receiver: :arrived)
-  in_none = mismatched(sender: :released, receiver: :frozen)
-  expect layout_of(in_two) == "[..c) n1, [c..) n1, [c..) n2" and layout_of(in_none) == "[..c) n1"
-  expect each(in_two, in_none).complaint(each(Audit.all)) == "a key is in no range, or in two"
-}
-
-test "the audit counts a copy from the moment that it's released" {
-  expect layout_of(mismatched(sender: :frozen, receiver: :copied)) == "[..c) n1, [c..) n1"
-  expect layout_of(mismatched(sender: :released, receiver: :copied)) == "[..c) n1, [c..) n2"
-
-  stage = each(Stage.frozen, :copied, :released, :arrived)
-  expect mismatched(sender: stage, receiver: stage).complaint(each(Audit.all)) is none
 }
 
 test "a broadcast is delivered to just the nodes that would heed it, if every one were asked" {
