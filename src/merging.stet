@@ -158,10 +158,11 @@ fn Node.on_probe(edit self, edit turn: Turn, from: NodeId, probe: Probe) {
     return
   }
 
-  is_noted = @note_probe(edit turn, from, probe, mine.id)
+  (probed, bytes) = (hint_for(mine, @id), mine.bytes)
+  is_noted = @note_probe(edit turn, from, probe, probed.route.range)
   if is_noted and @service is :in_service {
     is_new = @memory.add_probe_seen(from, probe)
-    if is_new { @choose_mover(edit turn, from, probe) }
+    if is_new { @choose_mover(edit turn, from, probe, probed, bytes) }
   }
 }
 
@@ -196,19 +197,26 @@ fn Memory.add_probe_seen(edit self, from: NodeId, probe: Probe) -> Bool {
   true
 }
 
-// If the probed range should merge with the prober, sends it there, or probes back so that the
-// prober comes here.
-fn Node.choose_mover(edit self, edit turn: Turn, from: NodeId, probe: Probe) {
+// If the probed range, which has these bytes, should merge with the prober, sends it there or
+// probes back so that the prober comes here.
+fn Node.choose_mover(
+  edit self,
+  edit turn: Turn,
+  from: NodeId,
+  probe: Probe,
+  probed: Hint,
+  bytes: Int,
+) {
   claim @keeps_table(old self)
   claim if (old turn).is_quiet() { @stands_by(turn) }
 
-  mine = @ranges.holding(probe.neighbor) else panic("only a probe for a range that's here is noted")
-  if @sender.is_frozen(mine.id) or not @limits.should_merge(mine.bytes, probe.bytes) { return }
+  id = probed.route.range
+  if @sender.is_frozen(id) or not @limits.should_merge(bytes, probe.bytes) { return }
 
-  if rank(mine.bytes, mine.id) < rank(probe.bytes, probe.prober.route.range) {
-    @begin_move(edit turn, mine.span.start, from, :merge)
+  if rank(bytes, id) < rank(probe.bytes, probe.prober.route.range) {
+    @begin_move(edit turn, probed.span.start, from, :merge)
   } else {
-    @open_probe(edit turn, probe.neighbor.other_side(), hint_for(mine, @id), mine.bytes)
+    @open_probe(edit turn, probe.neighbor.other_side(), probed, bytes)
   }
 }
 
