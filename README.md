@@ -1,30 +1,92 @@
 # Splitting and merging ranges
 
-Simulated storage nodes split an ordered table's large ranges and merge its small neighbors, while
-clients with outdated maps scan across them. Nodes can join, drain and keep their loads even. The
-command runs a script of rows, limits and faults, and prints the family tree of ranges and each
-scan's results.
+This command simulates an ordered table that has outgrown one machine. Storage nodes each hold some
+ranges of its keys. They split the ranges that grow too large and merge small neighbors, while
+clients with outdated maps scan across them. Nodes can also join, drain and keep their loads even.
+
+Use it to see how that all holds up when nodes crash and messages are lost. You give it a script of
+rows, limits, clients and faults, and it prints the family tree of ranges and each scan's results.
+
+## Running it
+Build the command, and give it a script:
 
     stet build
     tmp/main examples/orchard.txt
-    tmp/main examples/orchard.txt --trace --seed 2
 
-`--trace` lists each split, merge, stage of a move and change of a node's service. `--summary` prints
-only what each node holds at the end, for at most 200 nodes. The same script and seed always give the
-same run. The first example prints this tree, and the rest of [orchard.out](examples/orchard.out):
+That script is:
 
-    r1 [..) 81 bytes, split on n1 at 1 ms
-    ├─ r2 [..fig) 41 bytes, split on n1 at 2 ms
-    │  ├─ r4 [..cherry) 8 bytes, merged into r8 on n3 at 541 ms
-    │  └─ r5 [cherry..fig) 12 bytes, merged into r8 on n3 at 541 ms
-    └─ r3 [fig..) 40 bytes, split on n3 at 10 ms
-       ├─ r6 [fig..lemon) 18 bytes, lives on n3
-       └─ r7 [lemon..) 22 bytes, lives on n2
-    r4 + r5 = r8 [..fig) 20 bytes, lives on n3
+    # The table starts as one range on n1, and is already big enough to split.
+    nodes 3
+    split-at 40
+    merge-below 15
+    page 2
+
+    row apple red
+    row banana yellow
+    row cherry red
+    row damson purple
+    row fig green
+    row grape green
+    row lemon yellow
+    row mango orange
+
+    # Ann learns the boundaries, which Bob's deletes then make outdated.
+    at 100 ann: scan
+    at 300 bob: delete banana
+    at 300 bob: delete cherry
+
+    # The merge is interrupted when one node has given its range up, and the other doesn't know yet.
+    at 300 on merge released crash sender for 200
+    at 390 ann: scan to grape
+
+It prints:
+
+    Family tree
+      r1 [..) 81 bytes, split on n1 at 1 ms
+      ├─ r2 [..fig) 41 bytes, split on n1 at 2 ms
+      │  ├─ r4 [..cherry) 8 bytes, merged into r8 on n3 at 541 ms
+      │  └─ r5 [cherry..fig) 12 bytes, merged into r8 on n3 at 541 ms
+      └─ r3 [fig..) 40 bytes, split on n3 at 10 ms
+         ├─ r6 [fig..lemon) 18 bytes, lives on n3
+         └─ r7 [lemon..) 22 bytes, lives on n2
+      r4 + r5 = r8 [..fig) 20 bytes, lives on n3
+
+    Ranges at the end
+      r8 [..fig) 2 rows on n3
+      r6 [fig..lemon) 2 rows on n3
+      r7 [lemon..) 2 rows on n2
+
+    Crashes
+      332 ms: n1 crashed on merge released, until 532 ms
+
+    Scan of [..) by ann, 100 to 155 ms: 8 rows, 4 pages, 5 refusals, 0 retries
+      apple red
+      banana yellow
+      cherry red
+      damson purple
+      fig green
+      grape green
+      lemon yellow
+      mango orange
+
+    Scan of [..grape) by ann, 390 to 566 ms: 3 rows, 2 pages, 5 refusals, 3 retries
+      apple red
+      damson purple
+      fig green
 
 `[fig..lemon)` is the keys from fig up to, but not including, lemon. A merged range has two parents,
-so it starts a tree of its own. A mistake in the script exits with 1, and a wrong option or an
-unreadable file with 2.
+so it starts a tree of its own. A node refuses a request if the client's map is outdated, or if it's a
+write to a range that's moving.
+
+| Argument | What it does |
+|-|-|
+| `-` | In place of a file's name, it reads the script from standard input. |
+| `--trace` | It also lists each split, merge, stage of a move and change of a node's service. |
+| `--summary` | It prints only what each node holds at the end, for at most 200 nodes. |
+| `--seed N` | It chooses other delays and losses. The same script and seed always give the same run. |
+
+The command exits with 1 for a mistake in the script, and with 2 for a wrong option or a file that
+can't be read.
 
 ## Scripts
 Lines may come in any order, though those with equal times act in their order. One that starts with `#`
@@ -50,6 +112,9 @@ simulated milliseconds.
 | `at T delay 200 for MS` | Each message is up to 200 ms late. |
 | `at T on merge STAGE crash WHO for MS` | Crashes the `sender`, `receiver` or `both`, when a merge's move next reaches the stage. `on split`, `on drain` and `on balance` do that for their moves. |
 
+### Pools
+A script with `join`, `drain` or `balance-within` has a *pool* of at most 200 nodes.
+
 A node starts in service, unless it isn't n1 and its earliest `join` or `drain` is a `join`. One that's
 down obeys those lines when it restarts. A drain can't leave no node in service. A node is *drained*
 once it has no range and nobody needs it, and can then be switched off.
@@ -57,11 +122,28 @@ once it has no range and nobody needs it, and can then be switched off.
 A node's load is the bytes of its rows. Two nodes are *even* if their loads differ by at most
 `balance-within`, or if the fuller has no nonempty range that's smaller than the difference.
 
-A script with `join`, `drain` or `balance-within` has a *pool* of at most 200 nodes, and also prints:
+This script has a pool:
+
+    # n3 starts out of service, and takes over from n1.
+    nodes 3
+    split-at 20
+    merge-below 0
+    balance-within 0
+
+    row apple red
+    row banana yellow
+    row cherry red
+    row damson purple
+
+    at 100 join n3
+    at 200 drain n1
+
+`tmp/main examples/replace.txt --summary` prints the list below. A pool's full output has it too.
 
     Nodes at the end
       n1 0 ranges, 0 rows, 0 bytes, out of service
-      n2 1 range, 2 rows, 7 bytes
+      n2 2 ranges, 2 rows, 24 bytes
+      n3 2 ranges, 2 rows, 17 bytes
 
 ## How it works
 A split or a merge is one write to one node's disk. Ranges get between nodes by a *move*: a split
@@ -102,7 +184,8 @@ A node keeps its ranges on a shelf (src/shelf.stet), and src/fleet.stet is all t
 
 ## Limits
 - An empty range doesn't merge with a single row of `split-at` bytes or more, even with `merge-empty`.
-- A fifth node's share of 512 ranges takes at most 204 moves, but that bound doesn't cover heavy loss.
+- When a fifth node joins four even ones that hold 512 equal ranges, its share takes at most 204 moves.
+  That bound doesn't cover heavy loss.
 - With `balance-within`, a drain may pass over the emptiest node, though the loads still end even.
 - Lasting faults among 200 balancing nodes can take minutes to run, since each node polls every other.
 - A long `delay` can lengthen a freeze well after it's over. The sender keeps its longer timeout until
@@ -151,7 +234,9 @@ Where the proofs stop:
 from the proof, finds each key in exactly one range. The program panics if not. Tests give it disks
 with a key in two ranges and in none.
 
-**Only tested**, in over three thousand random scripts with concurrent clients and every kind of fault:
+**Only tested.** Over three thousand random scripts, with concurrent clients and every kind of fault,
+test the rules below. They also run the audit after every step, and judge each scan by what the
+clients saw.
 - After the faults, every operation finishes, and nothing is left to split or merge. With
   `merge-empty`, no empty range is left beside one that's below `split-at`.
 - After the faults, every node out of service is drained and, with balancing, every two in service are
@@ -159,22 +244,30 @@ with a key in two ranges and in none.
 - Only a range that's big enough splits.
 - A write that has finished is seen by later scans, until another replaces it.
 
-Those scripts also run the audit after every step, and judge each scan by what the clients saw.
+Those are in src/runs/storms.tests. The other tests go by subject:
 
-Examples test that each fault does what its line says, and the timeouts, reading scripts and
-printing. The map of routes is tested against a plain list. Other tests check that crashes delay a
-run only in proportion to their lengths, in a thousand mixes of long and short, and that silent nodes hold
-up no merge between others. They check that 150,000 clients or 5,000 nodes take seconds, that four times
-the clients take under six times the work in sixty patterns of writes, and that waiting clients cost
-under twice as much in a pool of 200 nodes as with none. Memory is only measured by hand.
-For a pool, they check that a fifth node gets its share of 512 ranges in at most 204 moves, that a
-silent node doesn't hold up the others, and that drained nodes cost a client two retries a range at most.
-For `merge-empty`, they empty 100,000 rows by blocks, and check that the line costs no message while no
-range is empty.
+| What they test | Where |
+|-|-|
+| Each fault does what its line says. | src/cluster.tests |
+| A move is finished after a crash at any of its stages. | src/runs/recovery.tests |
+| Crashes delay a run only in proportion to their lengths, in a thousand mixes of long and short. | src/runs/crash_costs.tests |
+| A silent node holds up no move between others, and drained nodes cost a client at most two retries a range. | src/runs/silent_nodes.tests |
+| Nodes join and drain, a fifth node gets its share in at most 204 moves, and empty ranges merge away. | drains.tests, balancing.tests and empty_ranges.tests, in src/runs |
+| Four times the clients take under six times the work, in sixty patterns of writes. Waiting clients cost under twice as much in a pool of 200 nodes as with none. `merge-empty` costs no message while no range is empty. | src/runs/work.tests |
+| The command prints what it should, down to each time and count, and this page's examples run as shown. | src/main.tests and src/transcripts.tests |
+| Each part works by itself, such as a node's timeouts, the reading of scripts and the map of routes. | Beside that part's code |
+| The built program takes seconds for large inputs, such as 150,000 clients, 5,000 nodes, or 100,000 rows that are emptied by blocks. | The scripts in test/ |
 
-Two million rows split and scan in about 6 seconds. 40,000 clients who each add a row and update a shared
-one need 80 MB, and 150,000 who append rows to 200 balancing nodes take about 12 seconds.
+`stet prove --thorough` checks the proofs, and `stet test --thorough --scripts` runs all the tests.
 
-Half a million rows in 16,384 ranges settle on 50 nodes in about 2 seconds, and in 131,072 ranges in
-about 10. Every node of a pool talks to every other, so long faults cost more there: 200 nodes take 20
-to 30 seconds to settle through a lasting `delay 300`, or a `lose 100%` of 10^12 ms.
+## Speed
+These figures were measured by hand, and are only rough. No test measures memory.
+
+| Run | Cost |
+|-|-|
+| Two million rows split, and are scanned. | 6 seconds |
+| 40,000 clients each add a row and update a shared one. | 80 MB |
+| 150,000 clients append rows to 200 balancing nodes. | 12 seconds |
+| Half a million rows in 16,384 ranges settle on 50 nodes. | 2 seconds |
+| The same rows settle in 131,072 ranges. | 10 seconds |
+| 200 nodes settle through a lasting `delay 300`, or a `lose 100%` of 10^12 ms. | 20 to 30 seconds |

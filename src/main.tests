@@ -4,6 +4,9 @@ import ./samples { script_of }
 
 const orchard: [u8] = embed "../examples/orchard.txt"
 const orchard_output: [u8] = embed "../examples/orchard.out"
+const replacement: [u8] = embed "../examples/replace.txt"
+const replacement_output: [u8] = embed "../examples/replace.out"
+const readme: [u8] = embed "../README.md"
 
 pub fn with_tool(scene: fn()) { scenarios.run(main, autostart: false, scene) }
 
@@ -48,6 +51,20 @@ test "the example prints its tree, its crash and its scans" with scenarios {
     expect timeline.contains("n1 marked r4 released (n1 to n3, for a merge)\n")
     expect timeline.contains("n3 merged r4 and r5 into r8\n")
   })
+}
+
+test "the example of a pool prints what each node holds" with scenarios {
+  with_tool(() => {
+    write_file("replace", replacement)
+    expect run_command("replace --summary")
+      == CommandResult { stdout: replacement_output.utf8_lossy() }
+  })
+}
+
+test "README.md shows each example's script and output in full" {
+  file = each(orchard, orchard_output, replacement, replacement_output).utf8_lossy()
+  indented = file.lines().map(line => if line.is_empty() { "\n" } else { "    {line}\n" })
+  expect readme.utf8_lossy().contains(indented.join(""))
 }
 
 test "a row can't send escapes to the terminal" with scenarios {
